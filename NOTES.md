@@ -1,0 +1,17 @@
+# Notes
+
+## Open questions about the spec
+- **How close is "close to their deadline"?** Here it's three calendar days or fewer, by the date in Lahore, and overdue tasks count. So a task that's due on Monday is close from Friday on.
+- **Does urgent work come before a stretch?** The spec offers a stretch "whenever a mentor has room", but also "when time allows" and "without endangering client deadlines". Here a junior who can do a task that's close to its deadline gets that first.
+- **What is a task rated?** Here it's the lead's guess plus that lead's bias as it is now, and not the bare guess. A junior is compared with it by their weakest of its topics.
+- **Who is a qualified mentor?** Here it's someone whom a lead has rated at or above the task in each of its topics. Outcomes don't move those ratings.
+- **What if things change after an offer?** The rules on mentors and deadlines are applied when a task is given out. A junior keeps a stretch when its deadline comes close, or its mentor's places or ratings are lowered, unless a lead withdraws it.
+
+## Rules that must always hold
+1. No junior is given a task above their rating without a qualified mentor who has a free place.
+2. A task that's close to its deadline only goes to someone who is rated at or above it.
+3. Replaying the recorded outcomes gives exactly the same whole-number ratings and biases. No outcome is lost, rewritten or counted twice.
+4. No task is with two juniors at once, and no junior has two tasks at once.
+5. A junior is offered a stretch whenever time and mentoring allow one, and is told why they got each offer.
+6. Succeeding never lowers my rating, and failing never raises it.
+7. Only leads post tasks and record outcomes, and no junior sees another's ratings or offers.
