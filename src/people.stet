@@ -1,0 +1,35 @@
+// The routes for who is on the board, and in what role.
+import error
+import json { Json }
+import server/http { Request, Response, Staff }
+import server/members
+import server/verbs { Verbs }
+import ./state { admin_role, database, Person, Role }
+
+pub fn add_routes(edit router: http.Router<Text>) { router.write("PUT /people/:id", set_role) }
+
+// The admin's account comes from the settings. If the role went to whoever joined first, a stranger
+// could take over a new server. They start out as a lead.
+pub fn add_admin() {
+  members.add_admin_from_env_with(
+    "ADMIN_NAME",
+    "ADMIN_PASSWORD",
+    database,
+    admin_role,
+    (draft, admin) => {
+      draft.state.people.put(admin.id, Person { name: admin.name, role: :lead })
+    },
+  )
+}
+
+data PersonView is Json { id: Text, name: Text, role: Role }
+data NewRole is Json { role: Role }
+
+fn set_role(admin: Staff<Text>, request: Request, id: Str, new: NewRole) -> Response {
+  database.write(request, admin, (state, tx) => {
+    name = error.found(tx.members.get(id)).name
+    state.people.put(id, Person { name, role: new.role })
+    tx.withhold_stored_responses(id)  // Their old role may have let them see more.
+    http.json_of(200, PersonView { id, name, role: new.role })
+  })
+}
