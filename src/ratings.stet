@@ -92,7 +92,7 @@ fn share_of(step: Percent, share: Percent) -> Int { (step * share + 50) / 100 }
 // `level` is the junior's level for the whole task. A success earns what that topic's own rating
 // didn't predict, so easy work earns little. A failure costs only what the weakest topic predicted,
 // so a strong topic doesn't take the blame for a weak one. Ratings stop at the ends of the scale.
-fn rating_after(rating: Rating, level: Rating, difficulty: Rating, verdict: Verdict) -> Rating {
+pub fn rating_after(rating: Rating, level: Rating, difficulty: Rating, verdict: Verdict) -> Rating {
   match verdict {
     :succeeded => {
       gain = share_of(rating_step, 100 - chance_of_success(rating, difficulty))
@@ -108,6 +108,10 @@ pub fn levels_after(
   difficulty: Rating,
   verdict: Verdict,
 ) -> Levels {
+  claim every topic in topics {
+    rating_in(result, topic) == rating_after(rating_in(levels, topic), level_for(levels, topics), difficulty, verdict)
+  }
+
   claim every topic: Topic {
     spec change = rating_in(result, topic) - rating_in(levels, topic)
     if not topics.has(topic) {

@@ -1,0 +1,44 @@
+// The recorded outcomes, and the ratings and biases that follow from them. Other modules can only
+// change these by recording an outcome.
+part replay
+
+import server/store
+import ./ratings { Bias, Guess, Levels, Rating, Topic, Topics, Verdict }
+
+// All that a replay needs to know about one try at a task. `lead` is the one who made the guess.
+pub data Outcome { junior: Text, lead: Text, topics: Topics, guess: Guess, verdict: Verdict }
+
+// The junior's ratings and the lead's bias after an outcome, given what they were before it.
+fn Outcome.settle(self, levels: Levels, bias: Bias) -> (Levels, Bias) {
+  difficulty = ratings.difficulty_of(@guess, bias)
+  chance = ratings.chance_of_success(ratings.level_for(levels, @topics), difficulty)
+  (
+    ratings.levels_after(levels, @topics, difficulty, @verdict),
+    ratings.bias_after(bias, chance, @verdict),
+  )
+}
+
+// Numbered from 1, in the order that they were recorded.
+pub type Outcomes = store.Table<Int, Outcome>
+
+pub type Ledger {
+  pub readonly outcomes: Outcomes = store.Table(),
+  pub readonly levels: store.Table<Text, Levels> = store.Table(),  // by junior
+  pub readonly biases: store.Table<Text, Bias> = store.Table(),    // by lead
+}
+
+pub Ledger is store.Tables
+
+pub fn Ledger.levels_of(self, junior: Str) -> Levels { @levels.get(junior) else Map() }
+pub fn Ledger.bias_of(self, lead: Str) -> Bias { @biases.get(lead) else 0 }
+
+pub fn Ledger.record(edit self, outcome: Outcome) {
+  claim if (old self).matches_replay() { @matches_replay() }
+
+  spec earlier = @outcomes
+  (levels, bias) = outcome.settle(@levels_of(outcome.junior), @bias_of(outcome.lead))
+  @outcomes.insert(@outcomes.size() + 1, outcome)
+  @levels.put(outcome.junior, levels)
+  @biases.put(outcome.lead, bias)
+  proof later_outcomes_are_ignored(earlier, @outcomes, earlier.size())
+}
