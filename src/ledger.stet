@@ -29,6 +29,8 @@ pub type Ledger {
 
 pub Ledger is store.Tables
 
+pub fn Ledger.new() -> Ledger { Ledger {} }
+
 pub fn Ledger.levels_of(self, junior: Str) -> Levels { @levels.get(junior) else Map() }
 pub fn Ledger.bias_of(self, lead: Str) -> Bias { @biases.get(lead) else 0 }
 

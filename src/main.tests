@@ -44,6 +44,67 @@ test "only the admin gives out roles" {
   })
 }
 
+// ## Tasks
+
+const next_month = "2027-04-01"
+const thursday = "2027-03-04"  // the last day that counts as close on the first Monday
+
+fn task_body(guess: Int, due: Str, topics: List<Text> = ["sql"]) -> Text {
+  json.object()
+    .put("title", "Fix it")
+    .put("topics", topics)
+    .put("guess", guess)
+    .put("due", due)
+    .finish()
+}
+
+fn User.post_task(self, guess: Int, due: Str = next_month, topics: List<Text> = ["sql"]) -> Text {
+  @client.post("/tasks", task_body(guess, due, topics)).text_at("id")
+}
+
+test "the board lists open tasks by deadline, a page at a time" {
+  with_server(() => {
+    lead = log_in_admin()
+    ali = lead.enroll("ali", "junior")
+    (later, sooner) = (lead.post_task(1100), lead.post_task(900, thursday))
+    first = ali.client.get("/tasks?limit=1")
+    expect first.text_at("items.0.id") == sooner
+      and first.json_at("items.0.is_close_to_deadline") == "true"
+    second = ali.client.get("/tasks?limit=1&from={first.text_at("next")}")
+    expect second.text_at("items.0.id") == later and second.int_at("items.0.difficulty") == 1100
+
+    expect lead.client.post("/tasks/{sooner}/cancel", "").status() == 200
+    expect lead.client.put("/tasks/{sooner}", task_body(900, thursday)).status() == 409
+    expect ali.client.get("/tasks").int_at("items.size") == 1
+    expect ali.client.get("/tasks?status=canceled").text_at("items.0.id") == sooner
+  })
+}
+
+test "a task needs topics, a guess on the scale and a real date" {
+  with_server(() => {
+    lead = log_in_admin()
+    for body in [
+      task_body(399, thursday),
+      task_body(2601, thursday),
+      task_body(1000, "2027-02-30"),
+      task_body(1000, thursday, []),
+      task_body(1000, thursday, ["SQL"]),
+      task_body(1000, thursday, ["go", "go"]),
+    ] {
+      expect lead.client.post("/tasks", body).status() == 400
+    }
+  })
+}
+
+test "a guess belongs to the lead who last changed it" {
+  with_server(() => {
+    admin = log_in_admin()
+    (lubna, task) = (admin.enroll("lubna", "lead"), admin.post_task(1000))
+    expect lubna.client.put("/tasks/{task}", task_body(1000, thursday)).text_at("lead") == admin.id
+    expect lubna.client.put("/tasks/{task}", task_body(1200, thursday)).text_at("lead") == lubna.id
+  })
+}
+
 // ## Every route
 // These find each route by themselves.
 
@@ -52,8 +113,17 @@ fn set_up_team(name: Str) -> Customer {
   lead = admin.enroll("{name}-lead", "lead")
   mentor = admin.enroll("{name}-mentor", "mentor")
   junior = admin.enroll("{name}-junior", "junior")
+  (former, stranger) = (admin.enroll("{name}-former", "former"), signed_in("/join", "{name}-new"))
+  _ = lead.post_task(1100)
+  for_leads = "POST PUT /tasks/*"
   Customer {
-    people: [lead.client, mentor.client, junior.client],
+    people: [lead.client, mentor.client, junior.client, former.client, stranger.client],
+    refused: [
+      (mentor.client, for_leads),
+      (junior.client, for_leads),
+      (former.client, "/* except /join /login /logout /healthz"),
+      (stranger.client, "/* except /join /login /logout /healthz"),
+    ],
     staff: [admin.client],
     staff_only: ["PUT /people/:id"],
   }

@@ -109,7 +109,8 @@ pub fn levels_after(
   verdict: Verdict,
 ) -> Levels {
   claim every topic in topics {
-    rating_in(result, topic) == rating_after(rating_in(levels, topic), level_for(levels, topics), difficulty, verdict)
+    rating_in(result, topic)
+      == rating_after(rating_in(levels, topic), level_for(levels, topics), difficulty, verdict)
   }
 
   claim every topic: Topic {

@@ -18,7 +18,7 @@ pub spec fn Ledger.matches_replay(self) -> Bool {
   biases_match and ratings_match
 }
 
-pub proof fn a_new_ledger_matches_replay() { claim Ledger {}.matches_replay() }
+pub proof fn a_new_ledger_matches_replay() { claim Ledger.new().matches_replay() }
 
 // A junior's rating in a topic, once the first `count` outcomes have been replayed.
 spec fn replayed_rating(outcomes: Outcomes, count: Int, junior: Text, topic: Topic) -> Rating {

@@ -1,6 +1,9 @@
 // The stored data, and the rules that every change to it has to follow.
+import time { Date }
 import server/saved_state { Tx }
 import server/store
+import ./ledger { Ledger }
+import ./ratings { Guess, Rating, Topics }
 
 // The accounts library's role for the admin, who decides everyone's role on the board.
 pub const admin_role = 1
@@ -10,13 +13,47 @@ pub type Role = junior | mentor | lead | former
 
 pub data Person { name: Text, role: Role }
 
+pub type Title = Text
+  where not it.is_blank() and it.char_count() <= 200, "must be 1 to 200 characters"
+
+pub type Details = Text where it.char_count() <= 4_000, "must be at most 4,000 characters"
+pub type TaskStatus = open | assigned | done | canceled
+
+// `lead` is the one who made the guess.
+pub data Task {
+  title: Title,
+  details: Details,
+  topics: Topics,
+  lead: Text,
+  guess: Guess,
+  due: Date,
+  status: TaskStatus,
+}
+
+pub data TaskIndexes { status_and_due: store.Index<(Text, Date)>, status: store.Index<Text> }
+
+pub TaskIndexes is store.Indexes<Text, Task> {
+  fn add_keys(edit self, _id: Text, task: Task) {
+    @status_and_due.add((task.status.name, task.due))
+    @status.add(task.status.name)
+  }
+}
+
 pub type State {
   pub people: store.Table<Text, Person> = store.Table(),  // by account id
+  pub tasks: store.Table<Text, Task, store.InMemory, TaskIndexes> = store.Table(),
+  pub ledger: Ledger = Ledger.new(),
 }
 
 pub State is store.Tables
 
 pub const database = saved_state.Database<State>.new()
+
+pub fn State.role_of(self, id: Str) -> Role? { @people.get(id)?.role }
+
+pub fn State.difficulty_of(self, task: Task) -> Rating {
+  ratings.difficulty_of(task.guess, @ledger.bias_of(task.lead))
+}
 
 pub State is saved_state.Stored {
   keeps_members = true
@@ -24,9 +61,22 @@ pub State is saved_state.Stored {
   // This runs after every change, whichever route made it. If a rule is broken, nothing is saved.
   fn rules(before: State, after: State, edit tx: Tx) {
     // A new table won't compile until it's listed here.
-    State { people } = after
+    State { people, tasks, ledger: _ } = after
 
     by_admin = people.all_changes(before.people, (_, _, _) => tx.role >= admin_role)
     tx.guard_rule("only the admin gives out roles", by_admin)
+
+    is_lead = before.role_of(tx.user_id) == :lead
+    tasks_by_leads = tasks.all_changes(before.tasks, (_, _, _) => is_lead)
+    tx.guard_rule("only a lead posts or changes a task", tasks_by_leads)
+
+    // Each request for work looks through the open tasks, while other writers wait.
+    open_count = tasks.count_by(it => it.status, "open")
+    within_limit = open_count <= 10_000 or tasks.size() <= before.tasks.size()
+    tx.guard_rule(
+      "the board has room",
+      within_limit,
+      message: "There are 10,000 open tasks already.",
+    )
   }
 }

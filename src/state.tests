@@ -32,3 +32,22 @@ test "only the admin gives out roles" {
   expect broken_rule(team(), "lubna", state => state.people.put("ali", promoted))
     == "only the admin gives out roles"
 }
+
+fn task(guess: Guess, days_left: Int = 30) -> Task {
+  due = time.date(now).plus_days(days_left) else panic("that's a date")
+  Task { title: "Fix it", details: "", topics: ["sql"], lead: "lubna", guess, due, status: :open }
+}
+
+test "only a lead posts or changes a task" {
+  expect broken_rule(team(), "lubna", state => state.tasks.put("t", task(1000))) == ""
+  expect broken_rule(team(), each("ali", "maha", ""), state => state.tasks.put("t", task(1000)))
+    == "only a lead posts or changes a task"
+}
+
+test "the board has room for 10,000 open tasks" {
+  var board = team()
+  for i in 1..10_000 { board.tasks.put("{i}", task(1000)) }
+  expect broken_rule(board, "lubna", state => state.tasks.put("last", task(1000))) == ""
+  board.tasks.put("last", task(1000))
+  expect broken_rule(board, "lubna", state => state.tasks.put("extra", task(1000))) != ""
+}
