@@ -2,13 +2,13 @@
 import error
 import ./state { Role, State }
 
-pub type Action = see_board | manage_tasks
+pub type Action = see_board | manage_tasks | rate_mentors | oversee
 
 table may(role: Role, action: Action) -> Bool {
-  :former | _             => false
-  _       | :see_board    => true
-  :lead   | :manage_tasks => true
-  _       | _             => false
+  :former | _          => false
+  _       | :see_board => true
+  :lead   | :manage_tasks or :rate_mentors or :oversee => true
+  _       | _          => false
 }
 
 // Call this inside the read or the change, so that it goes by the role that the user has then.
@@ -18,4 +18,11 @@ pub fn permit(state: State, user_id: Str, action: Action) {
   if not may(role, action) {
     fail error.forbidden("your role doesn't allow that", code: "not_allowed")
   }
+}
+
+// For what belongs to one person, such as a junior's progress or a mentor's places.
+pub fn permit_self_or_lead(state: State, user_id: Str, person_id: Str) {
+  claim if succeeds { user_id == person_id or state.role_of(user_id) == :lead }
+
+  permit(state, user_id, if user_id == person_id { :see_board } else { :oversee })
 }

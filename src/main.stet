@@ -11,12 +11,14 @@ import server/members
 import server/saved_state
 import ./accounts
 import ./board
+import ./mentors
 import ./people
 import ./state { admin_role, database }
 
 fn add_routes(edit router: http.Router<Text>) {
   accounts.add_routes(edit router)
   people.add_routes(edit router)
+  mentors.add_routes(edit router)
   board.add_routes(edit router)
   router.health("/healthz", () => true)
 }

@@ -44,6 +44,53 @@ test "only the admin gives out roles" {
   })
 }
 
+test "the team can see who is on it, until they leave" {
+  with_server(() => {
+    admin = log_in_admin()
+    ali = admin.enroll("ali", "junior")
+    expect ali.client.get("/people").int_at("items.size") == 2
+    expect admin.set_role(ali.id, "former").status() == 200
+    expect ali.client.get("/people").status() == 403
+  })
+}
+
+// ## Mentors
+
+fn User.appoint(self, mentor: User, places: Int, ratings: Str = `{"sql":1800}`) -> Reply {
+  @client.put("/mentors/{mentor.id}", "\{\"places\":{places},\"ratings\":{ratings}}")
+}
+
+fn User.set_places(self, mentor: User, places: Int) -> Reply {
+  @client.put("/mentors/{mentor.id}/places", json.object().put("places", places).finish())
+}
+
+test "a lead rates a mentor, who then sets their own places" {
+  with_server(() => {
+    lead = log_in_admin()
+    (maha, omar) = (lead.enroll("maha", "mentor"), lead.enroll("omar", "mentor"))
+    expect maha.appoint(maha, 1).status() == 403 and maha.set_places(maha, 1).status() == 404
+    expect lead.appoint(maha, 1, `{"sql":3001}`).status() == 400
+    expect lead.appoint(maha, 1, `{"SQL":1800}`).status() == 400
+    expect lead.appoint(maha, 1).int_at("ratings.sql") == 1800
+    expect maha.set_places(maha, 3).status() == 200 and omar.set_places(maha, 0).status() == 403
+    expect omar.client.get("/mentors").int_at("items.0.places") == 3
+  })
+}
+
+test "juniors and people who have left aren't mentors" {
+  with_server(() => {
+    admin = log_in_admin()
+    maha = admin.enroll("maha", "mentor")
+    for role in ["junior", "former"] {
+      expect admin.set_role(maha.id, "mentor").status() == 200
+      expect admin.appoint(maha, 1).status() == 200
+      expect admin.set_role(maha.id, role).status() == 200
+      expect admin.client.get("/mentors").int_at("items.size") == 0
+      expect admin.appoint(maha, 1).text_at("error") == "cannot_mentor"
+    }
+  })
+}
+
 // ## Tasks
 
 const next_month = "2027-04-01"
@@ -114,8 +161,9 @@ fn set_up_team(name: Str) -> Customer {
   mentor = admin.enroll("{name}-mentor", "mentor")
   junior = admin.enroll("{name}-junior", "junior")
   (former, stranger) = (admin.enroll("{name}-former", "former"), signed_in("/join", "{name}-new"))
+  _ = lead.appoint(mentor, 1)
   _ = lead.post_task(1100)
-  for_leads = "POST PUT /tasks/*"
+  for_leads = "POST PUT /tasks/* /mentors/:id"
   Customer {
     people: [lead.client, mentor.client, junior.client, former.client, stranger.client],
     refused: [

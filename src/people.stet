@@ -1,12 +1,17 @@
 // The routes for who is on the board, and in what role.
 import error
 import json { Json }
-import server/http { Request, Response, Staff }
+import server/http { Request, Response, SignedIn, Staff }
 import server/members
 import server/verbs { Verbs }
+import ./access
+import ./paging { Page, Wanted }
 import ./state { admin_role, database, Person, Role }
 
-pub fn add_routes(edit router: http.Router<Text>) { router.write("PUT /people/:id", set_role) }
+pub fn add_routes(edit router: http.Router<Text>) {
+  router.read("GET /people", list)
+  router.write("PUT /people/:id", set_role)
+}
 
 // The admin's account comes from the settings. If the role went to whoever joined first, a stranger
 // could take over a new server. They start out as a lead.
@@ -23,12 +28,23 @@ pub fn add_admin() {
 }
 
 data PersonView is Json { id: Text, name: Text, role: Role }
+
+fn list(caller: SignedIn<Text>, request: Request, wanted: Wanted) -> Page<PersonView> {
+  database.read(request, state => {
+    access.permit(state, caller.id, :see_board)
+    paging.reply(state.people.all().page(wanted.from, wanted.limit, (id, person) => {
+      PersonView { id, name: person.name, role: person.role }
+    }))
+  })
+}
+
 data NewRole is Json { role: Role }
 
 fn set_role(admin: Staff<Text>, request: Request, id: Str, new: NewRole) -> Response {
   database.write(request, admin, (state, tx) => {
     name = error.found(tx.members.get(id)).name
     state.people.put(id, Person { name, role: new.role })
+    if not new.role.can_mentor() { state.mentors.remove(id) }
     tx.withhold_stored_responses(id)  // Their old role may have let them see more.
     http.json_of(200, PersonView { id, name, role: new.role })
   })

@@ -3,7 +3,7 @@ import time { Date }
 import server/saved_state { Tx }
 import server/store
 import ./ledger { Ledger }
-import ./ratings { Guess, Rating, Topics }
+import ./ratings { Guess, Levels, Rating, Topics }
 
 // The accounts library's role for the admin, who decides everyone's role on the board.
 pub const admin_role = 1
@@ -11,7 +11,14 @@ pub const admin_role = 1
 // Someone who has left is `former`. Their row stays, since the board's history names them.
 pub type Role = junior | mentor | lead | former
 
+pub fn Role.can_mentor(self) -> Bool { self is :mentor | :lead }
+
 pub data Person { name: Text, role: Role }
+
+pub type Places = Int where 0 <= it <= 100
+
+// `levels` are a lead's word for what the mentor knows. A topic that's left out, they can't mentor.
+pub data Mentor { levels: Levels, places: Places }
 
 pub type Title = Text
   where not it.is_blank() and it.char_count() <= 200, "must be 1 to 200 characters"
@@ -40,7 +47,8 @@ pub TaskIndexes is store.Indexes<Text, Task> {
 }
 
 pub type State {
-  pub people: store.Table<Text, Person> = store.Table(),  // by account id
+  pub people: store.Table<Text, Person> = store.Table(),   // by account id
+  pub mentors: store.Table<Text, Mentor> = store.Table(),  // by account id
   pub tasks: store.Table<Text, Task, store.InMemory, TaskIndexes> = store.Table(),
   pub ledger: Ledger = Ledger.new(),
 }
@@ -61,16 +69,25 @@ pub State is saved_state.Stored {
   // This runs after every change, whichever route made it. If a rule is broken, nothing is saved.
   fn rules(before: State, after: State, edit tx: Tx) {
     // A new table won't compile until it's listed here.
-    State { people, tasks, ledger: _ } = after
+    State { people, mentors, tasks, ledger: _ } = after
 
     by_admin = people.all_changes(before.people, (_, _, _) => tx.role >= admin_role)
     tx.guard_rule("only the admin gives out roles", by_admin)
 
     is_lead = before.role_of(tx.user_id) == :lead
+    rated_by_leads = mentors.all_new_values(before.mentors, mentor => mentor.levels, _ => is_lead)
+    tx.guard_rule("only a lead rates a mentor", rated_by_leads)
+
     tasks_by_leads = tasks.all_changes(before.tasks, (_, _, _) => is_lead)
     tx.guard_rule("only a lead posts or changes a task", tasks_by_leads)
 
-    // Each request for work looks through the open tasks, while other writers wait.
+    // Each request for work looks through the mentors and the open tasks, while other writers wait.
+    tx.guard_rule(
+      "the mentors fit",
+      mentors.size() <= 200 or mentors.size() <= before.mentors.size(),
+      message: "There are 200 mentors already.",
+    )
+
     open_count = tasks.count_by(it => it.status, "open")
     within_limit = open_count <= 10_000 or tasks.size() <= before.tasks.size()
     tx.guard_rule(

@@ -51,3 +51,26 @@ test "the board has room for 10,000 open tasks" {
   board.tasks.put("last", task(1000))
   expect broken_rule(board, "lubna", state => state.tasks.put("extra", task(1000))) != ""
 }
+
+fn mentor(rating: Rating, places: Places) -> Mentor {
+  Mentor { levels: Map.of_pairs([("sql", rating)]), places }
+}
+
+test "only a lead rates a mentor" {
+  var board = team()
+  board.mentors.put("maha", mentor(1500, 1))
+  expect broken_rule(board, "lubna", state => state.mentors.put("maha", mentor(1800, 1))) == ""
+  expect broken_rule(board, "maha", state => state.mentors.put("maha", mentor(1500, 2))) == ""
+  expect broken_rule(board, "maha", state => state.mentors.put("maha", mentor(1800, 1)))
+    == "only a lead rates a mentor"
+}
+
+test "there's room for 200 mentors" {
+  count = each(200, 201)
+  rule = broken_rule(
+    team(),
+    "lubna",
+    state => for i in 0..count { state.mentors.put("{i}", mentor(1500, 1)) },
+  )
+  expect rule.is_empty() == (count == 200)
+}

@@ -1,0 +1,62 @@
+// The routes for who can mentor in what, and for how many juniors at once.
+import error
+import json { Json }
+import server/http { Request, Response, SignedIn }
+import server/verbs { Verbs }
+import ./access
+import ./paging { Page, Wanted }
+import ./ratings { Levels }
+import ./state { database, Mentor, Places }
+
+pub fn add_routes(edit router: http.Router<Text>) {
+  router.read("GET /mentors", list)
+  router.write("PUT /mentors/:id", appoint)
+  router.write("PUT /mentors/:id/places", set_places)
+}
+
+data MentorView is Json { id: Text, ratings: Levels, places: Int }
+
+fn view_of(id: Str, mentor: Mentor) -> MentorView {
+  MentorView { id, ratings: mentor.levels, places: mentor.places }
+}
+
+fn list(caller: SignedIn<Text>, request: Request, wanted: Wanted) -> Page<MentorView> {
+  database.read(request, state => {
+    access.permit(state, caller.id, :see_board)
+    paging.reply(
+      state.mentors.all().page(wanted.from, wanted.limit, (id, mentor) => view_of(id, mentor))
+    )
+  })
+}
+
+data Appointment is Json { ratings: Levels, places: Places }
+
+fn appoint(
+  caller: SignedIn<Text>,
+  request: Request,
+  id: Str,
+  appointment: Appointment,
+) -> Response {
+  database.write(request, caller, (state, tx) => {
+    access.permit(state, tx.user_id, :rate_mentors)
+    if not error.found(state.role_of(id)).can_mentor() {
+      fail error.conflict("their role has to be mentor or lead", code: "cannot_mentor")
+    }
+
+    mentor = Mentor { levels: appointment.ratings, places: appointment.places }
+    state.mentors.put(id, mentor)
+    http.json_of(200, view_of(id, mentor))
+  })
+}
+
+data NewPlaces is Json { places: Places }
+
+// Fewer places only stops new juniors from coming. Those that the mentor has, they keep.
+fn set_places(caller: SignedIn<Text>, request: Request, id: Str, new: NewPlaces) -> Response {
+  database.write(request, caller, (state, tx) => {
+    access.permit_self_or_lead(state, tx.user_id, id)
+    mentor = Mentor { ..error.found(state.mentors.get(id)), places: new.places }
+    state.mentors.put(id, mentor)
+    http.json_of(200, view_of(id, mentor))
+  })
+}
