@@ -1,0 +1,124 @@
+// Which task a junior gets next, and with which mentor.
+import time { Date }
+import ./deadlines
+import ./ratings { Levels, Rating, Topics }
+
+// How far above a junior's level a stretch may be. That leaves them a 30% chance on their own.
+const max_stretch = 150
+
+// An open task that the junior may be considered for.
+pub data Candidate { id: Text, topics: Topics, difficulty: Rating, due: Date }
+
+// A mentor, with the places that they have left.
+pub data Helper { id: Text, levels: Levels, free_places: Int }
+
+// Urgent work comes first, so that nobody's growth puts a client's deadline at risk.
+pub table Kind | priority: Int {
+  urgent       | 1
+  stretch      | 2
+  routine      | 3
+}
+
+// Why a task that's above a junior's level isn't a stretch for them now.
+pub type Obstacle = no_mentor | no_time | too_hard
+
+type Fit = suits(Kind) | blocked(Obstacle)
+
+pub data Choice { task: Candidate, kind: Kind, mentor: Text? }
+
+fn Helper.can_take(self, task: Candidate) -> Bool {
+  claim result == could_mentor(self, task)
+
+  @free_places > 0
+    and task.topics.all(topic => @levels.get(topic) is some(rating) and rating >= task.difficulty)
+}
+
+fn fit_of(task: Candidate, levels: Levels, helpers: [Helper], today: Date) -> Fit {
+  claim (result is :suits(:urgent)) == (is_within(task, levels, 0) and not has_time(task, today))
+  claim (result is :suits(:routine)) == (is_within(task, levels, 0) and has_time(task, today))
+  claim (result is :suits(:stretch)) == could_stretch(task, levels, helpers, today)
+
+  gap = task.difficulty - ratings.level_for(levels, task.topics)
+  is_close = deadlines.is_close(task.due, today)
+  if gap <= 0 {
+    return :suits(if is_close { :urgent } else { :routine })
+  }
+
+  if gap > max_stretch { return :blocked(:too_hard) }
+  if is_close { return :blocked(:no_time) }
+  if helpers.any(helper => helper.can_take(task)) { :suits(:stretch) } else { :blocked(:no_mentor) }
+}
+
+// Within a kind, the earliest deadline wins, then the hardest task, and then the first in `tasks`.
+// A stretch goes to the qualified mentor with the most free places.
+pub fn choose(tasks: [Candidate], levels: Levels, helpers: [Helper], today: Date) -> Choice? {
+  claim if result is some(choice) { tasks.has(choice.task) }
+
+  // Nobody is sent out of their depth alone, or with little time.
+  claim if result is some(choice) and not is_within(choice.task, levels, 0) {
+    is_within(choice.task, levels, 150) and has_time(choice.task, today) and any helper in helpers {
+      choice.mentor == helper.id and could_mentor(helper, choice.task)
+    }
+  }
+
+  // Only a stretch takes up a mentor's place.
+  claim if result is some(choice) {
+    (choice.kind is :stretch) == not is_within(choice.task, levels, 0)
+      and (choice.kind is :stretch) == (choice.mentor is not none)
+  }
+
+  // Nobody is left idle, or held back, while there's something that they could have.
+  claim (result is not none) == any task in tasks {
+    is_within(task, levels, 0) or could_stretch(task, levels, helpers, today)
+  }
+
+  claim (result?.kind == :urgent)
+    == any task in tasks { is_within(task, levels, 0) and not has_time(task, today) }
+  claim if any task in tasks { could_stretch(task, levels, helpers, today) } {
+    result?.kind == :stretch or result?.kind == :urgent
+  }
+
+  suitable = tasks.filter_map(task => {
+    if fit_of(task, levels, helpers, today) is :suits(kind) { some((kind, task)) } else { none }
+  })
+
+  (kind, task) = try suitable.min_by(((kind, task)) => (kind.priority, task.due, -task.difficulty))
+  if kind is not :stretch { return Choice { task, kind, mentor: none } }
+  qualified = helpers.filter(helper => helper.can_take(task))
+  mentor = qualified.max_by(helper => helper.free_places) else panic("a stretch has a mentor")
+  Choice { task, kind, mentor: mentor.id }
+}
+
+// Returns what stands between the junior and their nearest stretch, or none if no task is blocked.
+pub fn nearest_obstacle(
+  tasks: [Candidate],
+  levels: Levels,
+  helpers: [Helper],
+  today: Date,
+) -> Obstacle? {
+  fits = tasks.map(task => fit_of(task, levels, helpers, today))
+  Obstacle.all.first_where(obstacle => fits.has(:blocked(obstacle)))
+}
+
+// ## The claims' terms
+
+// The task is at most `margin` above the junior's rating, in each of its topics.
+spec fn is_within(task: Candidate, levels: Levels, margin: Int) -> Bool {
+  every topic in task.topics { task.difficulty <= (levels.get(topic) else 1000) + margin }
+}
+
+spec fn has_time(task: Candidate, today: Date) -> Bool {
+  task.due.day_number() > today.day_number() + 3
+}
+
+spec fn could_mentor(helper: Helper, task: Candidate) -> Bool {
+  helper.free_places >= 1
+    and every topic in task.topics { (helper.levels.get(topic) else -1) >= task.difficulty }
+}
+
+spec fn could_stretch(task: Candidate, levels: Levels, helpers: [Helper], today: Date) -> Bool {
+  not is_within(task, levels, 0)
+    and is_within(task, levels, 150)
+    and has_time(task, today)
+    and any helper in helpers { could_mentor(helper, task) }
+}
