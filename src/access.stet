@@ -2,13 +2,14 @@
 import error
 import ./state { Role, State }
 
-pub type Action = see_board | manage_tasks | rate_mentors | oversee
+pub type Action = see_board | ask_for_work | manage_tasks | rate_mentors | oversee
 
 table may(role: Role, action: Action) -> Bool {
-  :former | _          => false
-  _       | :see_board => true
+  :former | _             => false
+  _       | :see_board    => true
+  :junior | :ask_for_work => true
   :lead   | :manage_tasks or :rate_mentors or :oversee => true
-  _       | _          => false
+  _       | _             => false
 }
 
 // Call this inside the read or the change, so that it goes by the role that the user has then.

@@ -31,7 +31,7 @@ pub data TaskView is Json {
   status: TaskStatus,
 }
 
-fn view_of(state: State, id: Str, task: Task, now: Moment) -> TaskView {
+pub fn view_of(state: State, id: Str, task: Task, now: Moment) -> TaskView {
   TaskView {
     id,
     title: task.title,

@@ -12,6 +12,7 @@ import server/saved_state
 import ./accounts
 import ./board
 import ./mentors
+import ./offers
 import ./people
 import ./state { admin_role, database }
 
@@ -20,6 +21,7 @@ fn add_routes(edit router: http.Router<Text>) {
   people.add_routes(edit router)
   mentors.add_routes(edit router)
   board.add_routes(edit router)
+  offers.add_routes(edit router)
   router.health("/healthz", () => true)
 }
 

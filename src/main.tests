@@ -1,9 +1,10 @@
 // These tests run the real server on a simulated network, disk and clock. Each begins on Monday
 // 2027-03-01, just after 14:00 in Lahore.
 import json
+import tasks
 import server/access_test { Customer }
 import server/request_search
-import server/scenarios { Reply, TestClient, anonymous, as_user }
+import server/scenarios { Reply, TestClient, anonymous, as_user, wait }
 
 with scenarios
 
@@ -152,6 +153,79 @@ test "a guess belongs to the lead who last changed it" {
   })
 }
 
+// ## Offers
+
+data Team { lead: User, maha: User, ali: User, bilal: User }
+
+// Maha can mentor one junior in sql.
+fn team() -> Team {
+  lead = log_in_admin()
+  maha = lead.enroll("maha", "mentor")
+  expect lead.appoint(maha, 1).status() == 200
+  Team { lead, maha, ali: lead.enroll("ali", "junior"), bilal: lead.enroll("bilal", "junior") }
+}
+
+fn User.ask(self) -> Reply { @client.post("/offers", "") }
+
+test "one junior gets the mentor's place, and the next is told why they didn't" {
+  with_server(() => {
+    Team { lead, maha, ali, bilal } = team()
+    (hard, _, easy) =
+      (lead.post_task(1100), lead.post_task(1100), lead.post_task(900, topics: ["sql", "go"]))
+    stretch = ali.ask()
+    expect stretch.status() == 201
+      and stretch.text_at("task.id") == hard
+      and stretch.text_at("mentor") == maha.id
+    expect stretch.text_at("reason")
+      == "This is a stretch. It's rated 1100 and you're rated 1000 in sql, so your predicted chance is 36%. There are 31 days left, and maha has a place to mentor you."
+    expect lead.client.get("/mentors").int_at("items.0.places_taken") == 1
+
+    routine = bilal.ask()
+    expect routine.text_at("task.id") == easy and routine.json_at("mentor") == "null"
+    expect routine.text_at("reason")
+      == "This is within your level. It's rated 900 and you're rated 1000 in sql, your weakest of its topics, so your predicted chance is 64%. No qualified mentor has a free place for the tasks just above your level."
+  })
+}
+
+test "asking again shows the same offer, and its task can't be changed meanwhile" {
+  with_server(() => {
+    Team { lead, ali, .. } = team()
+    (task, _) = (lead.post_task(1000, thursday), lead.post_task(1000))
+    (first, second) = (ali.ask(), ali.ask())
+    expect first.text_at("reason").starts_with("This is due on 2027-03-04 and is within your level")
+    expect second.status() == 200 and second.text_at("id") == first.text_at("id")
+    expect lead.client.put("/tasks/{task}", task_body(2000, thursday)).status() == 409
+    expect lead.client.post("/tasks/{task}/cancel", "").status() == 409
+  })
+}
+
+test "a task stops being a stretch when the day turns in Lahore" {
+  with_server(() => {
+    Team { lead, maha, ali, bilal } = team()
+    expect lead.set_places(maha, 2).status() == 200
+    for _ in 0..2 { _ = lead.post_task(1100, "2027-03-05") }
+    wait(9h + 50m)
+    expect ali.ask().text_at("kind") == "stretch"
+    wait(10m)
+    refusal = bilal.ask()
+    expect refusal.status() == 409 and refusal.text_at("error") == "nothing_suits"
+    expect refusal.text_at("message")
+      == "No open task suits you right now. The tasks just above your level are too close to their deadlines."
+  })
+}
+
+test "juniors who ask at once don't share a task or a mentor's last place" {
+  with_server(() => {
+    Team { lead, ali, bilal, .. } = team()
+    juniors = [ali, bilal, lead.enroll("zara", "junior")]
+    for guess in [1100, 1100, 900] { _ = lead.post_task(guess) }
+    replies = simulate(only: [], () => tasks.map_index(3, i => juniors[i].ask()))
+    answers =
+      replies.map(reply => reply.text_at(if reply.status() == 201 { "kind" } else { "error" }))
+    expect answers.sorted() == ["nothing_suits", "routine", "stretch"]
+  })
+}
+
 // ## Every route
 // These find each route by themselves.
 
@@ -163,11 +237,14 @@ fn set_up_team(name: Str) -> Customer {
   (former, stranger) = (admin.enroll("{name}-former", "former"), signed_in("/join", "{name}-new"))
   _ = lead.appoint(mentor, 1)
   _ = lead.post_task(1100)
+  _ = junior.ask()
   for_leads = "POST PUT /tasks/* /mentors/:id"
   Customer {
     people: [lead.client, mentor.client, junior.client, former.client, stranger.client],
     refused: [
       (mentor.client, for_leads),
+      (mentor.client, "POST /offers"),
+      (lead.client, "POST /offers"),
       (junior.client, for_leads),
       (former.client, "/* except /join /login /logout /healthz"),
       (stranger.client, "/* except /join /login /logout /healthz"),

@@ -6,7 +6,7 @@ import server/verbs { Verbs }
 import ./access
 import ./paging { Page, Wanted }
 import ./ratings { Levels }
-import ./state { database, Mentor, Places }
+import ./state { database, Mentor, Places, State }
 
 pub fn add_routes(edit router: http.Router<Text>) {
   router.read("GET /mentors", list)
@@ -14,17 +14,23 @@ pub fn add_routes(edit router: http.Router<Text>) {
   router.write("PUT /mentors/:id/places", set_places)
 }
 
-data MentorView is Json { id: Text, ratings: Levels, places: Int }
+data MentorView is Json { id: Text, ratings: Levels, places: Int, places_taken: Int }
 
-fn view_of(id: Str, mentor: Mentor) -> MentorView {
-  MentorView { id, ratings: mentor.levels, places: mentor.places }
+fn view_of(state: State, id: Str, mentor: Mentor) -> MentorView {
+  MentorView {
+    id,
+    ratings: mentor.levels,
+    places: mentor.places,
+    places_taken: state.places_taken(id),
+  }
 }
 
 fn list(caller: SignedIn<Text>, request: Request, wanted: Wanted) -> Page<MentorView> {
   database.read(request, state => {
     access.permit(state, caller.id, :see_board)
     paging.reply(
-      state.mentors.all().page(wanted.from, wanted.limit, (id, mentor) => view_of(id, mentor))
+      state.mentors.all()
+        .page(wanted.from, wanted.limit, (id, mentor) => view_of(state, id, mentor))
     )
   })
 }
@@ -45,7 +51,7 @@ fn appoint(
 
     mentor = Mentor { levels: appointment.ratings, places: appointment.places }
     state.mentors.put(id, mentor)
-    http.json_of(200, view_of(id, mentor))
+    http.json_of(200, view_of(state, id, mentor))
   })
 }
 
@@ -57,6 +63,6 @@ fn set_places(caller: SignedIn<Text>, request: Request, id: Str, new: NewPlaces)
     access.permit_self_or_lead(state, tx.user_id, id)
     mentor = Mentor { ..error.found(state.mentors.get(id)), places: new.places }
     state.mentors.put(id, mentor)
-    http.json_of(200, view_of(id, mentor))
+    http.json_of(200, view_of(state, id, mentor))
   })
 }

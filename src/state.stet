@@ -3,6 +3,7 @@ import time { Date }
 import server/saved_state { Tx }
 import server/store
 import ./ledger { Ledger }
+import ./matching { Kind }
 import ./ratings { Guess, Levels, Rating, Topics }
 
 // The accounts library's role for the admin, who decides everyone's role on the board.
@@ -46,10 +47,45 @@ pub TaskIndexes is store.Indexes<Text, Task> {
   }
 }
 
+pub type OfferStatus = active | declined | withdrawn | succeeded | failed
+
+// `level` and `difficulty` are the junior's and the task's when the offer was made.
+pub data Offer {
+  task: Text,
+  junior: Text,
+  mentor: Text?,
+  kind: Kind,
+  level: Rating,
+  difficulty: Rating,
+  reason: Text,
+  made_at: Moment,
+  status: OfferStatus,
+}
+
+pub data OfferIndexes {
+  active_task: store.Index<Text>,
+  active_junior: store.Index<Text>,
+  active_mentor: store.Index<Text>,
+  given_up: store.Index<(Text, Text)>,  // by junior and task
+}
+
+pub OfferIndexes is store.Indexes<Text, Offer> {
+  fn add_keys(edit self, _id: Text, offer: Offer) {
+    if offer.status is :declined | :failed { @given_up.add((offer.junior, offer.task)) }
+    if offer.status is :active {
+      // The store refuses a change that gives a task two juniors, or a junior two tasks.
+      @active_task.add_unique(offer.task)
+      @active_junior.add_unique(offer.junior)
+      if offer.mentor is some(mentor) { @active_mentor.add(mentor) }
+    }
+  }
+}
+
 pub type State {
   pub people: store.Table<Text, Person> = store.Table(),   // by account id
   pub mentors: store.Table<Text, Mentor> = store.Table(),  // by account id
   pub tasks: store.Table<Text, Task, store.InMemory, TaskIndexes> = store.Table(),
+  pub offers: store.Table<Text, Offer, store.InMemory, OfferIndexes> = store.Table(),
   pub ledger: Ledger = Ledger.new(),
 }
 
@@ -63,13 +99,25 @@ pub fn State.difficulty_of(self, task: Task) -> Rating {
   ratings.difficulty_of(task.guess, @ledger.bias_of(task.lead))
 }
 
+pub fn State.places_taken(self, mentor: Str) -> Int {
+  @offers.count_by(it => it.active_mentor, mentor)
+}
+
+pub fn State.task_of(self, offer: Offer) -> Task {
+  @tasks.get(offer.task) else panic("tasks are never removed")
+}
+
+pub fn State.set_task_status(edit self, id: Str, status: TaskStatus) {
+  if not @tasks.update(id, task => { task.status = status }) { panic("tasks are never removed") }
+}
+
 pub State is saved_state.Stored {
   keeps_members = true
 
   // This runs after every change, whichever route made it. If a rule is broken, nothing is saved.
   fn rules(before: State, after: State, edit tx: Tx) {
     // A new table won't compile until it's listed here.
-    State { people, mentors, tasks, ledger: _ } = after
+    State { people, mentors, tasks, offers: _, ledger: _ } = after
 
     by_admin = people.all_changes(before.people, (_, _, _) => tx.role >= admin_role)
     tx.guard_rule("only the admin gives out roles", by_admin)
@@ -78,7 +126,10 @@ pub State is saved_state.Stored {
     rated_by_leads = mentors.all_new_values(before.mentors, mentor => mentor.levels, _ => is_lead)
     tx.guard_rule("only a lead rates a mentor", rated_by_leads)
 
-    tasks_by_leads = tasks.all_changes(before.tasks, (_, _, _) => is_lead)
+    tasks_by_leads = tasks.all_changes(before.tasks, (_, old_task, new_task) => {
+      is_lead or is_taken_or_given_back(old_task, new_task)
+    })
+
     tx.guard_rule("only a lead posts or changes a task", tasks_by_leads)
 
     // Each request for work looks through the mentors and the open tasks, while other writers wait.
@@ -96,4 +147,13 @@ pub State is saved_state.Stored {
       message: "There are 10,000 open tasks already.",
     )
   }
+}
+
+// A junior's request can move a task between open and assigned, but changes nothing else of it.
+fn is_taken_or_given_back(old_task: Task?, new_task: Task?) -> Bool {
+  old_task is some(was)
+    and new_task is some(task)
+    and was.status is :open | :assigned
+    and task.status is :open | :assigned
+    and task == Task { ..was, status: task.status }
 }

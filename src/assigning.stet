@@ -1,0 +1,66 @@
+// Giving a task to a junior. An offer holds its task, and its mentor's place, from the start.
+import error
+import ./deadlines
+import ./matching { Candidate, Choice, Helper }
+import ./ratings
+import ./reasons
+import ./state { Offer, State }
+
+// The open tasks, oldest first, apart from those that this junior has declined or failed.
+fn candidates_for(state: State, junior: Str) -> List<Candidate> {
+  state.tasks.all_with_key(it => it.status, "open").to_list().filter_map(((id, task)) => {
+    if state.offers.count_by(it => it.given_up, (junior, id)) > 0 { return none }
+    some(Candidate {
+      id,
+      topics: task.topics,
+      difficulty: state.difficulty_of(task),
+      due: task.due,
+    })
+  })
+}
+
+fn helpers_in(state: State) -> List<Helper> {
+  state.mentors.all().to_list().map(((id, mentor)) => {
+    Helper { id, levels: mentor.levels, free_places: mentor.places - state.places_taken(id) }
+  })
+}
+
+// Fails with 409 and the reason, if nothing suits the junior.
+pub fn offer_next(edit state: State, junior: Str, offer_id: Str, now: Moment) -> Offer {
+  (levels, today) = (state.ledger.levels_of(junior), deadlines.today(now))
+  (tasks, helpers) = (candidates_for(state, junior), helpers_in(state))
+  choice = matching.choose(tasks, levels, helpers, today) else {
+    obstacle = matching.nearest_obstacle(tasks, levels, helpers, today)
+    fail error.conflict(
+      "No open task suits you right now. {reasons.no_stretch(obstacle)}",
+      code: "nothing_suits",
+    )
+  }
+
+  reason = match choice.kind {
+    :urgent => reasons.for_urgent(choice, levels)
+    :stretch => {
+      mentor = choice.mentor else panic("a stretch has a mentor")
+      name = state.people.get(mentor)?.name else panic("a mentor is on the team")
+      reasons.for_stretch(choice, levels, name, today)
+    }
+    :routine =>
+      reasons.for_routine(choice, levels, matching.nearest_obstacle(tasks, levels, helpers, today))
+  }
+
+  offer = Offer {
+    task: choice.task.id,
+    junior,
+    mentor: choice.mentor,
+    kind: choice.kind,
+    level: ratings.level_for(levels, choice.task.topics),
+    difficulty: choice.task.difficulty,
+    reason,
+    made_at: now,
+    status: :active,
+  }
+
+  state.offers.insert(offer_id, offer)
+  state.set_task_status(offer.task, :assigned)
+  offer
+}

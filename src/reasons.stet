@@ -1,0 +1,35 @@
+// The words that tell a junior why they got an offer, or why there was none.
+import time { Date }
+import ./matching { Choice, Obstacle }
+import ./ratings { Levels }
+
+pub table no_stretch(obstacle: Obstacle?) -> Literal {
+  some(:no_mentor) => "No qualified mentor has a free place for the tasks just above your level."
+  some(:no_time)   => "The tasks just above your level are too close to their deadlines."
+  some(:too_hard)  => "The harder tasks are too far above your level."
+  none             => "There's no open task above your level for you."
+}
+
+// Compares the task with the junior's weakest of its topics.
+fn comparison(choice: Choice, levels: Levels) -> Text {
+  task = choice.task
+  topic =
+    task.topics.min_by(each => ratings.rating_in(levels, each)) else panic("a task has a topic")
+  level = ratings.rating_in(levels, topic)
+  weakest = if task.topics.size > 1 { ", your weakest of its topics" } else { "" }
+  chance = ratings.chance_of_success(level, task.difficulty)
+  "It's rated {task.difficulty} and you're rated {level} in {topic}{weakest}, so your predicted chance is {chance}%."
+}
+
+pub fn for_urgent(choice: Choice, levels: Levels) -> Text {
+  "This is due on {choice.task.due} and is within your level, so it comes before any stretch. {comparison(choice, levels)}"
+}
+
+pub fn for_stretch(choice: Choice, levels: Levels, mentor_name: Str, today: Date) -> Text {
+  days_left = time.days_between(today, choice.task.due)
+  "This is a stretch. {comparison(choice, levels)} There are {days_left} days left, and {mentor_name} has a place to mentor you."
+}
+
+pub fn for_routine(choice: Choice, levels: Levels, obstacle: Obstacle?) -> Text {
+  "This is within your level. {comparison(choice, levels)} {no_stretch(obstacle)}"
+}
