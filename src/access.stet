@@ -1,6 +1,6 @@
 // Who may do what. Handlers don't test the caller's role or identity themselves.
 import error
-import ./state { Role, State }
+import ./state { Offer, Role, State }
 
 pub type Action = see_board | ask_for_work | manage_tasks | rate_mentors | oversee
 
@@ -26,4 +26,14 @@ pub fn permit_self_or_lead(state: State, user_id: Str, person_id: Str) {
   claim if succeeds { user_id == person_id or state.role_of(user_id) == :lead }
 
   permit(state, user_id, if user_id == person_id { :see_board } else { :oversee })
+}
+
+// Someone else's offer gets 404, as if it didn't exist.
+pub fn own_offer(state: State, user_id: Str, id: Str) -> Offer {
+  claim if succeeds { result.junior == user_id }
+
+  permit(state, user_id, :ask_for_work)
+  offer = error.found(state.offers.get(id))
+  if offer.junior != user_id { fail error.not_found() }
+  offer
 }

@@ -1,10 +1,10 @@
-// Giving a task to a junior. An offer holds its task, and its mentor's place, from the start.
+// Making offers and ending them. An active offer holds its task, and its mentor's place.
 import error
 import ./deadlines
 import ./matching { Candidate, Choice, Helper }
 import ./ratings
 import ./reasons
-import ./state { Offer, State }
+import ./state { Offer, OfferStatus, State }
 
 // The open tasks, oldest first, apart from those that this junior has declined or failed.
 fn candidates_for(state: State, junior: Str) -> List<Candidate> {
@@ -62,5 +62,20 @@ pub fn offer_next(edit state: State, junior: Str, offer_id: Str, now: Moment) ->
 
   state.offers.insert(offer_id, offer)
   state.set_task_status(offer.task, :assigned)
+  offer
+}
+
+// Unless the junior succeeded, the client still needs the task, so it goes back on the board.
+pub fn end_offer(edit state: State, id: Str, status: OfferStatus) -> Offer {
+  require status is not :active
+
+  var offer = error.found(state.offers.get(id))
+  if offer.status is not :active {
+    fail error.conflict("that offer has already ended", code: "ended")
+  }
+
+  offer.status = status
+  state.offers.put(id, offer)
+  state.set_task_status(offer.task, if status is :succeeded { :done } else { :open })
   offer
 }

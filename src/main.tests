@@ -226,6 +226,51 @@ test "juniors who ask at once don't share a task or a mentor's last place" {
   })
 }
 
+fn User.end_offer(self, id: Str, verb: Str) -> Reply { @client.post("/offers/{id}/{verb}", "") }
+
+test "declining frees the task and the mentor, and it isn't offered to that junior again" {
+  with_server(() => {
+    Team { lead, ali, bilal, .. } = team()
+    task = lead.post_task(1100)
+    offer = ali.ask().text_at("id")
+    expect bilal.end_offer(offer, "decline").status() == 404
+    wait(59m)
+    expect ali.end_offer(offer, "decline").text_at("task.status") == "open"
+    expect ali.ask().status() == 409 and bilal.ask().text_at("task.id") == task
+
+    // The old offer can't be used to take the task from Bilal.
+    expect ali.end_offer(offer, "decline").text_at("error") == "ended"
+    expect lead.end_offer(offer, "withdraw").text_at("error") == "ended"
+  })
+}
+
+test "after an hour, only a lead can take a task back" {
+  with_server(() => {
+    Team { lead, ali, .. } = team()
+    task = lead.post_task(1100)
+    offer = ali.ask().text_at("id")
+    wait(61m)
+    expect ali.end_offer(offer, "decline").text_at("error") == "too_late"
+    expect lead.end_offer(offer, "withdraw").text_at("status") == "withdrawn"
+    expect ali.ask().text_at("task.id") == task
+  })
+}
+
+test "nobody leaves in the middle of an offer" {
+  with_server(() => {
+    Team { lead, maha, ali, .. } = team()
+    _ = lead.post_task(1100)
+    offer = ali.ask().text_at("id")
+    for user in [maha, ali] {
+      expect lead.set_role(user.id, "former").text_at("error") == "busy"
+    }
+
+    expect lead.set_role(maha.id, "lead").status() == 200  // A lead can go on mentoring.
+    expect lead.end_offer(offer, "withdraw").status() == 200
+    for user in [maha, ali] { expect lead.set_role(user.id, "former").status() == 200 }
+  })
+}
+
 // ## Every route
 // These find each route by themselves.
 
@@ -236,15 +281,18 @@ fn set_up_team(name: Str) -> Customer {
   junior = admin.enroll("{name}-junior", "junior")
   (former, stranger) = (admin.enroll("{name}-former", "former"), signed_in("/join", "{name}-new"))
   _ = lead.appoint(mentor, 1)
-  _ = lead.post_task(1100)
+  for guess in [1100, 1100, 1100, 1000] { _ = lead.post_task(guess) }
+  _ = junior.end_offer(junior.ask().text_at("id"), "decline")
+  _ = lead.end_offer(junior.ask().text_at("id"), "withdraw")
   _ = junior.ask()
-  for_leads = "POST PUT /tasks/* /mentors/:id"
+  for_juniors = "POST /offers /offers/:id/decline"
+  for_leads = "POST PUT /tasks/* /mentors/:id /offers/:id/withdraw"
   Customer {
     people: [lead.client, mentor.client, junior.client, former.client, stranger.client],
     refused: [
       (mentor.client, for_leads),
-      (mentor.client, "POST /offers"),
-      (lead.client, "POST /offers"),
+      (mentor.client, for_juniors),
+      (lead.client, for_juniors),
       (junior.client, for_leads),
       (former.client, "/* except /join /login /logout /healthz"),
       (stranger.client, "/* except /join /login /logout /healthz"),

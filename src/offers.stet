@@ -1,4 +1,5 @@
 // The routes for asking for work, and for what becomes of an offer.
+import error
 import json { Json }
 import server/http { Request, Response, SignedIn }
 import server/verbs { Verbs }
@@ -9,7 +10,11 @@ import ./matching { Kind }
 import ./ratings
 import ./state { database, Offer, OfferStatus, State }
 
-pub fn add_routes(edit router: http.Router<Text>) { router.write("POST /offers", ask) }
+pub fn add_routes(edit router: http.Router<Text>) {
+  router.write("POST /offers", ask)
+  router.write("POST /offers/:id/decline", decline)
+  router.write("POST /offers/:id/withdraw", withdraw)
+}
 
 data OfferView {
   id: Text,
@@ -54,5 +59,32 @@ fn ask(caller: SignedIn<Text>, request: Request) -> Response {
     id = tx.new_id()
     offer = assigning.offer_next(edit state, tx.user_id, id, tx.now)
     http.json_of(201, view_of(state, id, offer, tx.now))
+  })
+}
+
+// With no limit, a junior could sit on a task, and hand it back just before it counted as a
+// failure.
+const time_to_decline = 1h
+
+fn decline(caller: SignedIn<Text>, request: Request, id: Str) -> Response {
+  database.write(request, caller, (state, tx) => {
+    offer = access.own_offer(state, tx.user_id, id)
+    if offer.status is :active and tx.now > offer.made_at + time_to_decline {
+      fail error.conflict(
+        "it's too late to decline, so ask a lead to withdraw it",
+        code: "too_late",
+      )
+    }
+
+    declined = assigning.end_offer(edit state, id, :declined)
+    http.json_of(200, view_of(state, id, declined, tx.now))
+  })
+}
+
+fn withdraw(caller: SignedIn<Text>, request: Request, id: Str) -> Response {
+  database.write(request, caller, (state, tx) => {
+    access.permit(state, tx.user_id, :manage_tasks)
+    withdrawn = assigning.end_offer(edit state, id, :withdrawn)
+    http.json_of(200, view_of(state, id, withdrawn, tx.now))
   })
 }

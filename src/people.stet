@@ -6,7 +6,7 @@ import server/members
 import server/verbs { Verbs }
 import ./access
 import ./paging { Page, Wanted }
-import ./state { admin_role, database, Person, Role }
+import ./state { admin_role, database, Person, Role, State }
 
 pub fn add_routes(edit router: http.Router<Text>) {
   router.read("GET /people", list)
@@ -40,9 +40,18 @@ fn list(caller: SignedIn<Text>, request: Request, wanted: Wanted) -> Page<Person
 
 data NewRole is Json { role: Role }
 
+fn has_work_outside(state: State, id: Str, role: Role) -> Bool {
+  (role is not :junior and state.offers.count_by(it => it.active_junior, id) > 0)
+    or (not role.can_mentor() and state.places_taken(id) > 0)
+}
+
 fn set_role(admin: Staff<Text>, request: Request, id: Str, new: NewRole) -> Response {
   database.write(request, admin, (state, tx) => {
     name = error.found(tx.members.get(id)).name
+    if has_work_outside(state, id, new.role) {
+      fail error.conflict("end the offers that they work on or mentor first", code: "busy")
+    }
+
     state.people.put(id, Person { name, role: new.role })
     if not new.role.can_mentor() { state.mentors.remove(id) }
     tx.withhold_stored_responses(id)  // Their old role may have let them see more.
