@@ -1,10 +1,11 @@
 // Making offers and ending them. An active offer holds its task, and its mentor's place.
 import error
 import ./deadlines
+import ./ledger { Outcome }
 import ./matching { Candidate, Choice, Helper }
-import ./ratings
+import ./ratings { Verdict }
 import ./reasons
-import ./state { Offer, OfferStatus, State }
+import ./state { Offer, OfferStatus, RatingChange, State, Task }
 
 // The open tasks, oldest first, apart from those that this junior has declined or failed.
 fn candidates_for(state: State, junior: Str) -> List<Candidate> {
@@ -77,5 +78,23 @@ pub fn end_offer(edit state: State, id: Str, status: OfferStatus) -> Offer {
   offer.status = status
   state.offers.put(id, offer)
   state.set_task_status(offer.task, if status is :succeeded { :done } else { :open })
+  offer
+}
+
+pub fn record_outcome(edit state: State, id: Str, verdict: Verdict) -> Offer {
+  var offer = end_offer(edit state, id, if verdict is :succeeded { :succeeded } else { :failed })
+  Task { lead, topics, guess, .. } = state.task_of(offer)
+  before = state.ledger.levels_of(offer.junior)
+  state.ledger.record(Outcome { offer: id, junior: offer.junior, lead, topics, guess, verdict })
+  after = state.ledger.levels_of(offer.junior)
+  offer.changes = topics.map(topic => {
+    RatingChange {
+      topic,
+      before: ratings.rating_in(before, topic),
+      after: ratings.rating_in(after, topic),
+    }
+  })
+
+  state.offers.put(id, offer)
   offer
 }

@@ -6,7 +6,14 @@ import server/store
 import ./ratings { Bias, Guess, Levels, Rating, Topic, Topics, Verdict }
 
 // All that a replay needs to know about one try at a task. `lead` is the one who made the guess.
-pub data Outcome { junior: Text, lead: Text, topics: Topics, guess: Guess, verdict: Verdict }
+pub data Outcome {
+  offer: Text,
+  junior: Text,
+  lead: Text,
+  topics: Topics,
+  guess: Guess,
+  verdict: Verdict,
+}
 
 // The junior's ratings and the lead's bias after an outcome, given what they were before it.
 fn Outcome.settle(self, levels: Levels, bias: Bias) -> (Levels, Bias) {

@@ -1,5 +1,5 @@
 fn outcome(junior: Str, lead: Str, verdict: Verdict) -> Outcome {
-  Outcome { junior, lead, topics: ["sql"], guess: 1100, verdict }
+  Outcome { offer: "", junior, lead, topics: ["sql"], guess: 1100, verdict }
 }
 
 test "an outcome moves its junior's ratings and its lead's bias, and nobody else's" {

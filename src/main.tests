@@ -4,7 +4,7 @@ import json
 import tasks
 import server/access_test { Customer }
 import server/request_search
-import server/scenarios { Reply, TestClient, anonymous, as_user, wait }
+import server/scenarios { Reply, TestClient, anonymous, as_user, kill, start, wait }
 
 with scenarios
 
@@ -271,6 +271,69 @@ test "nobody leaves in the middle of an offer" {
   })
 }
 
+// ## Outcomes
+
+fn User.judge(self, offer: Str, verdict: Str) -> Reply {
+  @client.post("/offers/{offer}/outcome", json.object().put("verdict", verdict).finish())
+}
+
+test "a success raises the junior, which brings a harder task in reach" {
+  with_server(() => {
+    Team { lead, ali, .. } = team()
+    (_, harder) = (lead.post_task(1100), lead.post_task(1180))
+    done = lead.judge(ali.ask().text_at("id"), "succeeded")
+    expect done.json_at("rating_changes") == `[{"topic":"sql","before":1000,"after":1026}]`
+    expect done.text_at("task.status") == "done"
+
+    kill()
+    start([])
+    next = ali.ask()
+    expect next.text_at("task.id") == harder
+      and next.int_at("level") == 1026
+      and next.int_at("difficulty") == 1170
+  })
+}
+
+test "a failure puts the task back for someone else, and moves the bias of the lead who guessed" {
+  with_server(() => {
+    Team { lead, ali, bilal, .. } = team()
+    lubna = lead.enroll("lubna", "lead")
+    (task, others) = (lubna.post_task(1100), lead.post_task(2000))
+    offer = ali.ask().text_at("id")
+    expect lead.judge(offer, "failed").int_at("rating_changes.0.after") == 986
+    expect ali.ask().status() == 409
+    retry = bilal.ask()
+    expect retry.text_at("task.id") == task and retry.int_at("difficulty") == 1106
+    expect lead.client.get("/tasks/{others}").int_at("difficulty") == 2000
+    expect lead.judge(offer, "failed").text_at("error") == "ended"
+  })
+}
+
+test "near a deadline, it's the corrected guess that a junior has to match" {
+  with_server(() => {
+    Team { lead, ali, bilal, .. } = team()
+    _ = lead.post_task(1000, thursday)
+    expect lead.judge(ali.ask().text_at("id"), "failed").int_at("task.difficulty") == 1008
+    expect bilal.ask().text_at("error") == "nothing_suits"
+  })
+}
+
+test "when two leads judge an offer as its junior declines it, only one counts" {
+  with_server(() => {
+    Team { lead, ali, .. } = team()
+    lubna = lead.enroll("lubna", "lead")
+    _ = lead.post_task(1100)
+    offer = ali.ask().text_at("id")
+    replies = simulate(only: [], () => tasks.map_index(3, i => match i {
+      0 => lead.judge(offer, "succeeded")
+      1 => lubna.judge(offer, "failed")
+      else => ali.end_offer(offer, "decline")
+    }))
+
+    expect replies.map(reply => reply.status()).sorted() == [200, 409, 409]
+  })
+}
+
 // ## Every route
 // These find each route by themselves.
 
@@ -284,9 +347,10 @@ fn set_up_team(name: Str) -> Customer {
   for guess in [1100, 1100, 1100, 1000] { _ = lead.post_task(guess) }
   _ = junior.end_offer(junior.ask().text_at("id"), "decline")
   _ = lead.end_offer(junior.ask().text_at("id"), "withdraw")
+  _ = lead.judge(junior.ask().text_at("id"), "failed")
   _ = junior.ask()
   for_juniors = "POST /offers /offers/:id/decline"
-  for_leads = "POST PUT /tasks/* /mentors/:id /offers/:id/withdraw"
+  for_leads = "POST PUT /tasks/* /mentors/:id /offers/:id/withdraw /offers/:id/outcome"
   Customer {
     people: [lead.client, mentor.client, junior.client, former.client, stranger.client],
     refused: [

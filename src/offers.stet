@@ -7,13 +7,14 @@ import ./access
 import ./assigning
 import ./board { TaskView }
 import ./matching { Kind }
-import ./ratings
-import ./state { database, Offer, OfferStatus, State }
+import ./ratings { Verdict }
+import ./state { database, Offer, OfferStatus, RatingChange, State }
 
 pub fn add_routes(edit router: http.Router<Text>) {
   router.write("POST /offers", ask)
   router.write("POST /offers/:id/decline", decline)
   router.write("POST /offers/:id/withdraw", withdraw)
+  router.write("POST /offers/:id/outcome", record_outcome)
 }
 
 data OfferView {
@@ -27,6 +28,7 @@ data OfferView {
   difficulty: Int,
   chance_percent: Int,
   made_at: Moment,
+  rating_changes: List<RatingChange>,
   task: TaskView,
 }
 
@@ -44,6 +46,7 @@ fn view_of(state: State, id: Str, offer: Offer, now: Moment) -> OfferView {
     difficulty: offer.difficulty,
     chance_percent: ratings.chance_of_success(offer.level, offer.difficulty),
     made_at: offer.made_at,
+    rating_changes: offer.changes,
     task: board.view_of(state, offer.task, state.task_of(offer), now),
   }
 }
@@ -86,5 +89,21 @@ fn withdraw(caller: SignedIn<Text>, request: Request, id: Str) -> Response {
     access.permit(state, tx.user_id, :manage_tasks)
     withdrawn = assigning.end_offer(edit state, id, :withdrawn)
     http.json_of(200, view_of(state, id, withdrawn, tx.now))
+  })
+}
+
+data Judgment is Json { verdict: Verdict }
+
+// This names the offer and not the task, so a repeat can't land on whoever took the task next.
+fn record_outcome(
+  caller: SignedIn<Text>,
+  request: Request,
+  id: Str,
+  judgment: Judgment,
+) -> Response {
+  database.write(request, caller, (state, tx) => {
+    access.permit(state, tx.user_id, :manage_tasks)
+    ended = assigning.record_outcome(edit state, id, judgment.verdict)
+    http.json_of(200, view_of(state, id, ended, tx.now))
   })
 }

@@ -1,4 +1,5 @@
 // The stored data, and the rules that every change to it has to follow.
+import json { Json }
 import time { Date }
 import server/saved_state { Tx }
 import server/store
@@ -49,6 +50,8 @@ pub TaskIndexes is store.Indexes<Text, Task> {
 
 pub type OfferStatus = active | declined | withdrawn | succeeded | failed
 
+pub data RatingChange is Json { topic: Text, before: Rating, after: Rating }
+
 // `level` and `difficulty` are the junior's and the task's when the offer was made.
 pub data Offer {
   task: Text,
@@ -60,6 +63,7 @@ pub data Offer {
   reason: Text,
   made_at: Moment,
   status: OfferStatus,
+  changes: List<RatingChange> = [],  // what its outcome did to the junior's ratings
 }
 
 pub data OfferIndexes {
