@@ -37,3 +37,11 @@ pub fn own_offer(state: State, user_id: Str, id: Str) -> Offer {
   if offer.junior != user_id { fail error.not_found() }
   offer
 }
+
+// An offer shows its junior's rating, so it's only for them, its mentor and the leads.
+pub fn may_see_offer(state: State, user_id: Str, offer: Offer) -> Bool {
+  claim if result and state.role_of(user_id) == :junior { offer.junior == user_id }
+
+  role = state.role_of(user_id) else return false
+  offer.junior == user_id or may(role, :oversee) or (role.can_mentor() and offer.mentor == user_id)
+}

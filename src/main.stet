@@ -14,6 +14,7 @@ import ./board
 import ./mentors
 import ./offers
 import ./people
+import ./progress
 import ./state { admin_role, database }
 
 fn add_routes(edit router: http.Router<Text>) {
@@ -22,6 +23,7 @@ fn add_routes(edit router: http.Router<Text>) {
   mentors.add_routes(edit router)
   board.add_routes(edit router)
   offers.add_routes(edit router)
+  progress.add_routes(edit router)
   router.health("/healthz", () => true)
 }
 

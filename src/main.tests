@@ -334,6 +334,51 @@ test "when two leads judge an offer as its junior declines it, only one counts" 
   })
 }
 
+// ## Progress
+
+test "a junior sees their ratings, and each offer with its reason" {
+  with_server(() => {
+    Team { lead, ali, .. } = team()
+    _ = lead.post_task(1100)
+    _ = lead.post_task(1000, topics: ["go"])
+    first = ali.ask()
+    _ = lead.judge(first.text_at("id"), "succeeded")
+    _ = lead.judge(ali.ask().text_at("id"), "failed")
+
+    progress = ali.client.get("/people/{ali.id}/progress")
+    expect progress.json_at("topics")
+      == `[{"topic":"go","rating":980,"gained":-20},{"topic":"sql","rating":1026,"gained":26}]`
+    expect progress.int_at("succeeded") == 1
+      and progress.int_at("failed") == 1
+      and progress.int_at("stretches_succeeded") == 1
+
+    history = ali.client.get("/people/{ali.id}/offers")
+    expect history.text_at("items.0.status") == "failed"
+    expect history.text_at("items.1.reason") == first.text_at("reason")
+  })
+}
+
+test "an offer is only shown to its junior, its mentor and the leads" {
+  with_server(() => {
+    Team { lead, maha, ali, bilal } = team()
+    _ = lead.post_task(1100)
+    offer = ali.ask().text_at("id")
+    expect lead.client.get("/offers").text_at("items.0.id") == offer
+    expect maha.client.get("/people/{maha.id}/offers").text_at("items.0.id") == offer
+    for path in ["/people/{ali.id}/progress", "/people/{ali.id}/offers"] {
+      expect lead.client.get(path).status() == 200
+      expect bilal.client.get(path).status() == 403 and maha.client.get(path).status() == 403
+    }
+
+    // A mentor who is made a junior gets no credit for Ali's work, and no longer sees it.
+    _ = lead.judge(offer, "succeeded")
+    expect lead.client.get("/offers").int_at("items.size") == 0
+    expect lead.set_role(maha.id, "junior").status() == 200
+    expect maha.client.get("/people/{maha.id}/offers").int_at("items.size") == 0
+    expect maha.client.get("/people/{maha.id}/progress").int_at("succeeded") == 0
+  })
+}
+
 // ## Every route
 // These find each route by themselves.
 
@@ -349,6 +394,7 @@ fn set_up_team(name: Str) -> Customer {
   _ = lead.end_offer(junior.ask().text_at("id"), "withdraw")
   _ = lead.judge(junior.ask().text_at("id"), "failed")
   _ = junior.ask()
+  reads_for_leads = "GET /offers"
   for_juniors = "POST /offers /offers/:id/decline"
   for_leads = "POST PUT /tasks/* /mentors/:id /offers/:id/withdraw /offers/:id/outcome"
   Customer {
@@ -358,6 +404,8 @@ fn set_up_team(name: Str) -> Customer {
       (mentor.client, for_juniors),
       (lead.client, for_juniors),
       (junior.client, for_leads),
+      (mentor.client, reads_for_leads),
+      (junior.client, reads_for_leads),
       (former.client, "/* except /join /login /logout /healthz"),
       (stranger.client, "/* except /join /login /logout /healthz"),
     ],

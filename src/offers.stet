@@ -7,10 +7,13 @@ import ./access
 import ./assigning
 import ./board { TaskView }
 import ./matching { Kind }
+import ./paging { Page, Wanted }
 import ./ratings { Verdict }
 import ./state { database, Offer, OfferStatus, RatingChange, State }
 
 pub fn add_routes(edit router: http.Router<Text>) {
+  router.read("GET /offers", list_active)
+  router.read("GET /people/:id/offers", list_history)
   router.write("POST /offers", ask)
   router.write("POST /offers/:id/decline", decline)
   router.write("POST /offers/:id/withdraw", withdraw)
@@ -49,6 +52,36 @@ fn view_of(state: State, id: Str, offer: Offer, now: Moment) -> OfferView {
     rating_changes: offer.changes,
     task: board.view_of(state, offer.task, state.task_of(offer), now),
   }
+}
+
+fn list_active(caller: SignedIn<Text>, request: Request, wanted: Wanted) -> Page<OfferView> {
+  now = Clock.now()
+  database.read(request, state => {
+    access.permit(state, caller.id, :oversee)
+    rows = state.offers.all_by(it => it.active_task)
+    paging.reply(
+      rows.page(wanted.from, wanted.limit, (id, offer) => view_of(state, id, offer, now))
+    )
+  })
+}
+
+// The offers that someone has had or has mentored, newest first.
+fn list_history(
+  caller: SignedIn<Text>,
+  request: Request,
+  id: Str,
+  wanted: Wanted,
+) -> Page<OfferView> {
+  now = Clock.now()
+  database.read(request, state => {
+    access.permit_self_or_lead(state, caller.id, id)
+    _ = error.found(state.people.get(id))
+    rows = state.offers.all_with_key(it => it.person, id).reversed()
+    paging.reply(rows.page(wanted.from, wanted.limit, (offer_id, offer) => {
+      if not access.may_see_offer(state, caller.id, offer) { return none }
+      some(view_of(state, offer_id, offer, now))
+    }))
+  })
 }
 
 // A junior who has a task already is shown that one, so it's safe to ask twice.

@@ -67,6 +67,7 @@ pub data Offer {
 }
 
 pub data OfferIndexes {
+  person: store.Index<Text>,  // its junior and its mentor
   active_task: store.Index<Text>,
   active_junior: store.Index<Text>,
   active_mentor: store.Index<Text>,
@@ -75,6 +76,8 @@ pub data OfferIndexes {
 
 pub OfferIndexes is store.Indexes<Text, Offer> {
   fn add_keys(edit self, _id: Text, offer: Offer) {
+    @person.add(offer.junior)
+    if offer.mentor is some(mentor) { @person.add(mentor) }
     if offer.status is :declined | :failed { @given_up.add((offer.junior, offer.task)) }
     if offer.status is :active {
       // The store refuses a change that gives a task two juniors, or a junior two tasks.
