@@ -2,11 +2,12 @@
 // change these by recording an outcome.
 part replay
 
+import json { Json }
 import server/store
 import ./ratings { Bias, Guess, Levels, Rating, Topic, Topics, Verdict }
 
 // All that a replay needs to know about one try at a task. `lead` is the one who made the guess.
-pub data Outcome {
+pub data Outcome is Json {
   offer: Text,
   junior: Text,
   lead: Text,

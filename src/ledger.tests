@@ -27,3 +27,32 @@ test "a lead who always guesses too low ends up with a bias near their error" {
 
   expect 170 <= ledger.bias_of("lubna") <= 220
 }
+
+type Name = a | b | c
+data Try { junior: Name, lead: Name, topic: Name, has_sql: Bool, guess: Guess, verdict: Verdict }
+
+test "a replay gives the saved standings, whatever happened" (tries: List<Try>) {
+  var ledger = Ledger {}
+  for each in tries {
+    topics: Topics = if each.has_sql { [each.topic.name, "sql"] } else { [each.topic.name] }
+    ledger.record(Outcome {
+      ..outcome(each.junior.name, each.lead.name, each.verdict),
+      topics,
+      guess: each.guess,
+    })
+  }
+
+  expect replay(ledger.outcomes) == ledger.standings()
+}
+
+test "a replay doesn't repeat a saved rating or bias that's wrong" {
+  var ledger = Ledger {}
+  ledger.record(outcome("ali", "lubna", :succeeded))
+  if each(true, false) {
+    ledger.levels.put("ali", Map.of_pairs([("sql", 1027)]))
+  } else {
+    ledger.biases.put("lubna", 0)
+  }
+
+  expect replay(ledger.outcomes) != ledger.standings()
+}

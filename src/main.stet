@@ -10,6 +10,7 @@ import server/http
 import server/members
 import server/saved_state
 import ./accounts
+import ./audit
 import ./board
 import ./mentors
 import ./offers
@@ -24,6 +25,7 @@ fn add_routes(edit router: http.Router<Text>) {
   board.add_routes(edit router)
   offers.add_routes(edit router)
   progress.add_routes(edit router)
+  audit.add_routes(edit router)
   router.health("/healthz", () => true)
 }
 

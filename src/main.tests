@@ -379,6 +379,32 @@ test "an offer is only shown to its junior, its mentor and the leads" {
   })
 }
 
+// ## Replay
+
+test "whatever fails, an outcome counts once and the replay agrees" {
+  with_server(() => {
+    Team { lead, ali, bilal, .. } = team()
+    for guess in [1100, 1000] { _ = lead.post_task(guess) }
+    offers = [ali.ask().text_at("id"), bilal.ask().text_at("id")]
+
+    // This tries crashes, power cuts, a full disk and failed syncs.
+    replies = simulate(() => tasks.map_index(2, i => lead.judge(offers[i], "succeeded")))
+    saved = lead.client.get("/outcomes")
+    for i, offer in offers {
+      if replies[i].end is :status(200) { expect saved.contains(offer) }
+      expect lead.judge(offer, "succeeded").status()
+        == if saved.contains(offer) { 409 } else { 200 }
+    }
+
+    replay = lead.client.get("/replay")
+    expect replay.json_at("matches") == "true" and replay.int_at("outcomes") == 2
+    for junior in [ali, bilal] {
+      progress = junior.client.get("/people/{junior.id}/progress")
+      expect progress.int_at("topics.0.rating") == replay.int_at("ratings.{junior.id}.sql")
+    }
+  })
+}
+
 // ## Every route
 // These find each route by themselves.
 
@@ -394,7 +420,7 @@ fn set_up_team(name: Str) -> Customer {
   _ = lead.end_offer(junior.ask().text_at("id"), "withdraw")
   _ = lead.judge(junior.ask().text_at("id"), "failed")
   _ = junior.ask()
-  reads_for_leads = "GET /offers"
+  reads_for_leads = "GET /offers /outcomes /replay"
   for_juniors = "POST /offers /offers/:id/decline"
   for_leads = "POST PUT /tasks/* /mentors/:id /offers/:id/withdraw /offers/:id/outcome"
   Customer {

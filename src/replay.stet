@@ -1,5 +1,49 @@
-// What replaying the outcomes gives, stated for proofs in terms of the outcomes alone.
+// Replaying the outcomes, and the proof that it gives the saved ratings and biases.
 part of ledger
+
+// Everyone's ratings and biases. Those who have no outcome yet are left out.
+pub data Standings { levels: Map<Text, Levels> = Map(), biases: Map<Text, Bias> = Map() }
+
+pub fn Ledger.standings(self) -> Standings {
+  Standings { levels: @levels.all().to_map(), biases: @biases.all().to_map() }
+}
+
+// Works out the standings afresh, from the outcomes alone.
+pub fn replay(outcomes: Outcomes) -> Standings {
+  claim result.follow_from(outcomes, outcomes.size())
+
+  var standings = Standings {}
+  for done in 0..outcomes.size() {
+    invariant standings.follow_from(outcomes, done)
+
+    outcome = outcomes.get(done + 1) else panic("outcomes are numbered without gaps")
+    (levels, bias) = outcome.settle(
+      standings.levels.get(outcome.junior) else Map(),
+      standings.biases.get(outcome.lead) else 0,
+    )
+    standings.levels[outcome.junior] = levels
+    standings.biases[outcome.lead] = bias
+  }
+
+  standings
+}
+
+// ## The proof
+// The ledger and the replay are each shown to give what the outcomes alone determine.
+
+spec fn Standings.follow_from(self, outcomes: Outcomes, count: Int) -> Bool {
+  biases_match = every lead: Text {
+    (@biases.get(lead) else 0) == replayed_bias(outcomes, count, lead)
+  }
+
+  ratings_match = every junior: Text {
+    every topic: Topic {
+      (@levels.get(junior)?.get(topic) else 1000) == replayed_rating(outcomes, count, junior, topic)
+    }
+  }
+
+  biases_match and ratings_match
+}
 
 // Every saved rating and bias is the one that a replay of all the outcomes gives.
 pub spec fn Ledger.matches_replay(self) -> Bool {

@@ -1,0 +1,44 @@
+// The routes that let a lead check the ratings against the outcomes.
+import json { Json }
+import server/http { Request, SignedIn }
+import server/verbs { Verbs }
+import ./access
+import ./ledger { Outcome }
+import ./paging { Page, Wanted }
+import ./ratings { Bias, Levels }
+import ./state { database }
+
+pub fn add_routes(edit router: http.Router<Text>) {
+  router.read("GET /outcomes", list_outcomes)
+  router.read("GET /replay", replay)
+}
+
+// They come in the order that they were recorded, which is the order to replay them in.
+fn list_outcomes(caller: SignedIn<Text>, request: Request, wanted: Wanted) -> Page<Outcome> {
+  database.read(request, state => {
+    access.permit(state, caller.id, :oversee)
+    paging.reply(
+      state.ledger.outcomes.all().page(wanted.from, wanted.limit, (_, outcome) => outcome)
+    )
+  })
+}
+
+data Replay is Json {
+  matches: Bool,
+  outcomes: Int,
+  ratings: Map<Text, Levels>,
+  biases: Map<Text, Bias>,
+}
+
+fn replay(caller: SignedIn<Text>, request: Request) -> Replay {
+  database.read(request, state => {
+    access.permit(state, caller.id, :oversee)
+    replayed = ledger.replay(state.ledger.outcomes)
+    Replay {
+      matches: replayed == state.ledger.standings(),
+      outcomes: state.ledger.outcomes.size(),
+      ratings: replayed.levels,
+      biases: replayed.biases,
+    }
+  })
+}
