@@ -9,6 +9,14 @@ import ./state { Offer, OfferStatus, RatingChange, State, Task }
 
 // The open tasks, oldest first, apart from those that this junior has declined or failed.
 fn candidates_for(state: State, junior: Str) -> List<Candidate> {
+  claim every candidate in result {
+    state.tasks.row(candidate.id) is some(task)
+      and task.status is :open
+      and candidate.topics == task.topics
+      and candidate.due == task.due
+      and candidate.difficulty == state.difficulty_of(task)
+  }
+
   state.tasks.all_with_key(it => it.status, "open").to_list().filter_map(((id, task)) => {
     if state.offers.count_by(it => it.given_up, (junior, id)) > 0 { return none }
     some(Candidate {
@@ -21,6 +29,12 @@ fn candidates_for(state: State, junior: Str) -> List<Candidate> {
 }
 
 fn helpers_in(state: State) -> List<Helper> {
+  claim every helper in result {
+    state.mentors.row(helper.id) is some(mentor)
+      and identical(helper.levels, mentor.levels)
+      and helper.free_places == mentor.places - state.places_taken(helper.id)
+  }
+
   state.mentors.all().to_list().map(((id, mentor)) => {
     Helper { id, levels: mentor.levels, free_places: mentor.places - state.places_taken(id) }
   })
@@ -75,6 +89,7 @@ pub fn end_offer(edit state: State, id: Str, status: OfferStatus) -> Offer {
     fail error.conflict("that offer has already ended", code: "ended")
   }
 
+  if state.task_of(offer).status is not :assigned { panic("an active offer holds its task") }
   offer.status = status
   state.offers.put(id, offer)
   state.set_task_status(offer.task, if status is :succeeded { :done } else { :open })

@@ -1,11 +1,13 @@
 // The stored data, and the rules that every change to it has to follow.
+part safeguards
+
 import json { Json }
 import time { Date }
 import server/saved_state { Tx }
 import server/store
-import ./ledger { Ledger }
+import ./ledger { Ledger, Outcome }
 import ./matching { Kind }
-import ./ratings { Guess, Levels, Rating, Topics }
+import ./ratings { Guess, Levels, Rating, Topics, Verdict }
 
 // The accounts library's role for the admin, who decides everyone's role on the board.
 pub const admin_role = 1
@@ -124,20 +126,78 @@ pub State is saved_state.Stored {
   // This runs after every change, whichever route made it. If a rule is broken, nothing is saved.
   fn rules(before: State, after: State, edit tx: Tx) {
     // A new table won't compile until it's listed here.
-    State { people, mentors, tasks, offers: _, ledger: _ } = after
+    State { people, mentors, tasks, offers, ledger: _ } = after
+    is_lead = before.role_of(tx.user_id) == :lead
+
+    mentored = offers.all_changes(before.offers, (_, old_offer, new_offer) => {
+      if old_offer is none and new_offer is some(offer) {
+        before.has_mentor_if_needed(offer)
+      } else {
+        true
+      }
+    })
+
+    kept_mentored = tx.keeps_rule("a stretch has a qualified mentor with a free place", mentored)
+    proved require kept_mentored
+
+    in_time = offers.all_changes(before.offers, (_, old_offer, new_offer) => {
+      if old_offer is none and new_offer is some(offer) {
+        before.respects_deadline(offer, tx.now)
+      } else {
+        true
+      }
+    })
+
+    kept_in_time =
+      tx.keeps_rule("a task close to its deadline goes to someone rated for it", in_time)
+    proved require kept_in_time
+
+    terms_fixed = offers.all_changes(before.offers, (_, old_offer, new_offer) => {
+      if old_offer is some(was) { only_ends(was, new_offer) } else { true }
+    })
+
+    kept_terms_fixed = tx.keeps_rule("an offer's terms never change", terms_fixed)
+    proved require kept_terms_fixed
+
+    outcomes = after.ledger.outcomes
+    only_added = outcomes.all_changes(
+      before.ledger.outcomes,
+      (_, old_outcome, _) => old_outcome is none and is_lead,
+    )
+    kept_only_added =
+      tx.keeps_rule("only a lead adds an outcome, and none is ever changed", only_added)
+    proved require kept_only_added
+
+    none_lost = offers.all_changes(before.offers, (id, old_offer, new_offer) => {
+      new_offer?.verdict() == old_offer?.verdict() or is_recorded(before, after, id)
+    })
+
+    none_extra = outcomes.all_new_values(
+      before.ledger.outcomes,
+      outcome => outcome.offer,
+      id => is_recorded(before, after, id),
+    )
+    kept_one_each =
+      tx.keeps_rule("each judged offer has exactly one outcome", none_lost and none_extra)
+    proved require kept_one_each
+
+    if not tx.skips_proof {
+      proved require if before.ledger.matches_replay() { after.ledger.matches_replay() }
+    }
 
     by_admin = people.all_changes(before.people, (_, _, _) => tx.role >= admin_role)
     tx.guard_rule("only the admin gives out roles", by_admin)
 
-    is_lead = before.role_of(tx.user_id) == :lead
     rated_by_leads = mentors.all_new_values(before.mentors, mentor => mentor.levels, _ => is_lead)
-    tx.guard_rule("only a lead rates a mentor", rated_by_leads)
+    kept_rated_by_leads = tx.keeps_rule("only a lead rates a mentor", rated_by_leads)
+    proved require kept_rated_by_leads
 
     tasks_by_leads = tasks.all_changes(before.tasks, (_, old_task, new_task) => {
       is_lead or is_taken_or_given_back(old_task, new_task)
     })
 
-    tx.guard_rule("only a lead posts or changes a task", tasks_by_leads)
+    kept_tasks_by_leads = tx.keeps_rule("only a lead posts or changes a task", tasks_by_leads)
+    proved require kept_tasks_by_leads
 
     // Each request for work looks through the mentors and the open tasks, while other writers wait.
     tx.guard_rule(

@@ -74,3 +74,113 @@ test "there's room for 200 mentors" {
   )
   expect rule.is_empty() == (count == 200)
 }
+
+fn offer(task_id: Str, junior: Str, mentor_id: Text? = none) -> Offer {
+  Offer {
+    task: task_id,
+    junior,
+    mentor: mentor_id,
+    kind: :routine,
+    level: 1000,
+    difficulty: 1000,
+    reason: "",
+    made_at: now,
+    status: :active,
+  }
+}
+
+// Maha has one place, and is rated 1100.
+fn board_with(take posted: Task) -> State {
+  var board = team()
+  board.mentors.put("maha", mentor(1100, 1))
+  board.tasks.put("t", posted)
+  board
+}
+
+fn broken_by_offer(board: State, mentor_id: Text?) -> Text {
+  broken_rule(board, "ali", state => state.offers.put("o", offer("t", "ali", mentor_id)))
+}
+
+test "a stretch has a qualified mentor with a free place" {
+  rule = "a stretch has a qualified mentor with a free place"
+  expect broken_by_offer(board_with(task(1000)), none) == ""
+  expect broken_by_offer(board_with(task(1100)), "maha") == ""
+  expect broken_by_offer(board_with(task(1001)), none) == rule
+  expect broken_by_offer(board_with(task(1001)), "lubna") == rule
+  expect broken_by_offer(board_with(task(1101)), "maha") == rule
+
+  var full = board_with(task(1100))
+  full.offers.put("other", offer("u", "bilal", "maha"))
+  expect broken_by_offer(full, "maha") == rule
+}
+
+test "a task close to its deadline goes to someone rated for it" {
+  expect broken_by_offer(board_with(task(1000, 3)), none) == ""
+  expect broken_by_offer(board_with(task(1001, 4)), "maha") == ""
+  expect broken_by_offer(board_with(task(1001, each(3, -1))), "maha")
+    == "a task close to its deadline goes to someone rated for it"
+}
+
+fn board_with_offer(status: OfferStatus = :active) -> State {
+  var board = board_with(task(1100))
+  board.offers.put("o", Offer { ..offer("t", "ali", "maha"), status })
+  board
+}
+
+test "an offer's terms never change" {
+  rule = "an offer's terms never change"
+  expect broken_rule(board_with_offer(), "lubna", state => state.offers.put("o", offer("t", "ali")))
+    == rule
+  expect broken_rule(board_with_offer(), "lubna", state => state.offers.remove("o")) == rule
+  expect broken_by_offer(board_with_offer(:declined), "maha") == rule
+}
+
+test "a task has one junior at a time, and a junior one task" {
+  offers = board_with_offer().offers
+  expect offers.has_conflict("new", offer("t", "bilal"))
+    and offers.has_conflict("new", offer("u", "ali"))
+  expect not offers.has_conflict("new", offer("u", "bilal"))
+}
+
+fn judge(edit state: State, status: OfferStatus, outcome_count: Int) {
+  state.offers.put("o", Offer { ..offer("t", "ali", "maha"), status })
+  for _ in 0..outcome_count {
+    state.ledger.record(Outcome {
+      offer: "o",
+      junior: "ali",
+      lead: "lubna",
+      topics: ["sql"],
+      guess: 1100,
+      verdict: :succeeded,
+    })
+  }
+}
+
+test "each judged offer has exactly one outcome" {
+  rule = "each judged offer has exactly one outcome"
+  expect broken_rule(board_with_offer(), "lubna", state => judge(edit state, :succeeded, 1)) == ""
+  expect broken_rule(
+    board_with_offer(),
+    "lubna",
+    state => judge(edit state, :succeeded, each(0, 2)),
+  ) == rule
+  expect broken_rule(
+    board_with_offer(),
+    "lubna",
+    state => judge(edit state, each(:failed, :active), 1),
+  ) == rule
+  expect broken_rule(
+    board_with_offer(:succeeded),
+    "lubna",
+    state => judge(edit state, :succeeded, 1),
+  ) == rule
+}
+
+test "only a lead adds an outcome, and none is ever changed" {
+  rule = "only a lead adds an outcome, and none is ever changed"
+  expect broken_rule(board_with_offer(), "ali", state => judge(edit state, :succeeded, 1)) == rule
+
+  var judged = board_with_offer()
+  judge(edit judged, :succeeded, 1)
+  expect broken_rule(judged, "lubna", state => { state.ledger = Ledger.new() }) == rule
+}

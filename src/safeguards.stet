@@ -1,0 +1,62 @@
+// What `State.rules` asks of offers and outcomes. These go by the saved rows and their own numbers,
+// and call nothing that chooses a task, so that a slip there can't excuse itself.
+part of state
+
+// The junior is rated at or above the task, in each of its topics.
+fn State.is_rated_for(self, junior: Str, task: Task) -> Bool {
+  levels = @ledger.levels_of(junior)
+  task.topics.all(topic => (levels.get(topic) else 1000) >= task.guess + @ledger.bias_of(task.lead))
+}
+
+// In these two, `self` is the state from before the offer was made.
+fn State.has_mentor_if_needed(self, offer: Offer) -> Bool {
+  task = @tasks.get(offer.task) else return false
+  if @is_rated_for(offer.junior, task) { return true }
+  id = offer.mentor else return false
+  mentor = @mentors.get(id) else return false
+  @places_taken(id) < mentor.places
+    and task.topics.all(
+      topic => (mentor.levels.get(topic) else -1) >= task.guess + @ledger.bias_of(task.lead)
+    )
+}
+
+fn State.respects_deadline(self, offer: Offer, now: Moment) -> Bool {
+  task = @tasks.get(offer.task) else return false
+  @is_rated_for(offer.junior, task) or task.due.day_number() > time.date(now + 5h).day_number() + 3
+}
+
+// An offer can end, once, and nothing else about it changes. So it can't dodge the rules on new
+// ones.
+fn only_ends(was: Offer, new_offer: Offer?) -> Bool {
+  offer = new_offer else return false
+  offer == was
+    or (was.status is :active
+      and offer == Offer { ..was, status: offer.status, changes: offer.changes })
+}
+
+fn Offer.verdict(self) -> Verdict? {
+  match @status {
+    :succeeded => :succeeded
+    :failed => :failed
+    :active | :declined | :withdrawn => none
+  }
+}
+
+// This change judged the offer, and added the one outcome that says so.
+fn is_recorded(before: State, after: State, id: Str) -> Bool {
+  count = before.ledger.outcomes.size()
+  outcome = after.ledger.outcomes.get(count + 1) else return false
+  offer = after.offers.get(id) else return false
+  task = before.tasks.get(offer.task) else return false
+  verdict = offer.verdict() else return false
+  before.offers.get(id)?.status == :active
+    and after.ledger.outcomes.size() == count + 1
+    and outcome == Outcome {
+      offer: id,
+      junior: offer.junior,
+      lead: task.lead,
+      topics: task.topics,
+      guess: task.guess,
+      verdict,
+    }
+}
