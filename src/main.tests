@@ -1,10 +1,13 @@
 // These tests run the real server on a simulated network, disk and clock. Each begins on Monday
 // 2027-03-01, just after 14:00 in Lahore.
 import json
+import random
 import tasks
+import time
 import server/access_test { Customer }
 import server/request_search
 import server/scenarios { Reply, TestClient, anonymous, as_user, kill, start, wait }
+import ./model
 
 with scenarios
 
@@ -402,6 +405,99 @@ test "whatever fails, an outcome counts once and the replay agrees" {
       progress = junior.client.get("/people/{junior.id}/progress")
       expect progress.int_at("topics.0.rating") == replay.int_at("ratings.{junior.id}.sql")
     }
+  })
+}
+
+// ## Against a plain model
+
+fn post_in_both(edit board: model.Board, edit rng: random.Rng, leads: [User]) {
+  (lead, guess, due) = (rng.below(2), 900 + 50 * rng.below(7), board.today + rng.below(14) - 1)
+  choices: List<List<Text>> = [["sql"], ["go"], ["go", "sql"]]
+  topics = choices[rng.below(3)]
+  date = time.Date { year: 2027, month: 3, day: 1 }.plus_days(due) else panic("that's a date")
+  id = leads[lead].post_task(guess, "{date}", topics)
+  board.tasks.push(model.Task { id, lead, topics, guess, due })
+}
+
+fn ask_in_both(edit board: model.Board, junior: Int, user: User) {
+  reply = user.ask()
+  (kind, at) = board.next(junior) else {
+    expect reply.text_at("error") == "nothing_suits"
+    return
+  }
+
+  task = board.tasks[at]
+  expect reply.text_at("kind") == kind and reply.text_at("task.id") == task.id
+  expect reply.int_at("difficulty") == board.difficulty(task)
+  mentor: Text? = if kind == "stretch" { reply.text_at("mentor") } else { none }
+  if mentor is some(id) {
+    qualified = board.mentors_for(task)
+    most_room = qualified.map(each => board.free_places(each)).max()
+    expect qualified.any(each => each.id == id and board.free_places(each) == most_room)
+  }
+
+  board.tasks[at].is_open = false
+  board.offers[junior] = model.Offer { id: reply.text_at("id"), task: at, mentor }
+}
+
+// A long run from a seed reaches full mentors and grown juniors, which a short list of steps
+// doesn't.
+test "the server agrees with a plain model over weeks of work" {
+  set_time_limit(5m)
+  var rng = random.new(each(0..8))
+  with_server(() => {
+    Team { lead, maha, ali, bilal } = team()
+    leads = [lead, lead.enroll("lubna", "lead")]
+    juniors = [ali, bilal, lead.enroll("zara", "junior"), lead.enroll("hamza", "junior")]
+    mentors = [maha, leads[1]]
+    _ = lead.appoint(leads[1], 1, `{"sql":1100,"go":1200}`)
+    var board = model.Board {
+      mentors: [
+        model.Mentor { id: maha.id, ratings: Map.of_pairs([("sql", 1800)]), places: 1 },
+        model.Mentor {
+          id: leads[1].id,
+          ratings: Map.of_pairs([("sql", 1100), ("go", 1200)]),
+          places: 1,
+        },
+      ],
+    }
+
+    var offered_on = [0; 4]
+    for step in 1..=300 {
+      junior = rng.below(4)
+      if step % 15 == 0 {
+        wait(24h)
+        board.today += 1
+        (mentor, places) = (rng.below(2), rng.below(3))
+        expect lead.set_places(mentors[mentor], places).status() == 200
+        board.mentors[mentor].places = places
+      } else if rng.below(3) == 0 {
+        post_in_both(edit board, edit rng, leads)
+      } else if board.offers.get(junior) is some(offer) {
+        ending =
+          ["succeeded", "succeeded", "succeeded", "failed", "withdrawn", "declined"][rng.below(6)]
+        reply = match ending {
+          "declined" => juniors[junior].end_offer(offer.id, "decline")
+          "withdrawn" => lead.end_offer(offer.id, "withdraw")
+          else => lead.judge(offer.id, ending)
+        }
+
+        is_too_late = ending == "declined" and offered_on[junior] < board.today
+        expect reply.status() == if is_too_late { 409 } else { 200 }
+        if not is_too_late { board.end(junior, ending) }
+      } else {
+        ask_in_both(edit board, junior, juniors[junior])
+        offered_on[junior] = board.today
+      }
+    }
+
+    replay = lead.client.get("/replay")
+    expect replay.json_at("matches") == "true" and replay.int_at("outcomes") >= 20
+    for (junior, topic), rating in board.ratings {
+      expect replay.int_at("ratings.{juniors[junior].id}.{topic}") == rating
+    }
+
+    for at, bias in board.biases { expect replay.int_at("biases.{leads[at].id}") == bias }
   })
 }
 

@@ -1,0 +1,108 @@
+// A plain model of the board, for main.tests to compare the server with. It's written from the
+// rules in README.md, and calls none of the server's code. Days count from the start of the test.
+
+pub data Task {
+  id: Text,
+  lead: Int,
+  topics: List<Text>,
+  guess: Int,
+  due: Int,
+  is_open: Bool = true,
+  given_up_by: List<Int> = [],
+}
+
+pub data Mentor { id: Text, ratings: Map<Text, Int>, places: Int }
+pub data Offer { id: Text, task: Int, mentor: Text? }
+
+// Juniors and leads are known by number.
+pub data Board {
+  today: Int = 0,
+  tasks: List<Task> = [],
+  mentors: List<Mentor> = [],
+  offers: Map<Int, Offer> = Map(),
+  ratings: Map<(Int, Text), Int> = Map(),
+  biases: Map<Int, Int> = Map(),
+}
+
+pub fn Board.rating(self, junior: Int, topic: Str) -> Int {
+  @ratings.get((junior, topic)) else 1000
+}
+
+pub fn Board.difficulty(self, task: Task) -> Int { task.guess + (@biases.get(task.lead) else 0) }
+
+fn Board.level(self, junior: Int, task: Task) -> Int {
+  task.topics.map(topic => @rating(junior, topic)).min() else panic("a task has a topic")
+}
+
+pub fn Board.free_places(self, mentor: Mentor) -> Int {
+  mentor.places - @offers.count((_, offer) => offer.mentor == mentor.id)
+}
+
+pub fn Board.mentors_for(self, task: Task) -> List<Mentor> {
+  @mentors.filter(mentor => {
+    @free_places(mentor) > 0
+      and task.topics.all(topic => (mentor.ratings.get(topic) else -1) >= @difficulty(task))
+  })
+}
+
+fn Board.kind(self, junior: Int, task: Task) -> Text {
+  gap = @difficulty(task) - @level(junior, task)
+  is_close = task.due - @today <= 3
+  if not task.is_open or task.given_up_by.has(junior) { return "" }
+  if gap <= 0 {
+    return if is_close { "urgent" } else { "routine" }
+  }
+
+  if gap <= 150 and not is_close and not @mentors_for(task).is_empty() { "stretch" } else { "" }
+}
+
+// Returns the kind of the junior's next offer, and the position of its task.
+pub fn Board.next(self, junior: Int) -> (Text, Int)? {
+  for kind in ["urgent", "stretch", "routine"] {
+    var found = List<(Int, Int, Int)>()
+    for at, task in @tasks {
+      if @kind(junior, task) == kind { found.push((task.due, -@difficulty(task), at)) }
+    }
+
+    if found.sorted().first() is some((_, _, at)) { return some((kind, at)) }
+  }
+
+  none
+}
+
+fn elo_percent(margin: Int) -> Int {
+  (100.0 / (1.0 + F64(10).pow(F64(-margin) / 400.0))).round().to_int() else panic("it's finite")
+}
+
+fn chance(margin: Int) -> Int {
+  if margin < 0 { return 100 - chance(-margin) }
+  if margin >= 750 { return 99 }
+  (low, high) = (elo_percent(margin - margin % 50), elo_percent(margin - margin % 50 + 50))
+  low + (high - low) * (margin % 50) / 50
+}
+
+// `ending` is an offer's status.
+pub fn Board.end(edit self, junior: Int, ending: Str) {
+  at = (@offers.swap_remove(junior) else panic("they have an offer")).task
+  @tasks[at].is_open = ending != "succeeded"
+  if ending == "declined" or ending == "failed" { @tasks[at].given_up_by.push(junior) }
+  if ending == "declined" or ending == "withdrawn" { return }
+
+  task = @tasks[at]
+  difficulty = @difficulty(task)
+  predicted = chance(@level(junior, task) - difficulty)
+  for topic in task.topics {
+    rating = @rating(junior, topic)
+    @ratings[(junior, topic)] = if ending == "succeeded" {
+      rating + (40 * (100 - chance(rating - difficulty)) + 50) / 100
+    } else {
+      rating - (40 * predicted + 50) / 100
+    }
+  }
+
+  @biases.get_or_insert(task.lead, 0) += if ending == "succeeded" {
+    -((16 * (100 - predicted) + 50) / 100)
+  } else {
+    (16 * predicted + 50) / 100
+  }
+}
