@@ -58,6 +58,19 @@ test "the team can see who is on it, until they leave" {
   })
 }
 
+test "the admin can replace the password that came from the settings" {
+  with_server(() => {
+    admin = log_in_admin()
+    change = `{"old_password":"admin password","new_password":"a new long password"}`
+    renewed = as_user("admin").with_login(admin.client.post("/password", change))
+    expect admin.client.get("/people").status() == 401 and renewed.get("/people").status() == 200
+
+    kill()
+    start([])
+    expect anonymous().post("/login", "name=admin&password=admin+password", :form).status() == 401
+  })
+}
+
 // ## Mentors
 
 fn User.appoint(self, mentor: User, places: Int, ratings: Str = `{"sql":1800}`) -> Reply {
@@ -510,6 +523,9 @@ fn set_up_team(name: Str) -> Customer {
   mentor = admin.enroll("{name}-mentor", "mentor")
   junior = admin.enroll("{name}-junior", "junior")
   (former, stranger) = (admin.enroll("{name}-former", "former"), signed_in("/join", "{name}-new"))
+  password = "{name}-new password"
+  change = json.object().put("old_password", password).put("new_password", password).finish()
+  newcomer = stranger.client.with_login(stranger.client.post("/password", change))
   _ = lead.appoint(mentor, 1)
   for guess in [1100, 1100, 1100, 1000] { _ = lead.post_task(guess) }
   _ = junior.end_offer(junior.ask().text_at("id"), "decline")
@@ -520,7 +536,7 @@ fn set_up_team(name: Str) -> Customer {
   for_juniors = "POST /offers /offers/:id/decline"
   for_leads = "POST PUT /tasks/* /mentors/:id /offers/:id/withdraw /offers/:id/outcome"
   Customer {
-    people: [lead.client, mentor.client, junior.client, former.client, stranger.client],
+    people: [lead.client, mentor.client, junior.client, former.client, newcomer],
     refused: [
       (mentor.client, for_leads),
       (mentor.client, for_juniors),
@@ -528,8 +544,8 @@ fn set_up_team(name: Str) -> Customer {
       (junior.client, for_leads),
       (mentor.client, reads_for_leads),
       (junior.client, reads_for_leads),
-      (former.client, "/* except /join /login /logout /healthz"),
-      (stranger.client, "/* except /join /login /logout /healthz"),
+      (former.client, "/* except /join /login /logout /password /healthz"),
+      (newcomer, "/* except /join /login /logout /password /healthz"),
     ],
     staff: [admin.client],
     staff_only: ["PUT /people/:id"],
