@@ -2,9 +2,10 @@
 import error
 import ./deadlines
 import ./ledger { Outcome }
-import ./matching { Candidate, Choice, Helper }
+import ./matching { Candidate, Choice }
 import ./ratings { Verdict }
 import ./reasons
+import ./roster { Helper, Roster }
 import ./state { Offer, OfferStatus, RatingChange, State, Task }
 
 // The open tasks, oldest first, apart from those that this junior has declined or failed.
@@ -43,9 +44,9 @@ fn helpers_in(state: State) -> List<Helper> {
 // Fails with 409 and the reason, if nothing suits the junior.
 pub fn offer_next(edit state: State, junior: Str, offer_id: Str, now: Moment) -> Offer {
   (levels, today) = (state.ledger.levels_of(junior), deadlines.today(now))
-  (tasks, helpers) = (candidates_for(state, junior), helpers_in(state))
-  choice = matching.choose(tasks, levels, helpers, today) else {
-    obstacle = matching.nearest_obstacle(tasks, levels, helpers, today)
+  (tasks, mentors) = (candidates_for(state, junior), Roster(helpers_in(state)))
+  choice = matching.choose(tasks, levels, mentors, today) else {
+    obstacle = matching.nearest_obstacle(tasks, levels, mentors, today)
     fail error.conflict(
       "No open task suits you right now. {reasons.no_stretch(obstacle)}",
       code: "nothing_suits",
@@ -60,7 +61,7 @@ pub fn offer_next(edit state: State, junior: Str, offer_id: Str, now: Moment) ->
       reasons.for_stretch(choice, levels, name, today)
     }
     :routine =>
-      reasons.for_routine(choice, levels, matching.nearest_obstacle(tasks, levels, helpers, today))
+      reasons.for_routine(choice, levels, matching.nearest_obstacle(tasks, levels, mentors, today))
   }
 
   offer = Offer {

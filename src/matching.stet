@@ -2,15 +2,13 @@
 import time { Date }
 import ./deadlines
 import ./ratings { Levels, Rating, Topics }
+import ./roster { could_mentor, Roster }
 
 // How far above a junior's level a stretch may be. That leaves them a 30% chance on their own.
 const max_stretch = 150
 
 // An open task that the junior may be considered for.
 pub data Candidate { id: Text, topics: Topics, difficulty: Rating, due: Date }
-
-// A mentor, with the places that they have left.
-pub data Helper { id: Text, levels: Levels, free_places: Int }
 
 // Urgent work comes first, so that nobody's growth puts a client's deadline at risk.
 pub table Kind | priority: Int {
@@ -26,17 +24,10 @@ type Fit = suits(Kind) | blocked(Obstacle)
 
 pub data Choice { task: Candidate, kind: Kind, mentor: Text? }
 
-fn Helper.can_take(self, task: Candidate) -> Bool {
-  claim result == could_mentor(self, task)
-
-  @free_places > 0
-    and task.topics.all(topic => @levels.get(topic) is some(rating) and rating >= task.difficulty)
-}
-
-fn fit_of(task: Candidate, levels: Levels, helpers: [Helper], today: Date) -> Fit {
+fn fit_of(task: Candidate, levels: Levels, mentors: Roster, today: Date) -> Fit {
   claim (result is :suits(:urgent)) == (is_within(task, levels, 0) and not has_time(task, today))
   claim (result is :suits(:routine)) == (is_within(task, levels, 0) and has_time(task, today))
-  claim (result is :suits(:stretch)) == could_stretch(task, levels, helpers, today)
+  claim (result is :suits(:stretch)) == could_stretch(task, levels, mentors, today)
 
   gap = task.difficulty - ratings.level_for(levels, task.topics)
   is_close = deadlines.is_close(task.due, today)
@@ -46,19 +37,23 @@ fn fit_of(task: Candidate, levels: Levels, helpers: [Helper], today: Date) -> Fi
 
   if gap > max_stretch { return :blocked(:too_hard) }
   if is_close { return :blocked(:no_time) }
-  if helpers.any(helper => helper.can_take(task)) { :suits(:stretch) } else { :blocked(:no_mentor) }
+  if mentors.find_mentor(task.topics, task.difficulty) is none { return :blocked(:no_mentor) }
+  :suits(:stretch)
 }
 
 // Within a kind, the earliest deadline wins, then the hardest task, and then the first in `tasks`.
 // A stretch goes to the qualified mentor with the most free places.
-pub fn choose(tasks: [Candidate], levels: Levels, helpers: [Helper], today: Date) -> Choice? {
+pub fn choose(tasks: [Candidate], levels: Levels, mentors: Roster, today: Date) -> Choice? {
   claim if result is some(choice) { tasks.has(choice.task) }
 
   // Nobody is sent out of their depth alone, or with little time.
   claim if result is some(choice) and not is_within(choice.task, levels, 0) {
-    is_within(choice.task, levels, 150) and has_time(choice.task, today) and any helper in helpers {
-      choice.mentor == helper.id and could_mentor(helper, choice.task)
-    }
+    is_within(choice.task, levels, 150)
+      and has_time(choice.task, today)
+      and any helper in mentors.helpers {
+        choice.mentor == helper.id
+          and could_mentor(helper, choice.task.topics, choice.task.difficulty)
+      }
   }
 
   // Only a stretch takes up a mentor's place.
@@ -69,34 +64,33 @@ pub fn choose(tasks: [Candidate], levels: Levels, helpers: [Helper], today: Date
 
   // Nobody is left idle, or held back, while there's something that they could have.
   claim (result is not none) == any task in tasks {
-    is_within(task, levels, 0) or could_stretch(task, levels, helpers, today)
+    is_within(task, levels, 0) or could_stretch(task, levels, mentors, today)
   }
 
   claim (result?.kind == :urgent)
     == any task in tasks { is_within(task, levels, 0) and not has_time(task, today) }
-  claim if any task in tasks { could_stretch(task, levels, helpers, today) } {
+  claim if any task in tasks { could_stretch(task, levels, mentors, today) } {
     result?.kind == :stretch or result?.kind == :urgent
   }
 
   suitable = tasks.filter_map(task => {
-    if fit_of(task, levels, helpers, today) is :suits(kind) { some((kind, task)) } else { none }
+    if fit_of(task, levels, mentors, today) is :suits(kind) { some((kind, task)) } else { none }
   })
 
   (kind, task) = try suitable.min_by(((kind, task)) => (kind.priority, task.due, -task.difficulty))
   if kind is not :stretch { return Choice { task, kind, mentor: none } }
-  qualified = helpers.filter(helper => helper.can_take(task))
-  mentor = qualified.max_by(helper => helper.free_places) else panic("a stretch has a mentor")
-  Choice { task, kind, mentor: mentor.id }
+  at = mentors.find_mentor(task.topics, task.difficulty) else panic("a stretch has a mentor")
+  Choice { task, kind, mentor: mentors.helpers[at].id }
 }
 
 // Returns what stands between the junior and their nearest stretch, or none if no task is blocked.
 pub fn nearest_obstacle(
   tasks: [Candidate],
   levels: Levels,
-  helpers: [Helper],
+  mentors: Roster,
   today: Date,
 ) -> Obstacle? {
-  fits = tasks.map(task => fit_of(task, levels, helpers, today))
+  fits = tasks.map(task => fit_of(task, levels, mentors, today))
   Obstacle.all.first_where(obstacle => fits.has(:blocked(obstacle)))
 }
 
@@ -111,14 +105,9 @@ spec fn has_time(task: Candidate, today: Date) -> Bool {
   task.due.day_number() > today.day_number() + 3
 }
 
-spec fn could_mentor(helper: Helper, task: Candidate) -> Bool {
-  helper.free_places >= 1
-    and every topic in task.topics { (helper.levels.get(topic) else -1) >= task.difficulty }
-}
-
-spec fn could_stretch(task: Candidate, levels: Levels, helpers: [Helper], today: Date) -> Bool {
+spec fn could_stretch(task: Candidate, levels: Levels, mentors: Roster, today: Date) -> Bool {
   not is_within(task, levels, 0)
     and is_within(task, levels, 150)
     and has_time(task, today)
-    and any helper in helpers { could_mentor(helper, task) }
+    and any helper in mentors.helpers { could_mentor(helper, task.topics, task.difficulty) }
 }

@@ -1,3 +1,5 @@
+import ./roster { Helper }
+
 const today = Date { year: 2027, month: 3, day: 1 }
 
 fn task(id: Str, difficulty: Rating, days_left: Int = 30, topics: Topics = ["sql"]) -> Candidate {
@@ -10,8 +12,8 @@ fn helper(id: Str, sql: Rating, free_places: Int = 1) -> Helper {
 
 // What a new junior gets, who is rated 1000 in everything.
 fn chosen(tasks: [Candidate], helpers: [Helper] = []) -> Text {
-  choice = choose(tasks, Map(), helpers, today) else {
-    obstacle = nearest_obstacle(tasks, Map(), helpers, today) else return "nothing"
+  choice = choose(tasks, Map(), Roster(helpers), today) else {
+    obstacle = nearest_obstacle(tasks, Map(), Roster(helpers), today) else return "nothing"
     return "nothing: {obstacle.name}"
   }
 

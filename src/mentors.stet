@@ -35,7 +35,8 @@ fn list(caller: SignedIn<Text>, request: Request, wanted: Wanted) -> Page<Mentor
   })
 }
 
-data Appointment is Json { ratings: Levels, places: Places }
+type Skills = Levels where it.size <= 100, "must have at most 100 topics"
+data Appointment is Json { ratings: Skills, places: Places }
 
 fn appoint(
   caller: SignedIn<Text>,

@@ -1,30 +1,104 @@
-// Runs the built server, for what a simulation can't show: real sockets and files, and speed.
+// Runs the built server on the fullest board that it allows, for what a simulation can't show: real
+// sockets and files, and speed.
 import exec
 import json { Json }
 import settings
+import tasks
 import web
 
-data Login is Json { name: Text, password: Text }
+const max_open_tasks = 10_000
+const max_mentors = 200
+const max_mentor_topics = 100
+const password = "a long password"
+
 data Session is Json { id: Text, token: Text }
+data Offer is Json { id: Text, kind: Text }
+data Replay is Json { matches: Bool, outcomes: Int }
+data User { id: Text, api: web.Client }
 
 // Starts the server, and waits until it says that it's ready.
 fn start() -> exec.Child {
   program = settings.program("PROGRAM") else panic("PROGRAM isn't set")
-  options = exec.Start { output: :pipe, error: :inherit, overrides: exec.any_environment() }
+  options = exec.Start {
+    output: :pipe,
+    error: :inherit,
+    settings: [
+      exec.EnvVar { name: "ADMIN_NAME", value: "admin" },
+      exec.EnvVar { name: "ADMIN_PASSWORD", value: password },
+    ],
+    overrides: exec.any_environment(),
+  }
+
   :started(server) = exec.start(program, options) else panic("the server didn't start")
   if Exec.stream(server, :output)?.next() is none { panic("the server didn't start") }
   server
 }
 
-fn main() {
+fn sign_in(path: Url, name: Str) -> User {
   url = settings.url("URL") else panic("URL isn't set")
-  api = web.Client { site: web.site(url) }
+  var api = web.Client { site: web.site(url) }
+  session =
+    api.post_json<Session>(path, json.object().put("name", name).put("password", password).finish())
+  api.auth = web.bearer_from_secret(copy session.token, url)
+  User { id: session.id, api }
+}
+
+fn User.put(self, path: Url, body: Str) {
+  _ = @api.request(path, web.Request { method: "PUT", body: :bytes("application/json", body) })
+}
+
+fn User.enroll(self, name: Str, role: Str) -> User {
+  user = sign_in("/join", name)
+  @put("/people/{user.id}", json.object().put("role", role).finish())
+  user
+}
+
+// Every task but one is a stretch that every mentor misses by its last topic, which is the most
+// work that a request can be.
+fn fill_board(lead: User) {
+  topics = List.filled_by(10, i => "{"t".repeat(39)}{i}")
+  _ = tasks.map_index(max_mentors, 4, i => {
+    var ratings = Map.of(topics, topic => (topic, if topic == topics[9] { 1000 } else { 2000 }))
+    for other in topics.size..max_mentor_topics { ratings["{i}-{other}".pad_end(40, 't')] = 2000 }
+    mentor = lead.enroll("mentor{i}", "mentor")
+    lead.put(
+      "/mentors/{mentor.id}",
+      json.object().put("places", 1).put("ratings", ratings).finish(),
+    )
+  })
+
+  _ = tasks.map_index(max_open_tasks, 32, i => {
+    task = json.object()
+      .put("title", "é".repeat(200))
+      .put("details", "é".repeat(4000))
+      .put("topics", topics)
+      .put("guess", if i == 0 { 900 } else { 1100 })
+      .put("due", "9999-12-31")
+    _ = lead.api.post_json<json.RawJson>("/tasks", task.finish())
+  })
+}
+
+fn main() {
   var server = start()
-  login = json.encode(Login { name: "ali", password: "a long password" })
-  id = api.post_json<Session>("/join", login).id
+  lead = sign_in("/login", "admin")
+  junior = lead.enroll("ali", "junior")
+  fill_board(lead)
+
+  began = Clock.monotonic()
+  offer = junior.api.post_json<Offer>("/offers", json.object().finish())
+  Console.print("an offer from the fullest board took {Clock.monotonic() - began}")
+  if offer.kind != "routine" { panic("no mentor is qualified for a stretch") }
+  _ = lead.api.get("/tasks?limit=200")
+  _ = lead.api.post_json<Offer>(
+    "/offers/{offer.id}/outcome",
+    json.object().put("verdict", "succeeded").finish(),
+  )
 
   _ = exec.stop(server, :kill, 0s)
   server = start()
-  if api.post_json<Session>("/login", login).id != id { panic("the account is lost") }
+  if lead.api.get_json<Replay>("/replay") != Replay { matches: true, outcomes: 1 } {
+    panic("the outcome is lost")
+  }
+
   if exec.stop(server, :term, 10s) is not :exited(0) { panic("the server didn't stop cleanly") }
 }
