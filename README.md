@@ -1,3 +1,78 @@
 # Stretch Tasks for Juniors
 
-An HTTP task board that rates junior developers by topic, and offers them work slightly above their level whenever a mentor has room to help.
+An HTTP task board that rates junior developers by topic, and offers them work slightly above their level whenever a mentor has room to help. Leads post tasks, juniors ask for their next one, and each outcome adjusts the junior's ratings and the lead's difficulty bias.
+
+## Running it
+
+    stet build
+    ADMIN_NAME=lubna ADMIN_PASSWORD='a long password' tmp/main
+
+It listens on 127.0.0.1:8080 and saves to data/. `HOST`, `PORT` and `DATA` change those, and `HOSTS` lists the names that it answers to. The admin's account is made at the first start, and is also a lead. Anyone can join, but sees nothing until the admin gives their id a role.
+
+In another shell:
+
+```sh
+call() { curl -s -X "$2" "127.0.0.1:8080$3" ${1:+-H "Authorization: Bearer $1"} ${4:+--json "$4"}; }
+get() { python3 -c 'import json, sys; print(json.loads(sys.argv[2])[sys.argv[1]])' "$@"; }
+
+lead=$(get token "$(call '' POST /login '{"name":"lubna","password":"a long password"}')")
+maha=$(call '' POST /join '{"name":"maha","password":"another password"}')
+ali=$(call '' POST /join '{"name":"ali","password":"a third password"}')
+call $lead PUT /people/$(get id "$maha") '{"role":"mentor"}'
+call $lead PUT /people/$(get id "$ali") '{"role":"junior"}'
+call $lead PUT /mentors/$(get id "$maha") '{"places":1,"ratings":{"sql":1800}}'
+call $lead POST /tasks '{"title":"Speed up invoices","topics":["sql"],"guess":1100,"due":"2099-01-31"}'
+
+offer=$(call $(get token "$ali") POST /offers)
+get reason "$offer"    # This is a stretch. It's rated 1100 and you're rated 1000 in sql, so …
+call $lead POST /offers/$(get id "$offer")/outcome '{"verdict":"succeeded"}'
+call $(get token "$ali") GET /people/$(get id "$ali")/progress    # sql is now 1026
+```
+
+## Routes
+
+| Route | Who | What |
+|-|-|-|
+| `POST /join`, `/login` | anyone | Takes `name` and `password`, and returns `id` and `token` |
+| `POST /logout`, `/password` | signed in | The second takes `old_password` and `new_password` |
+| `PUT /people/:id` | admin | Sets `role` to `junior`, `mentor`, `lead` or `former` |
+| `GET /people`, `/mentors`, `/tasks`, `/tasks/:id` | the team | Tasks come by deadline. `?status=` is `open` (the default), `assigned`, `done` or `canceled` |
+| `PUT /mentors/:id` | leads | Sets the `ratings` by topic and the `places` of a mentor or a lead |
+| `PUT /mentors/:id/places` | that mentor, leads | Sets `places` |
+| `POST /tasks`, `PUT /tasks/:id` | leads | Takes `title`, `topics`, `guess` (400 to 2600), `due` and perhaps `details` |
+| `POST /tasks/:id/cancel` | leads | Like `PUT`, it needs an open task |
+| `POST /offers` | juniors | Assigns their next task and says why (201), shows the one they have (200), or says why there's none (409) |
+| `POST /offers/:id/decline` | its junior | Gives the task back, within an hour |
+| `POST /offers/:id/withdraw` | leads | Takes the task back. Neither of these changes a rating |
+| `POST /offers/:id/outcome` | leads | Takes a `verdict`, `succeeded` or `failed`. A failed task is open again |
+| `GET /offers` | leads | The active offers |
+| `GET /people/:id/progress`, `/people/:id/offers` | that person, leads | Their ratings, and the offers that they had or mentored, with reasons and rating changes |
+| `GET /outcomes`, `/replay` | leads | The outcomes in order, and the ratings and biases that they give, with whether those match the saved ones |
+| `GET /healthz` | anyone | Whether the server is ready |
+
+A list has `items` and `next`. Pass `next` as `?from=` for the following page, and `?limit=` for up to 200 at once.
+
+## How it decides
+
+- **Ratings** go from 0 to 3000, and a junior starts at 1000 in every topic. Their *level* for a task is their weakest of its topics.
+- **A task's difficulty** is its lead's guess plus that lead's *bias*, which starts at 0 and stays within ±400.
+- **The chance of success** is Elo's curve in whole percents, taken every 50 points and joined by straight lines. It's 50% at the junior's level, 36% at 100 above it, and never beyond 1% or 99%.
+- **The next task** is *urgent* work if there's any: at or below their level, and due within three days. Otherwise it's a *stretch*: 1 to 150 above their level, due later than that, and with a mentor who has a free place and is rated at or above it in every topic. Otherwise it's *routine* work, at or below their level. Within a kind, the earliest deadline wins, then the hardest task, then the oldest. The mentor with the most free places gets the stretch. Nobody is offered a task that they've declined or failed.
+- **A success** raises each topic by 40 × the chance of failing at that topic's own rating, and lowers the bias by 16 × the chance of failing at the junior's level. **A failure** lowers each topic by 40 × the chance of success at their level, and raises the bias by 16 × the same. Each is rounded to the nearest whole number, and uses the ratings and the bias as they are when it's recorded.
+
+## What's proved, and what isn't
+
+Proved for every route, taking the store's word for its tables:
+- A task above a junior's rating is only assigned with a mentor who is rated for it and has a free place. Counting the places that are taken is only tested.
+- A task that's close to its deadline is only assigned to someone rated at or above it in every topic.
+- The saved ratings and biases are exactly those that replaying the outcomes gives.
+- Each judged offer has exactly one outcome, and none is changed or removed afterward.
+- Only leads post or revise tasks, rate mentors and record outcomes.
+
+Proved of the functions that decide:
+- Among the tasks that it's given, the choice is urgent work if there's any, or else a stretch if one is allowed, and is never nothing while some task suits. Gathering all the open tasks and mentors for it, and the order within a kind, are only tested.
+- A success never lowers a rating, a failure never raises one, and neither moves one by more than 40 or touches another topic. A higher level never has a lower chance.
+
+Checked on every change: no task has two juniors, no junior has two tasks, and only the admin gives out roles.
+
+Only tested: the exact chances and rating changes, the wording of reasons, who may see what, and that nothing is lost or doubled by a race, a crash or a full disk. The tests also compare the server with a plain model, and run the built program on the fullest board.
