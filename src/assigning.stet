@@ -18,7 +18,8 @@ fn candidates_for(state: State, junior: Str) -> List<Candidate> {
       and candidate.difficulty == state.difficulty_of(task)
   }
 
-  state.tasks.all_with_key(it => it.status, "open").to_list().filter_map(((id, task)) => {
+  state.tasks.all_with_key(it => it.status, "open").filter_map(row => {
+    (id, task) = (row.key(), row.value())
     if state.offers.count_by(it => it.given_up, (junior, id)) > 0 { return none }
     some(Candidate {
       id,

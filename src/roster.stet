@@ -34,7 +34,39 @@ pub fn Roster.new(take helpers: List<Helper>) -> Roster {
   var columns = Map<Topic, List<Int>>()
   for helper in helpers {
     for topic, _ in helper.levels {
-      if not columns.has(topic) { columns[topic] = helpers.map(each => each.reach(topic)) }
+      if not columns.has(topic) { columns[topic] = List.filled(helpers.size, -1) }
+    }
+  }
+
+  for at, helper in helpers {
+    invariant every each in helpers {
+      every topic, _ in each.levels { columns.has(topic) }
+    }
+
+    invariant every topic, column in columns {
+      column.size == helpers.size and every i in 0..helpers.size {
+        column[i] == if i < at { helpers[i].reach(topic) } else { -1 }
+      }
+    }
+
+    for topic, _ in helper.levels {
+      invariant every each in helpers {
+        every other, _ in each.levels { columns.has(other) }
+      }
+
+      invariant every other, column in columns {
+        column.size == helpers.size and every i in 0..helpers.size {
+          column[i]
+            == if i < at or (i == at and not _rest.has(other)) {
+              helpers[i].reach(other)
+            } else {
+              -1
+            }
+        }
+      }
+
+      edit column = columns.get(topic) else panic("every topic has a column")
+      column[at] = helper.reach(topic)
     }
   }
 
