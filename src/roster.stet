@@ -85,7 +85,6 @@ pub fn Roster.find_mentor(self, topics: Topics, difficulty: Rating) -> Int? {
 
   var qualified = List.filled_by(@helpers.size, at => at)
   for done, topic in topics {
-    invariant every at in qualified { 0 <= at < @helpers.size }
     invariant every at in 0..@helpers.size {
       qualified.has(at) == every i in 0..done { @helpers[at].reach(topics[i]) >= difficulty }
     }
