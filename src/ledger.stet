@@ -1,6 +1,6 @@
 // The recorded outcomes, and the ratings and biases that follow from them. Other modules can only
 // change these by recording an outcome.
-part replay
+part formulas, replay
 
 import json { Json }
 import server/store

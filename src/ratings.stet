@@ -2,7 +2,7 @@
 // system, played between a junior and a task. It's all in whole numbers, so that a replay is exact.
 //
 // Saved ratings were worked out by this module. If you change its numbers or formulas, they will no
-// longer match a replay, and have to be rebuilt from the outcomes.
+// longer match a replay, and have to be rebuilt from the outcomes. formulas.stet pins them.
 
 pub const max_rating = 3000
 pub const starting_rating = 1000

@@ -8,6 +8,18 @@ test "the chance of success follows Elo's curve, over the whole scale" {
   }
 }
 
+fn elo_percent(margin: Int) -> Int {
+  (100.0 / (1.0 + F64(10).pow(F64(-margin) / 400.0))).round().to_int_clamped(1, 99)
+}
+
+test "the chance is exactly Elo's every 50 points, and is rounded toward 50% in between" {
+  for margin in 0..=max_rating {
+    past = margin % 50
+    weighted = elo_percent(margin - past) * (50 - past) + elo_percent(margin - past + 50) * past
+    expect chance_of_success(margin, 0) == weighted / 50
+  }
+}
+
 test "a junior's level is their weakest topic, and a new topic starts at 1000" {
   expect level_for(levels(1400, 1100), ["sql"]) == 1400
   expect level_for(levels(1400, 1100), ["sql", "css"]) == 1100

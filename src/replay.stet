@@ -74,7 +74,7 @@ spec fn replayed_rating(outcomes: Outcomes, count: Int, junior: Text, topic: Top
   if last.junior != junior or not last.topics.has(topic) { return rating }
   level = replayed_level(outcomes, count - 1, junior, last.topics, last.topics.size)
   difficulty = last.guess + replayed_bias(outcomes, count - 1, last.lead)
-  ratings.rating_after(rating, level, difficulty, last.verdict)
+  agreed_rating(rating, level, difficulty, last.verdict)
 }
 
 // The lowest of those ratings, in the first `size` topics.
@@ -112,7 +112,7 @@ spec fn replayed_bias(outcomes: Outcomes, count: Int, lead: Text) -> Bias {
   last = outcomes.row(count) else return bias
   if last.lead != lead { return bias }
   level = replayed_level(outcomes, count - 1, last.junior, last.topics, last.topics.size)
-  ratings.bias_after(bias, ratings.chance_of_success(level, last.guess + bias), last.verdict)
+  agreed_bias(bias, level, last.guess + bias, last.verdict)
 }
 
 proof fn later_outcomes_are_ignored(a: Outcomes, b: Outcomes, count: Int) {
