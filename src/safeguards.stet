@@ -25,6 +25,11 @@ fn State.respects_deadline(self, offer: Offer, now: Moment) -> Bool {
   @is_rated_for(offer.junior, task) or task.due.day_number() > time.date(now + 5h).day_number() + 3
 }
 
+// Here `self` is the state after the change, so that two offers can't both take the last place.
+fn State.overbooks_mentor(self, offer: Offer) -> Bool {
+  offer.mentor is some(id) and @places_taken(id) > (@mentors.get(id)?.places else 0)
+}
+
 // An offer can end, once, and nothing else about it changes. So it can't dodge the rules on new
 // ones.
 fn only_ends(was: Offer, new_offer: Offer?) -> Bool {

@@ -108,7 +108,15 @@ pub fn State.difficulty_of(self, task: Task) -> Rating {
   ratings.difficulty_of(task.guess, @ledger.bias_of(task.lead))
 }
 
+// Each active offer takes one of its mentor's places, and nothing else does.
 pub fn State.places_taken(self, mentor: Str) -> Int {
+  spec counted = @offers.rows_with(it => it.active_mentor, mentor)
+  claim result == min(counted.size(), 1 << 50)  // The store counts no higher.
+  claim every id: Text {
+    counted.has(id)
+      == (@offers.row(id) is some(offer) and offer.status is :active and offer.mentor == mentor)
+  }
+
   @offers.count_by(it => it.active_mentor, mentor)
 }
 
@@ -131,7 +139,7 @@ pub State is saved_state.Stored {
 
     mentored = offers.all_changes(before.offers, (_, old_offer, new_offer) => {
       if old_offer is none and new_offer is some(offer) {
-        before.has_mentor_if_needed(offer)
+        before.has_mentor_if_needed(offer) and not after.overbooks_mentor(offer)
       } else {
         true
       }

@@ -114,6 +114,28 @@ test "a stretch has a qualified mentor with a free place" {
   expect broken_by_offer(full, "maha") == rule
 }
 
+test "one change can't give a mentor's last place to two juniors" {
+  var board = board_with(task(1100))
+  board.tasks.put("u", task(1100))
+  rule = broken_rule(board, "ali", state => {
+    state.offers.put("o", offer("t", "ali", "maha"))
+    state.offers.put("p", offer("u", "bilal", "maha"))
+  })
+
+  expect rule == "a stretch has a qualified mentor with a free place"
+}
+
+test "only a mentor's own active offers take their places" {
+  var board = team()
+  for status in OfferStatus.all {
+    board.offers.put(status.name, Offer { ..offer("t", "ali", "maha"), status })
+  }
+
+  board.offers.put("other", offer("u", "bilal", "lubna"))
+  board.offers.put("alone", offer("v", "zara"))
+  expect board.places_taken("maha") == 1 and board.places_taken("ali") == 0
+}
+
 test "a task close to its deadline goes to someone rated for it" {
   expect broken_by_offer(board_with(task(1000, 3)), none) == ""
   expect broken_by_offer(board_with(task(1001, 4)), "maha") == ""
