@@ -39,6 +39,35 @@ fn only_ends(was: Offer, new_offer: Offer?) -> Bool {
       and offer == Offer { ..was, status: offer.status, changes: offer.changes })
 }
 
+// A task's terms only change while it stays open, so it can't be made harder or sooner once it has
+// passed the rules on offers. Done and canceled are final.
+fn is_revised_or_moved_on(was: Task, new_task: Task?) -> Bool {
+  task = new_task else return false
+  match (was.status, task.status) {
+    (:open, :open) => true
+    (:open, :assigned | :canceled) | (:assigned, :open | :done) => task
+      == Task { ..was, status: task.status }
+    else => task == was
+  }
+}
+
+// A task gains or loses an offer that has `offer_status` just when it gains or loses `task_status`.
+inline fn counts_match(
+  before: State,
+  after: State,
+  offer_status: OfferStatus,
+  task_status: TaskStatus,
+) -> Bool {
+  after.offers.totals_match(
+    before.offers,
+    key: offer => offer.task,
+    amount: offer => Int(offer.status == offer_status),
+    totals: after.tasks,
+    totals_before: before.tasks,
+    total: task => Int(task.status == task_status),
+  )
+}
+
 fn Offer.verdict(self) -> Verdict? {
   match @status {
     :succeeded => :succeeded

@@ -207,6 +207,39 @@ pub State is saved_state.Stored {
     kept_tasks_by_leads = tx.keeps_rule("only a lead posts or changes a task", tasks_by_leads)
     proved require kept_tasks_by_leads
 
+    frozen = tasks.all_changes(before.tasks, (_, old_task, new_task) => {
+      if old_task is some(was) { is_revised_or_moved_on(was, new_task) } else { true }
+    })
+
+    kept_frozen = tx.keeps_rule("only an open task is revised or canceled", frozen)
+    proved require kept_frozen
+
+    was_open = offers.all_new_values(
+      before.offers,
+      offer => offer.task,
+      id => before.tasks.get(id)?.status == :open,
+    )
+    kept_was_open = tx.keeps_rule("only an open task is offered", was_open)
+    proved require kept_was_open
+
+    // An assigned task has one active offer, a done task has one that succeeded, and no other task
+    // has either.
+    in_step = counts_match(before, after, :active, :assigned)
+      and counts_match(before, after, :succeeded, :done)
+    kept_in_step = tx.keeps_rule("a task's status follows its offers", in_step)
+    proved require kept_in_step
+
+    one_task_each = offers.all_changes(before.offers, (_, old_offer, new_offer) => {
+      if old_offer is none and new_offer is some(offer) {
+        offers.count_by(it => it.active_junior, offer.junior) <= 1
+      } else {
+        true
+      }
+    })
+
+    kept_one_task_each = tx.keeps_rule("a junior has one task at a time", one_task_each)
+    proved require kept_one_task_each
+
     // Each request for work looks through the mentors and the open tasks, while other writers wait.
     tx.guard_rule(
       "the mentors fit",

@@ -97,8 +97,13 @@ fn board_with(take posted: Task) -> State {
   board
 }
 
+fn assign(edit state: State, id: Str, made: Offer) {
+  state.offers.put(id, made)
+  state.set_task_status(made.task, :assigned)
+}
+
 fn broken_by_offer(board: State, mentor_id: Text?) -> Text {
-  broken_rule(board, "ali", state => state.offers.put("o", offer("t", "ali", mentor_id)))
+  broken_rule(board, "ali", state => assign(edit state, "o", offer("t", "ali", mentor_id)))
 }
 
 test "a stretch has a qualified mentor with a free place" {
@@ -143,9 +148,19 @@ test "a task close to its deadline goes to someone rated for it" {
     == "a task close to its deadline goes to someone rated for it"
 }
 
+// Gives Ali's offer this status, and its task the one that goes with it.
+fn set_offer(edit state: State, status: OfferStatus) {
+  state.offers.put("o", Offer { ..offer("t", "ali", "maha"), status })
+  state.set_task_status("t", match status {
+    :active => :assigned
+    :succeeded => :done
+    else => :open
+  })
+}
+
 fn board_with_offer(status: OfferStatus = :active) -> State {
   var board = board_with(task(1100))
-  board.offers.put("o", Offer { ..offer("t", "ali", "maha"), status })
+  set_offer(edit board, status)
   board
 }
 
@@ -164,8 +179,66 @@ test "a task has one junior at a time, and a junior one task" {
   expect not offers.has_conflict("new", offer("u", "bilal"))
 }
 
+test "a junior who has a task can't be given a second" {
+  status = each(OfferStatus.all)
+  var board = board_with_offer(status)
+  board.tasks.put("u", task(1000))
+  expect broken_rule(board, "ali", state => assign(edit state, "p", offer("u", "ali")))
+    == if status is :active { "a junior has one task at a time" } else { "" }
+}
+
+test "only an open task is revised" {
+  status = each(TaskStatus.all)
+  revised = each(
+    task(1200),
+    task(1100, 1),
+    Task { ..task(1100), topics: ["go"] },
+    Task { ..task(1100), lead: "omar" },
+  )
+  board = board_with(Task { ..task(1100), status })
+  expect broken_rule(board, "lubna", state => state.tasks.put("t", Task { ..revised, status }))
+    == if status is :open { "" } else { "only an open task is revised or canceled" }
+}
+
+test "a task isn't removed, reopened, canceled while it's held, or revised as it's given out" {
+  rule = "only an open task is revised or canceled"
+  expect broken_rule(board_with(task(1000)), "lubna", state => state.tasks.remove("t")) == rule
+  ended = board_with(Task { ..task(1000), status: each(:done, :canceled) })
+  expect broken_rule(ended, "lubna", state => state.set_task_status("t", :open)) == rule
+  expect broken_rule(board_with_offer(), "lubna", state => state.set_task_status("t", :canceled))
+    == rule
+  expect broken_rule(board_with(task(1000)), "lubna", state => {
+    state.tasks.put("t", task(2000))
+    assign(edit state, "o", offer("t", "ali"))
+  }) == rule
+}
+
+test "only an open task is offered" {
+  board = board_with(Task { ..task(1000), status: each(:assigned, :done, :canceled) })
+  expect broken_rule(board, "ali", state => state.offers.put("o", offer("t", "ali")))
+    == "only an open task is offered"
+}
+
+test "a task's status follows its offers" {
+  rule = "a task's status follows its offers"
+  (open, held) = (board_with(task(1000)), board_with_offer())
+  expect broken_rule(open, "ali", state => state.set_task_status("t", :assigned)) == rule
+  expect broken_rule(open, "ali", state => state.offers.put("o", offer("t", "ali"))) == rule
+  for status in [TaskStatus.assigned, :done] {
+    expect broken_rule(open, "lubna", state => state.tasks.put("u", Task { ..task(1000), status }))
+      == rule
+  }
+
+  expect broken_rule(held, "lubna", state => set_offer(edit state, :withdrawn)) == ""
+  expect broken_rule(held, "lubna", state => state.set_task_status("t", each(:open, :done))) == rule
+  expect broken_rule(held, "lubna", state => {
+    set_offer(edit state, :withdrawn)
+    state.set_task_status("t", each(:assigned, :done))
+  }) == rule
+}
+
 fn judge(edit state: State, status: OfferStatus, outcome_count: Int) {
-  state.offers.put("o", Offer { ..offer("t", "ali", "maha"), status })
+  set_offer(edit state, status)
   for _ in 0..outcome_count {
     state.ledger.record(Outcome {
       offer: "o",
