@@ -2,13 +2,23 @@
 // and call nothing that chooses a task, so that a slip there can't excuse itself.
 part of state
 
+inline fn all_new_offers(before: State, after: State, rule: fn(Offer) -> Bool) -> Bool {
+  after.offers.all_changes(before.offers, (_, old_offer, new_offer) => {
+    if old_offer is none and new_offer is some(offer) { rule(offer) } else { true }
+  })
+}
+
+fn Task.has_time(self, now: Moment) -> Bool {
+  @due.day_number() > time.date(now + 5h).day_number() + 3
+}
+
 // The junior is rated at or above the task, in each of its topics.
 fn State.is_rated_for(self, junior: Str, task: Task) -> Bool {
   levels = @ledger.levels_of(junior)
   task.topics.all(topic => (levels.get(topic) else 1000) >= task.guess + @ledger.bias_of(task.lead))
 }
 
-// In these two, `self` is the state from before the offer was made.
+// In these three, `self` is the state from before the offer was made.
 fn State.has_mentor_if_needed(self, offer: Offer) -> Bool {
   task = @tasks.get(offer.task) else return false
   if @is_rated_for(offer.junior, task) { return true }
@@ -22,7 +32,29 @@ fn State.has_mentor_if_needed(self, offer: Offer) -> Bool {
 
 fn State.respects_deadline(self, offer: Offer, now: Moment) -> Bool {
   task = @tasks.get(offer.task) else return false
-  @is_rated_for(offer.junior, task) or task.due.day_number() > time.date(now + 5h).day_number() + 3
+  @is_rated_for(offer.junior, task) or task.has_time(now)
+}
+
+// What the offer records is true at the moment that it's made.
+fn State.bears_out(self, offer: Offer, now: Moment) -> Bool {
+  task = @tasks.get(offer.task) else return false
+  levels = @ledger.levels_of(offer.junior)
+  kind: Kind = if not @is_rated_for(offer.junior, task) {
+    :stretch
+  } else if task.has_time(now) {
+    :routine
+  } else {
+    :urgent
+  }
+
+  offer.kind == kind
+    and (offer.mentor is not none) == (kind is :stretch)
+    and offer.difficulty == task.guess + @ledger.bias_of(task.lead)
+    and task.topics.all(topic => offer.level <= (levels.get(topic) else 1000))
+    and task.topics.any(topic => offer.level == (levels.get(topic) else 1000))
+    and offer.made_at == now
+    and offer.status is :active
+    and offer.changes.is_empty()
 }
 
 // Here `self` is the state after the change, so that two offers can't both take the last place.

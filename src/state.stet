@@ -137,24 +137,16 @@ pub State is saved_state.Stored {
     State { people, mentors, tasks, offers, ledger: _ } = after
     is_lead = before.role_of(tx.user_id) == :lead
 
-    mentored = offers.all_changes(before.offers, (_, old_offer, new_offer) => {
-      if old_offer is none and new_offer is some(offer) {
-        before.has_mentor_if_needed(offer) and not after.overbooks_mentor(offer)
-      } else {
-        true
-      }
-    })
+    mentored = all_new_offers(
+      before,
+      after,
+      offer => before.has_mentor_if_needed(offer) and not after.overbooks_mentor(offer),
+    )
 
     kept_mentored = tx.keeps_rule("a stretch has a qualified mentor with a free place", mentored)
     proved require kept_mentored
 
-    in_time = offers.all_changes(before.offers, (_, old_offer, new_offer) => {
-      if old_offer is none and new_offer is some(offer) {
-        before.respects_deadline(offer, tx.now)
-      } else {
-        true
-      }
-    })
+    in_time = all_new_offers(before, after, offer => before.respects_deadline(offer, tx.now))
 
     kept_in_time =
       tx.keeps_rule("a task close to its deadline goes to someone rated for it", in_time)
@@ -229,16 +221,26 @@ pub State is saved_state.Stored {
     kept_in_step = tx.keeps_rule("a task's status follows its offers", in_step)
     proved require kept_in_step
 
-    one_task_each = offers.all_changes(before.offers, (_, old_offer, new_offer) => {
-      if old_offer is none and new_offer is some(offer) {
-        offers.count_by(it => it.active_junior, offer.junior) <= 1
-      } else {
-        true
-      }
-    })
+    one_task_each = all_new_offers(
+      before,
+      after,
+      offer => offers.count_by(it => it.active_junior, offer.junior) <= 1,
+    )
 
     kept_one_task_each = tx.keeps_rule("a junior has one task at a time", one_task_each)
     proved require kept_one_task_each
+
+    asked_for = all_new_offers(
+      before,
+      after,
+      offer => offer.junior == tx.user_id and before.role_of(tx.user_id) == :junior,
+    )
+    kept_asked_for = tx.keeps_rule("an offer goes to the junior who asked", asked_for)
+    proved require kept_asked_for
+
+    truthful = all_new_offers(before, after, offer => before.bears_out(offer, tx.now))
+    kept_truthful = tx.keeps_rule("a new offer's terms are true", truthful)
+    proved require kept_truthful
 
     // Each request for work looks through the mentors and the open tasks, while other writers wait.
     tx.guard_rule(

@@ -75,14 +75,15 @@ test "there's room for 200 mentors" {
   expect rule.is_empty() == (count == 200)
 }
 
+// This is true of a new junior, and a task that's rated 1100 if there's a mentor, or else 1000.
 fn offer(task_id: Str, junior: Str, mentor_id: Text? = none) -> Offer {
   Offer {
     task: task_id,
     junior,
     mentor: mentor_id,
-    kind: :routine,
+    kind: if mentor_id is none { :routine } else { :stretch },
     level: 1000,
-    difficulty: 1000,
+    difficulty: if mentor_id is none { 1000 } else { 1100 },
     reason: "",
     made_at: now,
     status: :active,
@@ -102,8 +103,13 @@ fn assign(edit state: State, id: Str, made: Offer) {
   state.set_task_status(made.task, :assigned)
 }
 
+fn broken_by(board: State, made: Offer) -> Text {
+  broken_rule(board, made.junior, state => assign(edit state, "o", made))
+}
+
 fn broken_by_offer(board: State, mentor_id: Text?) -> Text {
-  broken_rule(board, "ali", state => assign(edit state, "o", offer("t", "ali", mentor_id)))
+  made = offer("t", "ali", mentor_id)
+  broken_by(board, Offer { ..made, difficulty: board.task_of(made).guess })
 }
 
 test "a stretch has a qualified mentor with a free place" {
@@ -142,10 +148,57 @@ test "only a mentor's own active offers take their places" {
 }
 
 test "a task close to its deadline goes to someone rated for it" {
-  expect broken_by_offer(board_with(task(1000, 3)), none) == ""
+  expect broken_by(board_with(task(1000, 3)), Offer { ..offer("t", "ali"), kind: :urgent }) == ""
   expect broken_by_offer(board_with(task(1001, 4)), "maha") == ""
   expect broken_by_offer(board_with(task(1001, each(3, -1))), "maha")
     == "a task close to its deadline goes to someone rated for it"
+}
+
+test "an offer goes to the junior who asked" {
+  rule = "an offer goes to the junior who asked"
+  board = board_with(task(1000))
+  caller = each("bilal", "lubna", "")
+  expect broken_rule(board, caller, state => assign(edit state, "o", offer("t", "ali"))) == rule
+  expect broken_by(board, offer("t", each("maha", "lubna", "stranger"))) == rule
+}
+
+test "a new offer's terms are true" {
+  rule = "a new offer's terms are true"
+  (routine, stretch) = (offer("t", "ali"), offer("t", "ali", "maha"))
+  for wrong in [
+    Offer { ..routine, kind: :urgent },
+    Offer { ..routine, kind: :stretch, mentor: "maha" },
+    Offer { ..routine, mentor: "maha" },
+    Offer { ..routine, level: 999 },
+    Offer { ..routine, level: 1001 },
+    Offer { ..routine, difficulty: 999 },
+    Offer { ..routine, made_at: now + 1h },
+    Offer { ..routine, changes: [RatingChange { topic: "sql", before: 1000, after: 1020 }] },
+  ] {
+    expect broken_by(board_with(task(1000)), wrong) == rule
+  }
+
+  expect broken_by(board_with(task(1000, 3)), routine) == rule
+  expect broken_by(board_with(task(1100)), Offer { ..stretch, kind: :routine }) == rule
+  declined = Offer { ..routine, status: :declined }
+  expect broken_rule(board_with(task(1000)), "ali", state => state.offers.put("o", declined))
+    == rule
+}
+
+test "an offer records the weakest topic's rating, and the guess with its lead's bias" {
+  var board = board_with(Task { ..task(900), topics: ["go", "sql"] })
+  board.ledger.record(Outcome {
+    offer: "",
+    junior: "ali",
+    lead: "lubna",
+    topics: ["sql"],
+    guess: 1100,
+    verdict: :failed,
+  })
+
+  (level, difficulty) = (each(986, 1000), each(906, 900))
+  expect broken_by(board, Offer { ..offer("t", "ali"), level, difficulty })
+    == if (level, difficulty) == (986, 906) { "" } else { "a new offer's terms are true" }
 }
 
 // Gives Ali's offer this status, and its task the one that goes with it.
