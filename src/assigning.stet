@@ -1,6 +1,7 @@
 // Making offers and ending them. An active offer holds its task, and its mentor's place.
 import error
 import ./deadlines
+import ./eligibility { has_a_stretch, has_given_up, has_urgent_work, has_work_in_reach, is_open_to }
 import ./ledger { Outcome }
 import ./matching { Candidate, Choice }
 import ./ratings { Verdict }
@@ -8,19 +9,31 @@ import ./reasons
 import ./roster { Helper, Roster }
 import ./state { Offer, OfferStatus, RatingChange, State, Task }
 
+fn gave_up(state: State, junior: Str, task_id: Str) -> Bool {
+  claim result == has_given_up(state, junior, task_id)
+
+  state.offers.count_by(it => it.given_up, (junior, task_id)) > 0
+}
+
 // The open tasks, oldest first, apart from those that this junior has declined or failed.
 fn candidates_for(state: State, junior: Str) -> List<Candidate> {
   claim every candidate in result {
     state.tasks.row(candidate.id) is some(task)
-      and task.status is :open
+      and is_open_to(state, junior, candidate.id)
       and candidate.topics == task.topics
       and candidate.due == task.due
       and candidate.difficulty == state.difficulty_of(task)
   }
 
+  claim every id: Text {
+    if is_open_to(state, junior, id) {
+      any candidate in result { candidate.id == id }
+    }
+  }
+
   state.tasks.all_with_key(it => it.status, "open").filter_map(row => {
     (id, task) = (row.key(), row.value())
-    if state.offers.count_by(it => it.given_up, (junior, id)) > 0 { return none }
+    if gave_up(state, junior, id) { return none }
     some(Candidate {
       id,
       topics: task.topics,
@@ -37,6 +50,12 @@ fn helpers_in(state: State) -> List<Helper> {
       and helper.free_places == mentor.places - state.places_taken(helper.id)
   }
 
+  claim every id: Text {
+    if state.mentors.row(id) is not none {
+      any helper in result { helper.id == id }
+    }
+  }
+
   state.mentors.all().to_list().map(((id, mentor)) => {
     Helper { id, levels: mentor.levels, free_places: mentor.places - state.places_taken(id) }
   })
@@ -44,6 +63,21 @@ fn helpers_in(state: State) -> List<Helper> {
 
 // Fails with 409 and the reason, if nothing suits the junior.
 pub fn offer_next(edit state: State, junior: Str, offer_id: Str, now: Moment) -> Offer {
+  claim succeeds == (has_work_in_reach(old state, junior) or has_a_stretch(old state, junior, now))
+  claim if succeeds {
+    (result.kind is :urgent) == has_urgent_work(old state, junior, now)
+  }
+
+  claim if succeeds and result.kind is not :urgent {
+    (result.kind is :stretch) == has_a_stretch(old state, junior, now)
+  }
+
+  claim if succeeds {
+    is_open_to(old state, junior, result.task) and result.difficulty <= result.level + 150
+  }
+
+  claim if succeeds { (old state).bears_out(result, now) }
+
   (levels, today) = (state.ledger.levels_of(junior), deadlines.today(now))
   (tasks, mentors) = (candidates_for(state, junior), Roster(helpers_in(state)))
   choice = matching.choose(tasks, levels, mentors, today) else {

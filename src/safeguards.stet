@@ -36,7 +36,7 @@ fn State.respects_deadline(self, offer: Offer, now: Moment) -> Bool {
 }
 
 // What the offer records is true at the moment that it's made.
-fn State.bears_out(self, offer: Offer, now: Moment) -> Bool {
+pub fn State.bears_out(self, offer: Offer, now: Moment) -> Bool {
   task = @tasks.get(offer.task) else return false
   levels = @ledger.levels_of(offer.junior)
   kind: Kind = if not @is_rated_for(offer.junior, task) {

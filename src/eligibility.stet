@@ -1,0 +1,79 @@
+// What work a junior could be given, for the claims that none is withheld. These go by the saved
+// rows, and use no index and nothing that chooses a task, apart from the proved count of places.
+import time
+import ./state { State, Task }
+
+// They're a junior, and have no active offer.
+pub spec fn is_waiting(state: State, junior: Str) -> Bool {
+  state.people.row(junior)?.role == :junior and every id: Text {
+    if state.offers.row(id) is some(offer) and offer.junior == junior {
+      offer.status is not :active
+    }
+  }
+}
+
+pub spec fn has_given_up(state: State, junior: Str, task_id: Str) -> Bool {
+  any id: Text {
+    state.offers.row(id) is some(offer)
+      and offer.junior == junior
+      and offer.task == task_id
+      and offer.status is :declined | :failed
+  }
+}
+
+pub spec fn is_open_to(state: State, junior: Str, task_id: Str) -> Bool {
+  state.tasks.row(task_id)?.status == :open and not has_given_up(state, junior, task_id)
+}
+
+pub spec fn has_work_in_reach(state: State, junior: Str) -> Bool {
+  any id: Text {
+    state.tasks.row(id) is some(task)
+      and is_open_to(state, junior, id)
+      and is_within(state, junior, task, 0)
+  }
+}
+
+pub spec fn has_urgent_work(state: State, junior: Str, now: Moment) -> Bool {
+  any id: Text {
+    state.tasks.row(id) is some(task)
+      and is_open_to(state, junior, id)
+      and is_within(state, junior, task, 0)
+      and not has_time(task, now)
+  }
+}
+
+pub spec fn has_a_stretch(state: State, junior: Str, now: Moment) -> Bool {
+  any id: Text {
+    state.tasks.row(id) is some(task)
+      and is_open_to(state, junior, id)
+      and not is_within(state, junior, task, 0)
+      and is_within(state, junior, task, 150)
+      and has_time(task, now)
+      and has_a_mentor(state, task)
+  }
+}
+
+// The task is at most `margin` above the junior's rating, in each of its topics.
+spec fn is_within(state: State, junior: Str, task: Task, margin: Int) -> Bool {
+  every topic in task.topics {
+    difficulty(state, task) <= (state.ledger.levels.row(junior)?.get(topic) else 1000) + margin
+  }
+}
+
+spec fn has_time(task: Task, now: Moment) -> Bool {
+  task.due.day_number() > time.date(now + 5h).day_number() + 3
+}
+
+spec fn has_a_mentor(state: State, task: Task) -> Bool {
+  any id: Text {
+    state.mentors.row(id) is some(mentor)
+      and state.places_taken(id) < mentor.places
+      and every topic in task.topics {
+        (mentor.levels.get(topic) else -1) >= difficulty(state, task)
+      }
+  }
+}
+
+spec fn difficulty(state: State, task: Task) -> Int {
+  task.guess + (state.ledger.biases.row(task.lead) else 0)
+}
