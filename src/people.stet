@@ -22,7 +22,7 @@ pub fn add_admin() {
     database,
     admin_role,
     (draft, admin) => {
-      draft.state.people.put(admin.id, Person { name: admin.name, role: :lead })
+      draft.state.people.insert(admin.id, Person { name: admin.name, role: :lead })
     },
   )
 }
@@ -41,7 +41,7 @@ fn list(caller: SignedIn<Text>, request: Request, wanted: Wanted) -> Page<Person
 data NewRole is Json { role: Role }
 
 fn has_work_outside(state: State, id: Str, role: Role) -> Bool {
-  (role is not :junior and state.offers.count_by(it => it.active_junior, id) > 0)
+  (role is not :junior and state.tasks_held(id) > 0)
     or (not role.can_mentor() and state.places_taken(id) > 0)
 }
 

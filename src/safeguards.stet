@@ -62,6 +62,16 @@ fn State.overbooks_mentor(self, offer: Offer) -> Bool {
   offer.mentor is some(id) and @places_taken(id) > (@mentors.get(id)?.places else 0)
 }
 
+fn State.may_keep_mentor_row(self, id: Str) -> Bool {
+  not @mentors.has(id) or @role_of(id) is some(:mentor | :lead)
+}
+
+// Their role suits each active offer that they work on or mentor.
+fn State.can_carry_on(self, id: Str) -> Bool {
+  (@role_of(id) == :junior or @tasks_held(id) == 0)
+    and (@role_of(id) is some(:mentor | :lead) or @places_taken(id) == 0)
+}
+
 // An offer can end, once, and nothing else about it changes. So it can't dodge the rules on new
 // ones.
 fn only_ends(was: Offer, new_offer: Offer?) -> Bool {

@@ -120,6 +120,17 @@ pub fn State.places_taken(self, mentor: Str) -> Int {
   @offers.count_by(it => it.active_mentor, mentor)
 }
 
+pub fn State.tasks_held(self, junior: Str) -> Int {
+  spec counted = @offers.rows_with(it => it.active_junior, junior)
+  claim result == min(counted.size(), 1 << 50)
+  claim every id: Text {
+    counted.has(id)
+      == (@offers.row(id) is some(offer) and offer.status is :active and offer.junior == junior)
+  }
+
+  @offers.count_by(it => it.active_junior, junior)
+}
+
 pub fn State.task_of(self, offer: Offer) -> Task {
   @tasks.get(offer.task) else panic("tasks are never removed")
 }
@@ -221,11 +232,7 @@ pub State is saved_state.Stored {
     kept_in_step = tx.keeps_rule("a task's status follows its offers", in_step)
     proved require kept_in_step
 
-    one_task_each = all_new_offers(
-      before,
-      after,
-      offer => offers.count_by(it => it.active_junior, offer.junior) <= 1,
-    )
+    one_task_each = all_new_offers(before, after, offer => after.tasks_held(offer.junior) <= 1)
 
     kept_one_task_each = tx.keeps_rule("a junior has one task at a time", one_task_each)
     proved require kept_one_task_each
@@ -241,6 +248,29 @@ pub State is saved_state.Stored {
     truthful = all_new_offers(before, after, offer => before.bears_out(offer, tx.now))
     kept_truthful = tx.keeps_rule("a new offer's terms are true", truthful)
     proved require kept_truthful
+
+    // Otherwise a stretch could go to a mentor who has left, or who is now a junior.
+    on_team = mentors.all_changes(
+      before.mentors,
+      (id, was, _) => was is not none or after.may_keep_mentor_row(id),
+    ) and people.all_changes(before.people, (id, _, _) => after.may_keep_mentor_row(id))
+    kept_on_team = tx.keeps_rule("only mentors and leads are rated to mentor", on_team)
+    proved require kept_on_team
+
+    carries_on =
+      people.all_changes(before.people, (id, was, _) => was is none or after.can_carry_on(id))
+    kept_carries_on = tx.keeps_rule("nobody leaves in the middle of an offer", carries_on)
+    proved require kept_carries_on
+
+    ended_by_right = offers.all_changes(before.offers, (_, old_offer, new_offer) => {
+      old_offer is none
+        or is_lead
+        or (old_offer?.junior == tx.user_id and new_offer?.status == :declined)
+    })
+
+    kept_ended_by_right =
+      tx.keeps_rule("only a lead ends an offer, unless its junior declines it", ended_by_right)
+    proved require kept_ended_by_right
 
     // Each request for work looks through the mentors and the open tasks, while other writers wait.
     tx.guard_rule(

@@ -67,8 +67,13 @@ test "only a lead rates a mentor" {
 
 test "there's room for 200 mentors" {
   count = each(200, 201)
+  var board = team()
+  for i in 0..count {
+    board.people.put("{i}", Person { name: "{i}", role: :mentor })
+  }
+
   rule = broken_rule(
-    team(),
+    board,
     "lubna",
     state => for i in 0..count { state.mentors.put("{i}", mentor(1500, 1)) },
   )
@@ -288,6 +293,41 @@ test "a task's status follows its offers" {
     set_offer(edit state, :withdrawn)
     state.set_task_status("t", each(:assigned, :done))
   }) == rule
+}
+
+fn broken_by_role(board: State, id: Str, role: Role) -> Text {
+  broken_rule(board, "admin", state => state.people.put(id, Person { name: id, role }))
+}
+
+test "only mentors and leads are rated to mentor" {
+  rule = "only mentors and leads are rated to mentor"
+  expect broken_rule(team(), "lubna", state => state.mentors.put("lubna", mentor(1500, 1))) == ""
+  expect broken_rule(
+    team(),
+    "lubna",
+    state => state.mentors.put(each("ali", "stranger"), mentor(1500, 1)),
+  ) == rule
+  expect broken_by_role(board_with(task(1000)), "maha", each(:junior, :former)) == rule
+}
+
+test "nobody leaves in the middle of an offer" {
+  rule = "nobody leaves in the middle of an offer"
+  expect broken_by_role(board_with_offer(), "maha", :lead) == ""
+  expect broken_by_role(board_with_offer(:withdrawn), "ali", :former) == ""
+  expect broken_by_role(board_with_offer(), "ali", each(:mentor, :lead, :former)) == rule
+  expect broken_rule(board_with_offer(), "admin", state => {
+    state.people.put("maha", Person { name: "maha", role: :former })
+    state.mentors.remove("maha")
+  }) == rule
+}
+
+test "only a lead ends an offer, unless its junior declines it" {
+  rule = "only a lead ends an offer, unless its junior declines it"
+  board = board_with_offer()
+  expect broken_rule(board, "ali", state => set_offer(edit state, :declined)) == ""
+  expect broken_rule(board, "ali", state => set_offer(edit state, :withdrawn)) == rule
+  expect broken_rule(board, each("bilal", "maha"), state => set_offer(edit state, :declined))
+    == rule
 }
 
 fn judge(edit state: State, status: OfferStatus, outcome_count: Int) {
