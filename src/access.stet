@@ -2,14 +2,21 @@
 import error
 import ./state { Offer, Role, State }
 
-pub type Action = see_board | ask_for_work | manage_tasks | rate_mentors | oversee
+pub type Action =
+  | see_board
+  | see_places_taken
+  | ask_for_work
+  | manage_tasks
+  | rate_mentors
+  | oversee
 
 table may(role: Role, action: Action) -> Bool {
-  :former | _             => false
-  _       | :see_board    => true
-  :junior | :ask_for_work => true
-  :lead   | :manage_tasks or :rate_mentors or :oversee => true
-  _       | _             => false
+  :former          | _                 => false
+  _                | :see_board        => true
+  :junior          | :ask_for_work     => true
+  :mentor or :lead | :see_places_taken => true
+  :lead            | :manage_tasks or :rate_mentors or :oversee => true
+  _                | _                 => false
 }
 
 // Call this inside the read or the change, so that it goes by the role that the user has then.
@@ -44,4 +51,11 @@ pub fn may_see_offer(state: State, user_id: Str, offer: Offer) -> Bool {
 
   role = state.role_of(user_id) else return false
   offer.junior == user_id or may(role, :oversee) or (role.can_mentor() and offer.mentor == user_id)
+}
+
+// The count would show a junior whether the task that another just took is a stretch for them.
+pub fn may_see_places_taken(state: State, user_id: Str) -> Bool {
+  claim if state.role_of(user_id) == :junior { not result }
+
+  state.role_of(user_id) is some(role) and may(role, :see_places_taken)
 }

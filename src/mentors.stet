@@ -14,14 +14,18 @@ pub fn add_routes(edit router: http.Router<Text>) {
   router.write("PUT /mentors/:id/places", set_places)
 }
 
-data MentorView is Json { id: Text, ratings: Levels, places: Int, places_taken: Int }
+data MentorView is Json { id: Text, ratings: Levels, places: Int, places_taken: Int? }
 
-fn view_of(state: State, id: Str, mentor: Mentor) -> MentorView {
+fn view_of(state: State, viewer: Str, id: Str, mentor: Mentor) -> MentorView {
   MentorView {
     id,
     ratings: mentor.levels,
     places: mentor.places,
-    places_taken: state.places_taken(id),
+    places_taken: if access.may_see_places_taken(state, viewer) {
+      state.places_taken(id)
+    } else {
+      none
+    },
   }
 }
 
@@ -30,7 +34,7 @@ fn list(caller: SignedIn<Text>, request: Request, wanted: Wanted) -> Page<Mentor
     access.permit(state, caller.id, :see_board)
     paging.reply(
       state.mentors.all()
-        .page(wanted.from, wanted.limit, (id, mentor) => view_of(state, id, mentor))
+        .page(wanted.from, wanted.limit, (id, mentor) => view_of(state, caller.id, id, mentor))
     )
   })
 }
@@ -52,7 +56,7 @@ fn appoint(
 
     mentor = Mentor { levels: appointment.ratings, places: appointment.places }
     state.mentors.put(id, mentor)
-    http.json_of(200, view_of(state, id, mentor))
+    http.json_of(200, view_of(state, tx.user_id, id, mentor))
   })
 }
 
@@ -64,6 +68,6 @@ fn set_places(caller: SignedIn<Text>, request: Request, id: Str, new: NewPlaces)
     access.permit_self_or_lead(state, tx.user_id, id)
     mentor = Mentor { ..error.found(state.mentors.get(id)), places: new.places }
     state.mentors.put(id, mentor)
-    http.json_of(200, view_of(state, id, mentor))
+    http.json_of(200, view_of(state, tx.user_id, id, mentor))
   })
 }
