@@ -6,7 +6,7 @@ import ./access
 import ./ledger { Outcome }
 import ./paging { Page, Wanted }
 import ./ratings { Bias, Levels }
-import ./state { database }
+import ./state { State, database }
 
 pub fn add_routes(edit router: http.Router<Text>) {
   router.read("GET /outcomes", list_outcomes)
@@ -15,15 +15,15 @@ pub fn add_routes(edit router: http.Router<Text>) {
 
 // They come in the order that they were recorded, which is the order to replay them in.
 fn list_outcomes(caller: SignedIn<Text>, request: Request, wanted: Wanted) -> Page<Outcome> {
-  database.read(request, state => {
-    access.permit(state, caller.id, :oversee)
-    paging.reply(
-      state.ledger.outcomes.all().page(wanted.from, wanted.limit, (_, outcome) => outcome)
-    )
-  })
+  database.read(request, state => outcomes_page(state, caller.id, wanted))
 }
 
-data Replay is Json {
+pub fn outcomes_page(state: State, viewer: Str, wanted: Wanted) -> Page<Outcome> {
+  access.permit(state, viewer, :oversee)
+  paging.reply(state.ledger.outcomes.all().page(wanted.from, wanted.limit, (_, outcome) => outcome))
+}
+
+pub data Replay is Json {
   matches: Bool,
   outcomes: Int,
   ratings: Map<Text, Levels>,
@@ -31,14 +31,16 @@ data Replay is Json {
 }
 
 fn replay(caller: SignedIn<Text>, request: Request) -> Replay {
-  database.read(request, state => {
-    access.permit(state, caller.id, :oversee)
-    replayed = ledger.replay(state.ledger.outcomes)
-    Replay {
-      matches: replayed == state.ledger.standings(),
-      outcomes: state.ledger.outcomes.size(),
-      ratings: replayed.levels,
-      biases: replayed.biases,
-    }
-  })
+  database.read(request, state => replay_report(state, caller.id))
+}
+
+pub fn replay_report(state: State, viewer: Str) -> Replay {
+  access.permit(state, viewer, :oversee)
+  replayed = ledger.replay(state.ledger.outcomes)
+  Replay {
+    matches: replayed == state.ledger.standings(),
+    outcomes: state.ledger.outcomes.size(),
+    ratings: replayed.levels,
+    biases: replayed.biases,
+  }
 }

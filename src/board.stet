@@ -69,24 +69,28 @@ fn post(caller: SignedIn<Text>, request: Request, draft: Draft) -> Response {
   })
 }
 
-data Search is http.Query { status: TaskStatus = :open, from: Text = "", limit: PageSize = 50 }
+pub data Search is http.Query { status: TaskStatus = :open, from: Text = "", limit: PageSize = 50 }
 
 // The earliest deadline comes first.
 fn list(caller: SignedIn<Text>, request: Request, search: Search) -> Page<TaskView> {
   now = Clock.now()
-  database.read(request, state => {
-    access.permit(state, caller.id, :see_board)
-    rows = state.tasks.all_by(it => it.status_and_due).under(search.status.name)
-    paging.reply(rows.page(search.from, search.limit, (id, task) => view_of(state, id, task, now)))
-  })
+  database.read(request, state => page(state, caller.id, search, now))
+}
+
+pub fn page(state: State, viewer: Str, search: Search, now: Moment) -> Page<TaskView> {
+  access.permit(state, viewer, :see_board)
+  rows = state.tasks.all_by(it => it.status_and_due).under(search.status.name)
+  paging.reply(rows.page(search.from, search.limit, (id, task) => view_of(state, id, task, now)))
 }
 
 fn show(caller: SignedIn<Text>, request: Request, id: Str) -> TaskView {
   now = Clock.now()
-  database.read(request, state => {
-    access.permit(state, caller.id, :see_board)
-    view_of(state, id, error.found(state.tasks.get(id)), now)
-  })
+  database.read(request, state => one_task(state, caller.id, id, now))
+}
+
+pub fn one_task(state: State, viewer: Str, id: Str, now: Moment) -> TaskView {
+  access.permit(state, viewer, :see_board)
+  view_of(state, id, error.found(state.tasks.get(id)), now)
 }
 
 fn open_task(state: State, id: Str) -> Task {

@@ -15,6 +15,7 @@ import ./board
 import ./mentors
 import ./offers
 import ./people
+import ./privacy
 import ./progress
 import ./state { admin_role, database }
 

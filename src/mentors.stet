@@ -14,29 +14,32 @@ pub fn add_routes(edit router: http.Router<Text>) {
   router.write("PUT /mentors/:id/places", set_places)
 }
 
-data MentorView is Json { id: Text, ratings: Levels, places: Int, places_taken: Int? }
+pub data MentorView is Json { id: Text, ratings: Levels, places: Int, places_taken: Int? }
 
-fn view_of(state: State, viewer: Str, id: Str, mentor: Mentor) -> MentorView {
-  MentorView {
-    id,
-    ratings: mentor.levels,
-    places: mentor.places,
-    places_taken: if access.may_see_places_taken(state, viewer) {
-      state.places_taken(id)
-    } else {
-      none
-    },
-  }
+fn view_for_all(id: Str, mentor: Mentor) -> MentorView {
+  MentorView { id, ratings: mentor.levels, places: mentor.places, places_taken: none }
+}
+
+fn view_with_count(state: State, id: Str, mentor: Mentor) -> MentorView {
+  MentorView { ..view_for_all(id, mentor), places_taken: state.places_taken(id) }
 }
 
 fn list(caller: SignedIn<Text>, request: Request, wanted: Wanted) -> Page<MentorView> {
-  database.read(request, state => {
-    access.permit(state, caller.id, :see_board)
-    paging.reply(
-      state.mentors.all()
-        .page(wanted.from, wanted.limit, (id, mentor) => view_of(state, caller.id, id, mentor))
+  database.read(request, state => page(state, caller.id, wanted))
+}
+
+pub fn page(state: State, viewer: Str, wanted: Wanted) -> Page<MentorView> {
+  access.permit(state, viewer, :see_board)
+  rows = state.mentors.all()
+  if not access.may_see_places_taken(state, viewer) {
+    return paging.reply(
+      rows.page(wanted.from, wanted.limit, (id, mentor) => view_for_all(id, mentor))
     )
-  })
+  }
+
+  paging.reply(
+    rows.page(wanted.from, wanted.limit, (id, mentor) => view_with_count(state, id, mentor))
+  )
 }
 
 type Skills = Levels where it.size <= 100, "must have at most 100 topics"
@@ -56,7 +59,7 @@ fn appoint(
 
     mentor = Mentor { levels: appointment.ratings, places: appointment.places }
     state.mentors.put(id, mentor)
-    http.json_of(200, view_of(state, tx.user_id, id, mentor))
+    http.json_of(200, view_with_count(state, id, mentor))
   })
 }
 
@@ -68,6 +71,6 @@ fn set_places(caller: SignedIn<Text>, request: Request, id: Str, new: NewPlaces)
     access.permit_self_or_lead(state, tx.user_id, id)
     mentor = Mentor { ..error.found(state.mentors.get(id)), places: new.places }
     state.mentors.put(id, mentor)
-    http.json_of(200, view_of(state, tx.user_id, id, mentor))
+    http.json_of(200, view_with_count(state, id, mentor))
   })
 }

@@ -22,7 +22,7 @@ pub fn add_routes(edit router: http.Router<Text>) {
   router.write("POST /offers/:id/outcome", record_outcome)
 }
 
-data OfferView {
+pub data OfferView {
   id: Text,
   status: OfferStatus,
   kind: Kind,
@@ -58,13 +58,13 @@ fn view_of(state: State, id: Str, offer: Offer, now: Moment) -> OfferView {
 
 fn list_active(caller: SignedIn<Text>, request: Request, wanted: Wanted) -> Page<OfferView> {
   now = Clock.now()
-  database.read(request, state => {
-    access.permit(state, caller.id, :oversee)
-    rows = state.offers.all_by(it => it.active_task)
-    paging.reply(
-      rows.page(wanted.from, wanted.limit, (id, offer) => view_of(state, id, offer, now))
-    )
-  })
+  database.read(request, state => active_page(state, caller.id, wanted, now))
+}
+
+pub fn active_page(state: State, viewer: Str, wanted: Wanted, now: Moment) -> Page<OfferView> {
+  access.permit(state, viewer, :oversee)
+  rows = state.offers.all_by(it => it.active_task)
+  paging.reply(rows.page(wanted.from, wanted.limit, (id, offer) => view_of(state, id, offer, now)))
 }
 
 // The offers that someone has had or has mentored, newest first.
@@ -75,15 +75,23 @@ fn list_history(
   wanted: Wanted,
 ) -> Page<OfferView> {
   now = Clock.now()
-  database.read(request, state => {
-    access.permit_self_or_lead(state, caller.id, id)
-    _ = error.found(state.people.get(id))
-    rows = state.offers.all_with_key(it => it.person, id).reversed()
-    paging.reply(rows.page(wanted.from, wanted.limit, (offer_id, offer) => {
-      if not access.may_see_offer(state, caller.id, offer) { return none }
-      some(view_of(state, offer_id, offer, now))
-    }))
-  })
+  database.read(request, state => history_page(state, caller.id, id, wanted, now))
+}
+
+pub fn history_page(
+  state: State,
+  viewer: Str,
+  id: Str,
+  wanted: Wanted,
+  now: Moment,
+) -> Page<OfferView> {
+  access.permit_self_or_lead(state, viewer, id)
+  _ = error.found(state.people.get(id))
+  rows = state.offers.all_with_key(it => it.person, id).reversed()
+  paging.reply(rows.page(wanted.from, wanted.limit, (offer_id, offer) => {
+    if not access.may_see_offer(state, viewer, offer) { return none }
+    some(view_of(state, offer_id, offer, now))
+  }))
 }
 
 fn ask(caller: SignedIn<Text>, request: Request) -> Response {

@@ -27,15 +27,17 @@ pub fn add_admin() {
   )
 }
 
-data PersonView is Json { id: Text, name: Text, role: Role }
+pub data PersonView is Json { id: Text, name: Text, role: Role }
 
 fn list(caller: SignedIn<Text>, request: Request, wanted: Wanted) -> Page<PersonView> {
-  database.read(request, state => {
-    access.permit(state, caller.id, :see_board)
-    paging.reply(state.people.all().page(wanted.from, wanted.limit, (id, person) => {
-      PersonView { id, name: person.name, role: person.role }
-    }))
-  })
+  database.read(request, state => page(state, caller.id, wanted))
+}
+
+pub fn page(state: State, viewer: Str, wanted: Wanted) -> Page<PersonView> {
+  access.permit(state, viewer, :see_board)
+  paging.reply(state.people.all().page(wanted.from, wanted.limit, (id, person) => {
+    PersonView { id, name: person.name, role: person.role }
+  }))
 }
 
 data NewRole is Json { role: Role }

@@ -2,16 +2,17 @@
 import error
 import json { Json }
 import server/http { Request, SignedIn }
+import server/store
 import server/verbs { Verbs }
 import ./access
-import ./ratings
-import ./state { database }
+import ./ratings { Levels }
+import ./state { Offer, OfferIndexes, State, database }
 
 pub fn add_routes(edit router: http.Router<Text>) { router.read("GET /people/:id/progress", show) }
 
-data TopicProgress is Json { topic: Text, rating: Int, gained: Int }
+pub data TopicProgress is Json { topic: Text, rating: Int, gained: Int }
 
-data Progress is Json {
+pub data Progress is Json {
   topics: List<TopicProgress>,
   succeeded: Int,
   failed: Int,
@@ -19,30 +20,40 @@ data Progress is Json {
 }
 
 fn show(caller: SignedIn<Text>, request: Request, id: Str) -> Progress {
-  database.read(request, state => {
-    access.permit_self_or_lead(state, caller.id, id)
-    _ = error.found(state.people.get(id))
-    topics = state.ledger.levels_of(id).map((topic, rating) => {
-      TopicProgress { topic, rating, gained: rating - ratings.starting_rating }
-    })
+  database.read(request, state => report(state, caller.id, id))
+}
 
-    var progress = Progress {
-      topics: topics.sorted_by(it => it.topic[..]),
-      succeeded: 0,
-      failed: 0,
-      stretches_succeeded: 0,
-    }
+pub fn report(state: State, viewer: Str, id: Str) -> Progress {
+  access.permit_self_or_lead(state, viewer, id)
+  _ = error.found(state.people.get(id))
+  progress_of(id, state.ledger.levels_of(id), state.offers)
+}
 
-    for row in state.offers.all_with_key(it => it.person, id) {
-      offer = row.value()
-      if offer.junior != id { continue }  // They only mentored this one.
-      if offer.status is :failed { progress.failed += 1 }
-      if offer.status is :succeeded {
-        progress.succeeded += 1
-        if offer.kind is :stretch { progress.stretches_succeeded += 1 }
-      }
-    }
-
-    progress
+fn progress_of(
+  id: Str,
+  levels: Levels,
+  offers: store.Table<Text, Offer, store.InMemory, OfferIndexes>,
+) -> Progress {
+  topics = levels.map((topic, rating) => {
+    TopicProgress { topic, rating, gained: rating - ratings.starting_rating }
   })
+
+  var progress = Progress {
+    topics: topics.sorted_by(it => it.topic[..]),
+    succeeded: 0,
+    failed: 0,
+    stretches_succeeded: 0,
+  }
+
+  for row in offers.all_with_key(it => it.person, id) {
+    offer = row.value()
+    if offer.junior != id { continue }  // They only mentored this one.
+    if offer.status is :failed { progress.failed += 1 }
+    if offer.status is :succeeded {
+      progress.succeeded += 1
+      if offer.kind is :stretch { progress.stretches_succeeded += 1 }
+    }
+  }
+
+  progress
 }
