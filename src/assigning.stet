@@ -4,7 +4,7 @@ import ./deadlines
 import ./eligibility { has_a_stretch, has_given_up, has_urgent_work, has_work_in_reach, is_open_to }
 import ./ledger { Outcome }
 import ./matching { Candidate, Choice }
-import ./ratings { Verdict }
+import ./ratings { Topic, Verdict }
 import ./reasons
 import ./roster { Helper, Roster }
 import ./state { Offer, OfferStatus, RatingChange, State, Task }
@@ -133,6 +133,30 @@ pub fn end_offer(edit state: State, id: Str, status: OfferStatus) -> Offer {
 }
 
 pub fn record_outcome(edit state: State, id: Str, verdict: Verdict) -> Offer {
+  // Succeeding never lowers a saved rating, failing never raises one, and nobody else's moves.
+  claim if succeeds {
+    every junior: Text {
+      every topic: Topic {
+        spec change = saved_rating(state, junior, topic) - saved_rating(old state, junior, topic)
+        if junior != result.junior {
+          change == 0
+        } else if verdict is :succeeded {
+          change >= 0
+        } else {
+          change <= 0
+        }
+      }
+    }
+  }
+
+  // The changes that the junior is shown are the ones that were saved.
+  claim if succeeds {
+    every shown in result.changes {
+      shown.before == saved_rating(old state, result.junior, shown.topic)
+        and shown.after == saved_rating(state, result.junior, shown.topic)
+    }
+  }
+
   var offer = end_offer(edit state, id, if verdict is :succeeded { :succeeded } else { :failed })
   Task { lead, topics, guess, .. } = state.task_of(offer)
   before = state.ledger.levels_of(offer.junior)
@@ -148,4 +172,8 @@ pub fn record_outcome(edit state: State, id: Str, verdict: Verdict) -> Offer {
 
   state.offers.put(id, offer)
   offer
+}
+
+spec fn saved_rating(state: State, junior: Str, topic: Str) -> Int {
+  state.ledger.levels.row(junior)?.get(topic) else 1000
 }
