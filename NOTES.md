@@ -6,6 +6,7 @@
 - **What is a task rated?** Here it's the lead's guess plus that lead's bias as it is now, and not the bare guess. A junior is compared with it by their weakest of its topics.
 - **Who is a qualified mentor?** Here it's someone whom a lead has rated at or above the task in each of its topics. Outcomes don't move those ratings.
 - **What if things change after an offer?** The rules on mentors and deadlines are applied when a task is given out. A junior keeps a stretch when its deadline comes close, or its mentor's places or ratings are lowered, unless a lead withdraws it.
+- **How much may one junior work out about another?** The spec doesn't say. Here a task's difficulty and status stay visible, with the limits that README.md gives. A mentor's count of taken places is hidden from juniors, since it showed whether another's task was a stretch.
 
 ## Rules that must always hold
 1. No junior is given a task above their rating without a qualified mentor who has a free place.

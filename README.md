@@ -36,7 +36,7 @@ call $(get token "$ali") GET /people/$(get id "$ali")/progress    # sql is now 1
 | `POST /join`, `/login` | anyone | Takes `name` and `password`, and returns `id` and `token` |
 | `POST /logout`, `/password` | signed in | The second takes `old_password` and `new_password` |
 | `PUT /people/:id` | admin | Sets `role` to `junior`, `mentor`, `lead` or `former` |
-| `GET /people`, `/mentors`, `/tasks`, `/tasks/:id` | the team | Tasks come by deadline. `?status=` is `open` (the default), `assigned`, `done` or `canceled` |
+| `GET /people`, `/mentors`, `/tasks`, `/tasks/:id` | the team | Tasks come by deadline. `?status=` is `open` (the default), `assigned`, `done` or `canceled`. Juniors aren't sent a mentor's `places_taken` |
 | `PUT /mentors/:id` | leads | Sets the `ratings` by topic and the `places` of a mentor or a lead |
 | `PUT /mentors/:id/places` | that mentor, leads | Sets `places` |
 | `POST /tasks`, `PUT /tasks/:id` | leads | Takes `title`, `topics`, `guess` (400 to 2600), `due` and perhaps `details` |
@@ -56,23 +56,37 @@ A list has `items` and `next`. Pass `next` as `?from=` for the following page, a
 
 - **Ratings** go from 0 to 3000, and a junior starts at 1000 in every topic. Their *level* for a task is their weakest of its topics.
 - **A task's difficulty** is its lead's guess plus that lead's *bias*, which starts at 0 and stays within ±400.
-- **The chance of success** is Elo's curve in whole percents, taken every 50 points and joined by straight lines. It's 50% at the junior's level, 36% at 100 above it, and never beyond 1% or 99%.
+- **The chance of success** is Elo's curve in whole percents, taken every 50 points and joined by straight lines, which are rounded toward 50%. It's 50% at the junior's level, 36% at 100 above it, and never beyond 1% or 99%.
 - **The next task** is *urgent* work if there's any: at or below their level, and due within three days. Otherwise it's a *stretch*: 1 to 150 above their level, due later than that, and with a mentor who has a free place and is rated at or above it in every topic. Otherwise it's *routine* work, at or below their level. Within a kind, the earliest deadline wins, then the hardest task, then the oldest. The mentor with the most free places gets the stretch. Nobody is offered a task that they've declined or failed.
 - **A success** raises each topic by 40 × the chance of failing at that topic's own rating, and lowers the bias by 16 × the chance of failing at the junior's level. **A failure** lowers each topic by 40 × the chance of success at their level, and raises the bias by 16 × the same. Each is rounded to the nearest whole number, and uses the ratings and the bias as they are when it's recorded.
 
+## What one junior can tell of another
+
+A junior is never sent another's ratings or offers. But they share a board, so three things show through. None of them names anyone, though on a small team it's easy to guess who.
+- **A task's difficulty.** Each outcome moves the difficulty of all its lead's tasks, by a step that depends on the junior's level. Someone who sees 1100 become 1106 can work out that a junior failed, and if it was at that task, that their level was between 984 and 1028.
+- **A task's status,** which shows when somebody takes it, finishes it or gives it back.
+- **Their own offers.** Being told that no mentor has a free place, or being given the mentor who has the most, says something about how many stretches the others have.
+
 ## What's proved, and what isn't
 
-Proved for every route, taking the store's word for its tables:
-- A task above a junior's rating is only assigned with a mentor who is rated for it and has a free place. Counting the places that are taken is only tested.
+The proofs take the store's word for its tables and indexes, and the library's for who is signed in. They don't rule out a panic or a time limit, which fails the request and saves nothing. Those about changes start from an empty board, and don't cover data that was edited in some other way.
+
+Proved of every change, whichever route makes it (src/state.stet):
+- A task above a junior's rating is only assigned with a mentor who is rated for it, has the role of mentor or lead, and has fewer active offers than places.
 - A task that's close to its deadline is only assigned to someone rated at or above it in every topic.
-- The saved ratings and biases are exactly those that replaying the outcomes gives.
+- Only an open task is offered, revised or canceled. An assigned task has exactly one active offer, a done one has exactly one that succeeded, and no other task has either. No junior has two active offers.
+- A new offer goes to the junior who asked. Its saved `kind`, `level`, `difficulty` and time are true, and never change.
+- The saved ratings and biases are exactly those that replaying the outcomes gives, by the formulas above. The proof has its own copy of those in src/formulas.stet, so changing any chance or step in the code fails it. If both are changed, the saved ratings have to be rebuilt, and nothing does that.
 - Each judged offer has exactly one outcome, and none is changed or removed afterward.
-- Only leads post or revise tasks, rate mentors and record outcomes.
+- Only leads post or revise tasks, rate mentors, record outcomes and end offers, except that a junior may decline their own. Nobody's role is changed to one that can't carry on their active offers.
 
-Proved of the functions that decide:
-- Among the tasks that it's given, the choice is urgent work if there's any, or else a stretch if one is allowed, and is never nothing while some task suits. Gathering all the open tasks and mentors for it, and the order within a kind, are only tested.
-- A success never lowers a rating, a failure never raises one, and neither moves one by more than 40 or touches another topic. A higher level never has a lower chance.
+Proved of the function that a route calls. That the route calls it for the real caller, and sends what it returns, is only tested:
+- A junior who has no task and asks for one gets urgent work if there's any, or else a stretch if time and mentoring allow one, and is only refused if nothing suits. That covers every saved task and mentor. The task is at most 150 above their level, and isn't one that they declined or failed. The order within a kind, and which qualified mentor they get, are only tested.
+- Recording a success never lowers a rating, a failure never raises one, and neither moves anyone else's. The rating changes that its offer lists are the ones that were saved. The formula moves none by more than 40, touches no other topic, and never gives a higher level a lower chance.
+- While the tasks and the biases stay the same, no reply or refusal that a junior gets from a GET depends on the others' ratings or the outcomes. Nor does one depend on the others' offers, but that's only tested of the junior's own history and progress. This covers the routes that src/privacy.stet lists, and not writes.
 
-Checked on every change: no task has two juniors, no junior has two tasks, and only the admin gives out roles.
+Checked on every change, but not proved: only the admin gives out roles, and the limits of 200 mentors and 10,000 open tasks.
 
-Only tested: the exact chances and rating changes, the wording of reasons, who may see what, and that nothing is lost or doubled by a race, a crash or a full disk. The tests also compare the server with a plain model, and run the built program on the fullest board.
+Only tested: the wording of reasons, the hour to decline, what roles other than junior may see, that a junior's writes show them nothing more of the others, the comparison that `/replay` reports, and that nothing is lost or doubled by a race, a crash or a full disk. The tests also compare the server with a plain model, and run the built program on the fullest board.
+
+Nothing checks whether the time that a reply takes gives anything away.
