@@ -72,6 +72,23 @@ test "the admin can replace the password that came from the settings" {
   })
 }
 
+// A new name in the settings adds an admin beside the first.
+fn add_admin(name: Str) -> User {
+  start(["ADMIN_NAME={name}", "ADMIN_PASSWORD={name} password"])
+  signed_in("/login", name)
+}
+
+test "an admin who is no longer a lead can't let themself back in, or put out their successor" {
+  role = each("former", "junior", "mentor")
+  with_server(() => {
+    (replaced, successor) = (log_in_admin(), add_admin("sara"))
+    expect successor.set_role(replaced.id, role).status() == 200
+    expect replaced.set_role(replaced.id, "lead").status() == 403
+    expect replaced.set_role(successor.id, "former").status() == 403
+    expect successor.set_role(replaced.id, "lead").status() == 200
+  })
+}
+
 // ## Mentors
 
 fn User.appoint(self, mentor: User, places: Int, ratings: Str = `{"sql":1800}`) -> Reply {
