@@ -199,9 +199,22 @@ pub State is saved_state.Stored {
     by_admin = people.all_changes(before.people, (_, _, _) => tx.role >= admin_role)
     tx.guard_rule("only the admin gives out roles", by_admin)
 
+    // An account stays an admin's for good, so it's their role on the board that ends their say. A
+    // new admin's own row is added as the server starts.
+    roles_by_leads = people.all_changes(
+      before.people,
+      (id, was, _) => is_lead or (id == tx.user_id and was is none),
+    )
+    kept_roles_by_leads = tx.keeps_rule("only a lead changes a role", roles_by_leads)
+    proved require kept_roles_by_leads
+
     rated_by_leads = mentors.all_new_values(before.mentors, mentor => mentor.levels, _ => is_lead)
     kept_rated_by_leads = tx.keeps_rule("only a lead rates a mentor", rated_by_leads)
     proved require kept_rated_by_leads
+
+    own_places = mentors.all_changes(before.mentors, (id, _, _) => is_lead or id == tx.user_id)
+    kept_own_places = tx.keeps_rule("only a lead changes another mentor's places", own_places)
+    proved require kept_own_places
 
     tasks_by_leads = tasks.all_changes(before.tasks, (_, old_task, new_task) => {
       is_lead or is_taken_or_given_back(old_task, new_task)

@@ -6,7 +6,8 @@ const now = Moment.from_seconds(1_803_891_600)  // 2027-03-01, 14:00 in Lahore
 fn team() -> State {
   var state = State {}
   for (id, role) in [
-    ("lubna", Role.lead),
+    ("admin", Role.lead),
+    ("lubna", :lead),
     ("maha", :mentor),
     ("ali", :junior),
     ("bilal", :junior),
@@ -31,6 +32,22 @@ test "only the admin gives out roles" {
   expect broken_rule(team(), "admin", state => state.people.put("ali", promoted)) == ""
   expect broken_rule(team(), "lubna", state => state.people.put("ali", promoted))
     == "only the admin gives out roles"
+}
+
+fn broken_by_role(board: State, id: Str, role: Role) -> Text {
+  broken_rule(board, "admin", state => state.people.put(id, Person { name: id, role }))
+}
+
+test "only a lead changes a role, though a new admin adds their own" {
+  var board = team()
+  board.people.put("admin", Person { name: "admin", role: each(:former, :junior, :mentor) })
+  for id in ["admin", "ali", "stranger"] {
+    expect broken_by_role(board, id, :lead) == "only a lead changes a role"
+  }
+
+  board.people.remove("admin")
+  expect broken_by_role(board, "admin", :lead) == ""
+  expect broken_by_role(board, "ali", :lead) == "only a lead changes a role"
 }
 
 fn task(guess: Guess, days_left: Int = 30) -> Task {
@@ -63,6 +80,16 @@ test "only a lead rates a mentor" {
   expect broken_rule(board, "maha", state => state.mentors.put("maha", mentor(1500, 2))) == ""
   expect broken_rule(board, "maha", state => state.mentors.put("maha", mentor(1800, 1)))
     == "only a lead rates a mentor"
+}
+
+test "only a lead changes another mentor's places" {
+  rule = "only a lead changes another mentor's places"
+  var board = team()
+  board.mentors.put("lubna", mentor(1500, 1))
+  expect broken_rule(board, "admin", state => state.mentors.put("lubna", mentor(1500, 2))) == ""
+  caller = each("maha", "ali", "")
+  expect broken_rule(board, caller, state => state.mentors.put("lubna", mentor(1500, 2))) == rule
+  expect broken_rule(board, caller, state => state.mentors.remove("lubna")) == rule
 }
 
 test "there's room for 200 mentors" {
@@ -293,10 +320,6 @@ test "a task's status follows its offers" {
     set_offer(edit state, :withdrawn)
     state.set_task_status("t", each(:assigned, :done))
   }) == rule
-}
-
-fn broken_by_role(board: State, id: Str, role: Role) -> Text {
-  broken_rule(board, "admin", state => state.people.put(id, Person { name: id, role }))
 }
 
 test "only mentors and leads are rated to mentor" {
