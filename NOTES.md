@@ -16,6 +16,7 @@
 5. A junior is offered a stretch whenever time and mentoring allow one, and is told why they got each offer.
 6. Succeeding never lowers my rating, and failing never raises it.
 7. Only leads post tasks and record outcomes, and no junior sees another's ratings or offers.
+8. Someone who has left can't see or change the board, even if they were an admin. There's always an admin who can give out roles.
 
 ## Other rules
 - An offer assigns its task at once. There's no step to accept it, and it never expires, even once it's overdue.
@@ -24,6 +25,7 @@
 - A task may be posted with a due date in the past. To change an assigned task, withdraw its offer first.
 - A withdrawn task may be offered to the same junior again. A declined or failed one never is, even after it's revised.
 - Nobody can be given a role that can't carry on an active offer of theirs, as its junior or its mentor.
+- A replaced admin who is made a lead again can give out roles again.
 - Someone who becomes a junior or `former` loses their ratings as a mentor. Accounts, tasks and offers are never deleted.
 - A topic is 1 to 40 lower-case letters, digits or any of `+#.-_`. A task has 1 to 10 topics, a title of up to 200 characters and details of up to 4,000.
 - A mentor has up to 100 topics and 100 places, and there are at most 200 mentors. Posting is refused while 10,000 tasks are open.

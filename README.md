@@ -9,6 +9,8 @@ An HTTP task board that rates junior developers by topic, and offers them work s
 
 It listens on 127.0.0.1:8080 and saves to data/. `HOST`, `PORT` and `DATA` change those, and `HOSTS` lists the names that it answers to. The admin's account is made at the first start, and is also a lead. Anyone can join, but sees nothing until the admin gives their id a role.
 
+To replace an admin, restart with a new `ADMIN_NAME` and `ADMIN_PASSWORD`, which adds another, and have them give the old one any role but `lead`. An admin can only give out roles while they're a lead.
+
 In another shell:
 
 ```sh
@@ -35,7 +37,7 @@ call $(get token "$ali") GET /people/$(get id "$ali")/progress    # sql is now 1
 |-|-|-|
 | `POST /join`, `/login` | anyone | Takes `name` and `password`, and returns `id` and `token` |
 | `POST /logout`, `/password` | signed in | The second takes `old_password` and `new_password` |
-| `PUT /people/:id` | admin | Sets `role` to `junior`, `mentor`, `lead` or `former` |
+| `PUT /people/:id` | an admin who is a lead | Sets `role` to `junior`, `mentor`, `lead` or `former`. They can't change their own |
 | `GET /people`, `/mentors`, `/tasks`, `/tasks/:id` | the team | Tasks come by deadline. `?status=` is `open` (the default), `assigned`, `done` or `canceled`. Juniors aren't sent a mentor's `places_taken` |
 | `PUT /mentors/:id` | leads | Sets the `ratings` by topic and the `places` of a mentor or a lead |
 | `PUT /mentors/:id/places` | that mentor, leads | Sets `places` |
@@ -78,14 +80,15 @@ Proved of every change, whichever route makes it (src/state.stet):
 - A new offer goes to the junior who asked. Its saved `kind`, `level`, `difficulty` and time are true, and never change.
 - The saved ratings and biases are exactly those that replaying the outcomes gives, by the formulas above. The proof has its own copy of those in src/formulas.stet, so changing any chance or step in the code fails it. If both are changed, the saved ratings have to be rebuilt, and nothing does that.
 - Each judged offer has exactly one outcome, and none is changed or removed afterward.
-- Only leads post or revise tasks, rate mentors, record outcomes and end offers, except that a junior may decline their own. Nobody's role is changed to one that can't carry on their active offers.
+- Only leads post or revise tasks, rate mentors, record outcomes and end offers, except that a junior may decline their own. A mentor's places are only changed by them or a lead.
+- Whoever changes a role is a lead at that moment, and stays one. Nobody's role is changed to one that can't carry on their active offers.
 
 Proved of the function that a route calls. That the route calls it for the real caller, and sends what it returns, is only tested:
 - A junior who has no task and asks for one gets urgent work if there's any, or else a stretch if time and mentoring allow one, and is only refused if nothing suits. That covers every saved task and mentor. The task is at most 150 above their level, and isn't one that they declined or failed. The order within a kind, and which qualified mentor they get, are only tested.
 - Recording a success never lowers a rating, a failure never raises one, and neither moves anyone else's. The rating changes that its offer lists are the ones that were saved. The formula moves none by more than 40, touches no other topic, and never gives a higher level a lower chance.
 - While the tasks and the biases stay the same, no reply or refusal that a junior gets from a GET depends on the others' ratings or the outcomes. Nor does one depend on the others' offers, but that's only tested of the junior's own history and progress. This covers the routes that src/privacy.stet lists, and not writes.
 
-Checked on every change, but not proved: only the admin gives out roles, and the limits of 200 mentors and 10,000 open tasks.
+Checked on every change, but not proved: that whoever gives out a role has an admin's account, and the limits of 200 mentors and 10,000 open tasks.
 
 Only tested: the wording of reasons, the hour to decline, what roles other than junior may see, that a junior's writes show them nothing more of the others, the comparison that `/replay` reports, and that nothing is lost or doubled by a race, a crash or a full disk. The tests also compare the server with a plain model, and run the built program on the fullest board.
 

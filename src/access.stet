@@ -9,13 +9,14 @@ pub type Action =
   | manage_tasks
   | rate_mentors
   | oversee
+  | give_roles  // The route also needs an admin's account.
 
 table may(role: Role, action: Action) -> Bool {
   :former          | _                 => false
   _                | :see_board        => true
   :junior          | :ask_for_work     => true
   :mentor or :lead | :see_places_taken => true
-  :lead            | :manage_tasks or :rate_mentors or :oversee => true
+  :lead            | :manage_tasks or :rate_mentors or :oversee or :give_roles => true
   _                | _                 => false
 }
 
@@ -33,6 +34,18 @@ pub fn permit_self_or_lead(state: State, user_id: Str, person_id: Str) {
   claim if succeeds { user_id == person_id or state.role_of(user_id) == :lead }
 
   permit(state, user_id, if user_id == person_id { :see_board } else { :oversee })
+}
+
+// An admin who stepped down couldn't undo it, and might leave nobody who can give out roles.
+pub fn permit_giving_role(state: State, admin_id: Str, person_id: Str, role: Role) {
+  claim if succeeds {
+    state.role_of(admin_id) == :lead and (admin_id != person_id or role is :lead)
+  }
+
+  permit(state, admin_id, :give_roles)
+  if admin_id == person_id and role is not :lead {
+    fail error.conflict("only another admin can change your role", code: "own_role")
+  }
 }
 
 // Someone else's offer gets 404, as if it didn't exist.

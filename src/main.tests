@@ -89,6 +89,28 @@ test "an admin who is no longer a lead can't let themself back in, or put out th
   })
 }
 
+test "an admin can't step down, which could leave nobody to give out roles" {
+  with_server(() => {
+    admin = log_in_admin()
+    for role in ["former", "junior", "mentor"] {
+      expect admin.set_role(admin.id, role).text_at("error") == "own_role"
+    }
+
+    expect admin.set_role(admin.id, "lead").status() == 200
+  })
+}
+
+test "when two admins put each other out at once, one of them stays" {
+  with_server(() => {
+    admins = [log_in_admin(), add_admin("sara")]
+    replies = simulate(
+      only: [],
+      () => tasks.map_index(2, i => admins[i].set_role(admins[1 - i].id, "former")),
+    )
+    expect replies.map(reply => reply.status()).sorted() == [200, 403]
+  })
+}
+
 // ## Mentors
 
 fn User.appoint(self, mentor: User, places: Int, ratings: Str = `{"sql":1800}`) -> Reply {

@@ -49,6 +49,7 @@ fn has_work_outside(state: State, id: Str, role: Role) -> Bool {
 
 fn set_role(admin: Staff<Text>, request: Request, id: Str, new: NewRole) -> Response {
   database.write(request, admin, (state, tx) => {
+    access.permit_giving_role(state, tx.user_id, id, new.role)
     name = error.found(tx.members.get(id)).name
     if has_work_outside(state, id, new.role) {
       fail error.conflict("end the offers that they work on or mentor first", code: "busy")

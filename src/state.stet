@@ -9,7 +9,7 @@ import ./ledger { Ledger, Outcome }
 import ./matching { Kind }
 import ./ratings { Guess, Levels, Rating, Topics, Verdict }
 
-// The accounts library's role for the admin, who decides everyone's role on the board.
+// The accounts library's role for an admin, who gives out the board's roles while they're a lead.
 pub const admin_role = 1
 
 // Someone who has left is `former`. Their row stays, since the board's history names them.
@@ -207,6 +207,11 @@ pub State is saved_state.Stored {
     )
     kept_roles_by_leads = tx.keeps_rule("only a lead changes a role", roles_by_leads)
     proved require kept_roles_by_leads
+
+    // So there's always an admin who can give out roles.
+    stays_lead = people.all_changes(before.people, (_, _, _) => after.role_of(tx.user_id) == :lead)
+    kept_stays_lead = tx.keeps_rule("whoever changes a role stays a lead", stays_lead)
+    proved require kept_stays_lead
 
     rated_by_leads = mentors.all_new_values(before.mentors, mentor => mentor.levels, _ => is_lead)
     kept_rated_by_leads = tx.keeps_rule("only a lead rates a mentor", rated_by_leads)

@@ -50,6 +50,11 @@ test "only a lead changes a role, though a new admin adds their own" {
   expect broken_by_role(board, "ali", :lead) == "only a lead changes a role"
 }
 
+test "whoever changes a role stays a lead" {
+  expect broken_by_role(team(), "admin", each(:former, :junior, :mentor))
+    == "whoever changes a role stays a lead"
+}
+
 fn task(guess: Guess, days_left: Int = 30) -> Task {
   due = time.date(now).plus_days(days_left) else panic("that's a date")
   Task { title: "Fix it", details: "", topics: ["sql"], lead: "lubna", guess, due, status: :open }
