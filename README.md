@@ -83,9 +83,9 @@ Proved of every change, whichever route makes it (src/state.stet):
 - Only leads post or revise tasks, rate mentors, record outcomes and end offers, except that a junior may decline their own. A mentor's places are only changed by them or a lead.
 - Whoever changes a role is a lead at that moment, and stays one. Nobody's role is changed to one that can't carry on their active offers.
 
-Proved of the function that a route calls. That the route calls it for the real caller, and sends what it returns, is only tested:
+Proved of the function that a route calls. That the route calls it for the real caller with what they sent, and sends back what it returns, is only tested:
 - A junior who has no task and asks for one gets urgent work if there's any, or else a stretch if time and mentoring allow one, and is only refused if nothing suits. That covers every saved task and mentor. The task is at most 150 above their level, and isn't one that they declined or failed. The order within a kind, and which qualified mentor they get, are only tested.
-- Recording a success never lowers a rating, a failure never raises one, and neither moves anyone else's. The rating changes that its offer lists are the ones that were saved. The formula moves none by more than 40, touches no other topic, and never gives a higher level a lower chance.
+- Recording a success never lowers a rating, a failure never raises one, and neither moves anyone else's. Its offer is saved with that verdict, and with the true rating before and after in each of the task's topics. The formula moves none by more than 40, touches no other topic, and never gives a higher level a lower chance.
 - While the tasks and the biases stay the same, no reply or refusal that a junior gets from a GET depends on the others' ratings or the outcomes. Nor does one depend on the others' offers, but that's only tested of the junior's own history and progress. This covers the routes that src/privacy.stet lists, and not writes.
 
 Checked on every change, but not proved: that whoever gives out a role has an admin's account, and the limits of 200 mentors and 10,000 open tasks.

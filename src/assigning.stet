@@ -77,6 +77,7 @@ pub fn offer_next(edit state: State, junior: Str, offer_id: Str, now: Moment) ->
   }
 
   claim if succeeds { (old state).bears_out(result, now) }
+  claim if succeeds { state.offers.row(offer_id) == result }
 
   (levels, today) = (state.ledger.levels_of(junior), deadlines.today(now))
   (tasks, mentors) = (candidates_for(state, junior), Roster(helpers_in(state)))
@@ -147,6 +148,15 @@ pub fn record_outcome(edit state: State, id: Str, verdict: Verdict) -> Offer {
         }
       }
     }
+  }
+
+  // The offer is saved with this verdict, and with a change for each of its task's topics.
+  claim if succeeds {
+    state.offers.row(id) == result
+      and result.status == (if verdict is :succeeded { OfferStatus.succeeded } else { :failed })
+      and state.tasks.row(result.task) is some(task)
+      and result.changes.size == task.topics.size
+      and every i in 0..task.topics.size { result.changes[i].topic == task.topics[i] }
   }
 
   // The changes that the junior is shown are the ones that were saved.

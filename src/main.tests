@@ -416,6 +416,8 @@ test "a junior sees their ratings, and each offer with its reason" {
     history = ali.client.get("/people/{ali.id}/offers")
     expect history.text_at("items.0.status") == "failed"
     expect history.text_at("items.1.reason") == first.text_at("reason")
+    expect history.json_at("items.1.rating_changes")
+      == `[{"topic":"sql","before":1000,"after":1026}]`
   })
 }
 
