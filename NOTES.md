@@ -1,12 +1,16 @@
 # Notes
 
 ## Open questions about the spec
+- **Should a failure cost a strong topic as much as a weak one?** Here it does, while a success earns the strong one little, so mixed tasks wear it down. Rated 1400 in sql and 1000 in go, a junior who finishes 10 of 20 tasks in both, as predicted, ends at 1254 in sql. Each topic could lose by its own chance instead, or only the weakest could lose. Either needs the saved ratings rebuilt.
+- **Who does a task that no junior can get?** Here nobody: it stays open, and no lead is told. That happens once every junior has declined or failed it, or it's close to its deadline and above them all. One failure can do that, since it raises the difficulty. Leads can't assign a task, or mark one done themselves, so they have to revise, repost or cancel it.
+- **May a junior decline urgent work?** Here they may, at no cost, and then get a stretch by asking again.
 - **How close is "close to their deadline"?** Here it's three calendar days or fewer, by the date in Lahore, and overdue tasks count. So a task that's due on Monday is close from Friday on.
 - **Does urgent work come before a stretch?** The spec offers a stretch "whenever a mentor has room", but also "when time allows" and "without endangering client deadlines". Here a junior who can do a task that's close to its deadline gets that first.
 - **What is a task rated?** Here it's the lead's guess plus that lead's bias as it is now, and not the bare guess. A junior is compared with it by their weakest of its topics.
 - **Who is a qualified mentor?** Here it's someone whom a lead has rated at or above the task in each of its topics. Outcomes don't move those ratings.
-- **What if things change after an offer?** The rules on mentors and deadlines are applied when a task is given out. A junior keeps a stretch when its deadline comes close, or its mentor's places or ratings are lowered, unless a lead withdraws it.
+- **What if things change after an offer?** The rules on mentors and deadlines are applied when a task is given out. A junior keeps a stretch when its deadline comes close, or its mentor's places or ratings are lowered, unless a lead withdraws it. They keep it even once it's overdue, and it holds its mentor's place all that time.
 - **How much may one junior work out about another?** The spec doesn't say. Here a task's difficulty and status stay visible, with the limits that README.md gives. A mentor's count of taken places is hidden from juniors, since it showed whether another's task was a stretch.
+- **Should a wrong verdict or a forgotten password be mendable?** Here neither is. A junior who forgets theirs has to join again, and starts at 1000.
 
 ## Rules that must always hold
 1. No junior is given a task above their rating without a qualified mentor who has a free place.

@@ -90,8 +90,8 @@ pub proof fn a_higher_level_is_never_less_likely(low: Rating, high: Rating, diff
 fn share_of(step: Percent, share: Percent) -> Int { (step * share + 50) / 100 }
 
 // `level` is the junior's level for the whole task. A success earns what that topic's own rating
-// didn't predict, so easy work earns little. A failure costs only what the weakest topic predicted,
-// so a strong topic doesn't take the blame for a weak one. Ratings stop at the ends of the scale.
+// didn't predict, so easy work earns little. A failure costs every topic the same, which is what
+// the weakest one predicted. Ratings stop at the ends of the scale.
 pub fn rating_after(rating: Rating, level: Rating, difficulty: Rating, verdict: Verdict) -> Rating {
   match verdict {
     :succeeded => {
