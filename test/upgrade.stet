@@ -1,0 +1,55 @@
+// Runs the built server on a board that an earlier release saved. A scene can't, since nobody can
+// log in there with a real password's hash.
+//
+// The program at commit 6fe20d3 wrote old_board/, so don't write it again with a later one. Ali
+// reached 1400 in sql by 20 successes, and then failed a task of difficulty 1000 in sql and go.
+// They hold an offer for another in both, of difficulty 980.
+import exec
+import io
+import json { Json }
+import ./harness { User, sign_in, start }
+
+const old_board = embed "old_board/"
+
+data Page<T> { items: List<T> }
+Page<T: Json> is Json
+
+data Change is Json { topic: Text, before: Int, after: Int }
+data Offer is Json { id: Text, status: Text, difficulty: Int, rating_changes: List<Change> }
+data Topic is Json { topic: Text, rating: Int }
+data Progress is Json { topics: List<Topic> }
+data Replay is Json { matches: Bool, outcomes: Int, biases: Map<Text, Int> }
+
+// Checks what's saved, and that a replay gives the same.
+fn check_standings(lead: User, ali: User, sql: Int, go: Int, bias: Int, outcomes: Int) {
+  topics = ali.api.get_json<Progress>("/people/{ali.id}/progress").topics
+  if topics != [Topic { topic: "go", rating: go }, Topic { topic: "sql", rating: sql }] {
+    panic("Ali's ratings are wrong")
+  }
+
+  replay = Replay { matches: true, outcomes, biases: Map.of_pairs([(lead.id, bias)]) }
+  if lead.api.get_json<Replay>("/replay") != replay { panic("the replay is wrong") }
+}
+
+fn history_of(junior: User) -> List<Offer> {
+  junior.api.get_json<Page<Offer>>("/people/{junior.id}/offers").items
+}
+
+fn main() {
+  io.make_folders("data")
+  for (name, contents) in old_board { io.save("data/{name}", contents) }
+  var server = start()
+  (lead, ali) = (sign_in("/login", "admin"), sign_in("/login", "ali"))
+
+  // Opening it changes no rating, bias or history.
+  check_standings(lead, ali, sql: 1380, go: 980, bias: -152, outcomes: 21)
+  [held, failure, ..] = history_of(ali) else panic("the history is lost")
+  if held.status != "active" or held.difficulty != 980 { panic("the active offer is lost") }
+  old_changes = [
+    Change { topic: "sql", before: 1400, after: 1380 },
+    Change { topic: "go", before: 1000, after: 980 },
+  ]
+  if failure.rating_changes != old_changes { panic("the old failure has changed") }
+
+  if exec.stop(server, :term, 10s) is not :exited(0) { panic("the server didn't stop cleanly") }
+}
