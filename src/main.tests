@@ -338,6 +338,10 @@ fn User.judge(self, offer: Str, verdict: Str) -> Reply {
   @client.post("/offers/{offer}/outcome", json.object().put("verdict", verdict).finish())
 }
 
+fn User.attempt(self, lead: User, verdict: Str) -> Reply {
+  lead.judge(@ask().text_at("id"), verdict)
+}
+
 test "a success raises the junior, which brings a harder task in reach" {
   with_server(() => {
     Team { lead, ali, .. } = team()
@@ -395,6 +399,46 @@ test "when two leads judge an offer as its junior declines it, only one counts" 
   })
 }
 
+// ## Tasks with several topics
+
+fn User.bias(self) -> Int {
+  replay = json.parse(@client.get("/replay").body)
+  replay.at("biases").at(@id).opt_int() else 0
+}
+
+// Their saved rating in each topic, as in "go 1000, sql 1400".
+fn User.ratings(self) -> Text {
+  topics = json.parse(@client.get("/people/{@id}/progress").body).at("topics").items()
+  topics.map(each => "{each.at("topic").text()} {each.at("rating").int()}").join(", ")
+}
+
+// Ali tries a task of this difficulty, which includes the lead's bias.
+fn Team.try_task(self, topics: List<Text>, difficulty: Int, verdict: Str) -> Reply {
+  _ = @lead.post_task(difficulty - @lead.bias(), topics: topics)
+  judged = @ali.attempt(@lead, verdict)
+  expect judged.int_at("difficulty") == difficulty
+  judged
+}
+
+// Raises Ali from 1000, by the 20 points that a task at their own level earns.
+fn Team.train(self, topic: Text, target: Int) {
+  for rating in 1000..target by 20 { _ = @try_task([topic], rating, "succeeded") }
+}
+
+test "doing as predicted on mixed tasks leaves a strong topic where it was" {
+  with_server(() => {
+    staff = team()
+    staff.train("sql", 1400)
+    bias = staff.lead.bias()
+    for _ in 0..10 {
+      _ = staff.try_task(["sql", "go"], 1000, "failed")
+      _ = staff.try_task(["sql", "go"], 980, "succeeded")
+    }
+
+    expect staff.ali.ratings() == "go 1000, sql 1400" and staff.lead.bias() == bias
+  })
+}
+
 // ## Progress
 
 test "a junior sees their ratings, and each offer with its reason" {
@@ -445,10 +489,6 @@ test "an offer is only shown to its junior, its mentor and the leads" {
 // ## What one junior can tell of another
 // Each scene is played twice, with a difference that leaves every task's status and difficulty the
 // same. The outsiders then call every route, and have to get the same replies both times.
-
-fn User.attempt(self, lead: User, verdict: Str) -> Reply {
-  lead.judge(@ask().text_at("id"), verdict)
-}
 
 // two_worlds finds no ids for these writes by itself.
 fn User.pry_at(self, offer: Reply) {
