@@ -1,7 +1,6 @@
 # Notes
 
 ## Open questions about the spec
-- **Should a failure cost a strong topic as much as a weak one?** Here it does, while a success earns the strong one little, so mixed tasks wear it down. Rated 1400 in sql and 1000 in go, a junior who finishes 10 of 20 tasks in both, as predicted, ends at 1254 in sql. Each topic could lose by its own chance instead, or only the weakest could lose. Either needs the saved ratings rebuilt.
 - **Who does a task that no junior can get?** Here nobody: it stays open, and no lead is told. That happens once every junior has declined or failed it, or it's close to its deadline and above them all. One failure can do that, since it raises the difficulty. Leads can't assign a task, or mark one done themselves, so they have to revise, repost or cancel it.
 - **May a junior decline urgent work?** Here they may, at no cost, and then get a stretch by asking again.
 - **How close is "close to their deadline"?** Here it's three calendar days or fewer, by the date in Lahore, and overdue tasks count. So a task that's due on Monday is close from Friday on.
@@ -15,12 +14,14 @@
 ## Rules that must always hold
 1. No junior is given a task above their rating without a qualified mentor who has a free place.
 2. A task that's close to its deadline only goes to someone who is rated at or above it.
-3. Replaying the recorded outcomes gives exactly the same whole-number ratings and biases. No outcome is lost, rewritten or counted twice.
+3. Replaying the recorded outcomes gives exactly the same whole-number ratings and biases. Each keeps the formula that it was recorded under, so opening an existing board changes no rating, bias or history. No outcome is lost, rewritten or counted twice.
 4. No task is with two juniors at once, and no junior has two tasks at once.
 5. A junior is offered a stretch whenever time and mentoring allow one, and is told why they got each offer.
 6. Succeeding never lowers my rating, and failing never raises it.
 7. Only leads post tasks and record outcomes, and no junior sees another's ratings or offers.
 8. Someone who has left can't see or change the board, even if they were an admin. There's always an admin who can give out roles.
+9. Doing as predicted neither wears a topic down nor pumps it up. In every topic of a task, away from the ends of the scale, the gain from a success and the loss from a failure, each weighted by its predicted chance, differ by at most half a point.
+10. A failure never costs a stronger topic more than a weaker one, unless the weaker one stops at 0.
 
 ## Other rules
 - An offer assigns its task at once. There's no step to accept it, and it never expires, even once it's overdue.

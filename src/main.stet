@@ -12,6 +12,7 @@ import server/saved_state
 import ./accounts
 import ./audit
 import ./board
+import ./fairness
 import ./mentors
 import ./offers
 import ./people
