@@ -49,7 +49,7 @@ call $(get token "$ali") GET /people/$(get id "$ali")/progress    # sql is now 1
 | `POST /offers/:id/outcome` | leads | Takes a `verdict`, `succeeded` or `failed`. A failed task is open again |
 | `GET /offers` | leads | The active offers |
 | `GET /people/:id/progress`, `/people/:id/offers` | that person, leads | Their ratings, and the offers that they had or mentored, with reasons and rating changes |
-| `GET /outcomes`, `/replay` | leads | The outcomes in order, and the ratings and biases that they give, with whether those match the saved ones |
+| `GET /outcomes`, `/replay` | leads | The outcomes in order, each with its `formula`, and the ratings and biases that they give, with whether those match the saved ones |
 | `GET /healthz` | anyone | Whether the server is ready |
 
 A list has `items` and `next`. Pass `next` as `?from=` for the following page, and `?limit=` for up to 200 at once.
@@ -60,7 +60,11 @@ A list has `items` and `next`. Pass `next` as `?from=` for the following page, a
 - **A task's difficulty** is its lead's guess plus that lead's *bias*, which starts at 0 and stays within ±400.
 - **The chance of success** is Elo's curve in whole percents, taken every 50 points and joined by straight lines, which are rounded toward 50%. It's 50% at the junior's level, 36% at 100 above it, and never beyond 1% or 99%.
 - **The next task** is *urgent* work if there's any: at or below their level, and due within three days. Otherwise it's a *stretch*: 1 to 150 above their level, due later than that, and with a mentor who has a free place and is rated at or above it in every topic. Otherwise it's *routine* work, at or below their level. Within a kind, the earliest deadline wins, then the hardest task, then the oldest. The mentor with the most free places gets the stretch. Nobody is offered a task that they've declined or failed.
-- **A success** raises each topic by 40 × the chance of failing at that topic's own rating, and lowers the bias by 16 × the chance of failing at the junior's level. **A failure** lowers each topic by 40 × the chance of success at their level, and raises the bias by 16 × the same. Each is rounded to the nearest whole number, and uses the ratings and the bias as they are when it's recorded.
+- **An outcome** goes by the ratings and the bias as they are when it's recorded. Below, C is the chance of success at the junior's level, and T the chance at one topic's own rating, both in whole percents. Each step is rounded once, to the nearest whole number, with halves going up, and stops at the end of its scale.
+- **A success** raises each topic by 40 × (100 − T) / 100, and lowers the bias by 16 × (100 − C) / 100.
+- **A failure** raises the bias by 16 × C / 100, and lowers each topic by the outcome's `formula`:
+  - **2** is 40 × C × (100 − T) / (100 × (100 − C)), so a strong topic loses little, just as it earns little. Every new outcome has this one, whatever its verdict and whenever its offer was made.
+  - **1** is 40 × C / 100, the same in every topic. Outcomes that were recorded before there was a formula 2 keep this one in every replay.
 
 ## What one junior can tell of another
 
@@ -78,18 +82,19 @@ Proved of every change, whichever route makes it (src/state.stet):
 - A task that's close to its deadline is only assigned to someone rated at or above it in every topic.
 - Only an open task is offered, revised or canceled. An assigned task has exactly one active offer, a done one has exactly one that succeeded, and no other task has either. No junior has two active offers.
 - A new offer goes to the junior who asked. Its saved `kind`, `level`, `difficulty` and time are true, and never change.
-- The saved ratings and biases are exactly those that replaying the outcomes gives, by the formulas above. The proof has its own copy of those in src/formulas.stet, so changing any chance or step in the code fails it. If both are changed, the saved ratings have to be rebuilt, and nothing does that.
-- Each judged offer has exactly one outcome, and none is changed or removed afterward.
+- The saved ratings and biases are exactly those that replaying the outcomes gives, each by its own formula above. The proof has its own copy of those in src/formulas.stet, so changing any chance or step in the code fails it. If both are changed, the saved ratings have to be rebuilt, and nothing does that.
+- Each judged offer has exactly one outcome. A new one has formula 2, and none is changed or removed afterward.
 - Only leads post or revise tasks, rate mentors, record outcomes and end offers, except that a junior may decline their own. A mentor's places are only changed by them or a lead.
 - Whoever changes a role is a lead at that moment, and stays one. Nobody's role is changed to one that can't carry on their active offers.
 
 Proved of the function that a route calls. That the route calls it for the real caller with what they sent, and sends back what it returns, is only tested:
 - A junior who has no task and asks for one gets urgent work if there's any, or else a stretch if time and mentoring allow one, and is only refused if nothing suits. That covers every saved task and mentor. The task is at most 150 above their level, and isn't one that they declined or failed. The order within a kind, and which qualified mentor they get, are only tested.
 - Recording a success never lowers a rating, a failure never raises one, and neither moves anyone else's. Its offer is saved with that verdict, and with the true rating before and after in each of the task's topics. The formula moves none by more than 40, touches no other topic, and never gives a higher level a lower chance.
+- Doing as predicted neither wears a topic down nor pumps it up. In each of a task's topics, the gain from a success and the loss from a failure, each weighted by its predicted chance, differ by at most half a point, unless one of them ends at 3000 or 0. A failure never costs a stronger topic more than a weaker one, unless the weaker stops at 0 (src/fairness.stet).
 - While the tasks and the biases stay the same, no reply or refusal that a junior gets from a GET depends on the others' ratings or the outcomes. Nor does one depend on the others' offers, but that's only tested of the junior's own history and progress. This covers the routes that src/privacy.stet lists, and not writes.
 
 Checked on every change, but not proved: that whoever gives out a role has an admin's account, and the limits of 200 mentors and 10,000 open tasks.
 
-Only tested: the wording of reasons, the hour to decline, what roles other than junior may see, that a junior's writes show them nothing more of the others, the comparison that `/replay` reports, and that nothing is lost or doubled by a race, a crash or a full disk. The tests also compare the server with a plain model, and run the built program on the fullest board.
+Only tested: the wording of reasons, the hour to decline, what roles other than junior may see, that a junior's writes show them nothing more of the others, the comparison that `/replay` reports, that a board from before formula 2 opens with its ratings, biases and history unchanged, and that nothing is lost or doubled by a race, a crash or a full disk. The tests also compare the server with a plain model, and run the built program on the fullest board.
 
 Nothing checks whether the time that a reply takes gives anything away.

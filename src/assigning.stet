@@ -170,7 +170,16 @@ pub fn record_outcome(edit state: State, id: Str, verdict: Verdict) -> Offer {
   var offer = end_offer(edit state, id, if verdict is :succeeded { :succeeded } else { :failed })
   Task { lead, topics, guess, .. } = state.task_of(offer)
   before = state.ledger.levels_of(offer.junior)
-  state.ledger.record(Outcome { offer: id, junior: offer.junior, lead, topics, guess, verdict })
+  state.ledger.record(Outcome {
+    offer: id,
+    junior: offer.junior,
+    lead,
+    topics,
+    guess,
+    verdict,
+    formula: ratings.current_formula,
+  })
+
   after = state.ledger.levels_of(offer.junior)
   offer.changes = topics.map(topic => {
     RatingChange {

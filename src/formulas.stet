@@ -1,7 +1,7 @@
 // The formulas that every saved outcome was rated by, as README.md gives them. The proof of the
 // replay goes by these, which share no code and no constant with ratings.stet. So a change there
-// fails the proof if it would replay any outcome differently. Only change these along with a
-// rebuild of the saved ratings.
+// fails the proof if it would replay any outcome differently. Add a formula for a new rule, and
+// never change an old one.
 part of ledger
 
 // Elo's curve in whole percents, at a margin of 50 × `steps`.
@@ -41,14 +41,17 @@ spec fn agreed_rating(
   level: Rating,
   difficulty: Rating,
   verdict: Verdict,
+  formula: Formula,
 ) -> Rating {
   opaque
 
-  claim result == ratings.rating_after(rating, level, difficulty, verdict)
+  claim result == ratings.rating_after(rating, level, difficulty, verdict, formula)
 
+  (c, t) = (agreed_chance(level, difficulty), agreed_chance(rating, difficulty))
   match verdict {
-    :succeeded => min(rating + (40 * (100 - agreed_chance(rating, difficulty)) + 50) / 100, 3000)
-    :failed => max(rating - (40 * agreed_chance(level, difficulty) + 50) / 100, 0)
+    :succeeded => min(rating + (40 * (100 - t) + 50) / 100, 3000)
+    :failed if formula == 1 => max(rating - (40 * c + 50) / 100, 0)
+    :failed => max(rating - (40 * c * (100 - t) + 50 * (100 - c)) / (100 * (100 - c)), 0)
   }
 }
 

@@ -4,7 +4,7 @@ part formulas, replay
 
 import json { Json }
 import server/store
-import ./ratings { Bias, Guess, Levels, Rating, Topic, Topics, Verdict }
+import ./ratings { Bias, Formula, Guess, Levels, Rating, Topic, Topics, Verdict }
 
 // All that a replay needs to know about one try at a task. `lead` is the one who made the guess.
 pub data Outcome is Json {
@@ -14,6 +14,7 @@ pub data Outcome is Json {
   topics: Topics,
   guess: Guess,
   verdict: Verdict,
+  formula: Formula = 1,  // The default is for rows that were saved before there was a second.
 }
 
 // The junior's ratings and the lead's bias after an outcome, given what they were before it.
@@ -21,7 +22,7 @@ fn Outcome.settle(self, levels: Levels, bias: Bias) -> (Levels, Bias) {
   difficulty = ratings.difficulty_of(@guess, bias)
   chance = ratings.chance_of_success(ratings.level_for(levels, @topics), difficulty)
   (
-    ratings.levels_after(levels, @topics, difficulty, @verdict),
+    ratings.levels_after(levels, @topics, difficulty, @verdict, @formula),
     ratings.bias_after(bias, chance, @verdict),
   )
 }

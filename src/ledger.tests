@@ -1,5 +1,5 @@
 fn outcome(junior: Str, lead: Str, verdict: Verdict) -> Outcome {
-  Outcome { offer: "", junior, lead, topics: ["sql"], guess: 1100, verdict }
+  Outcome { offer: "", junior, lead, topics: ["sql"], guess: 1100, verdict, formula: 2 }
 }
 
 test "an outcome moves its junior's ratings and its lead's bias, and nobody else's" {
@@ -29,7 +29,16 @@ test "a lead who always guesses too low ends up with a bias near their error" {
 }
 
 type Name = a | b | c
-data Try { junior: Name, lead: Name, topic: Name, has_sql: Bool, guess: Guess, verdict: Verdict }
+
+data Try {
+  junior: Name,
+  lead: Name,
+  topic: Name,
+  has_sql: Bool,
+  guess: Guess,
+  verdict: Verdict,
+  formula: Formula,
+}
 
 test "a replay gives the saved standings, whatever happened" (tries: List<Try>) {
   var ledger = Ledger {}
@@ -39,6 +48,7 @@ test "a replay gives the saved standings, whatever happened" (tries: List<Try>) 
       ..outcome(each.junior.name, each.lead.name, each.verdict),
       topics,
       guess: each.guess,
+      formula: each.formula,
     })
   }
 

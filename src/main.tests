@@ -425,6 +425,49 @@ fn Team.train(self, topic: Text, target: Int) {
   for rating in 1000..target by 20 { _ = @try_task([topic], rating, "succeeded") }
 }
 
+test "a failure costs a strong topic little, and every new outcome has formula 2" {
+  with_server(() => {
+    staff = team()
+    staff.train("sql", 1400)
+    bias = staff.lead.bias()
+    expect staff.try_task(["sql", "go"], 1000, "failed").json_at("rating_changes")
+      == `[{"topic":"sql","before":1400,"after":1396},{"topic":"go","before":1000,"after":980}]`
+    expect staff.ali.ratings() == "go 980, sql 1396" and staff.lead.bias() == bias + 8
+
+    outcomes = staff.lead.client.get("/outcomes")
+    for i in 0..21 { expect outcomes.int_at("items.{i}.formula") == 2 }
+  })
+}
+
+test "a failed stretch costs each topic by its own chance" {
+  with_server(() => {
+    staff = team()
+    _ = staff.lead.appoint(staff.maha, 1, `{"sql":1800,"css":1800,"go":1800}`)
+    staff.train("sql", 1400)
+    staff.train("css", 1100)
+    bias = staff.lead.bias()
+    expect staff.try_task(["sql", "css", "go"], 1100, "failed").text_at("kind") == "stretch"
+    expect staff.ali.ratings() == "css 1089, go 986, sql 1397" and staff.lead.bias() == bias + 6
+  })
+}
+
+test "topics that tie for the weakest each lose in full" {
+  with_server(() => {
+    staff = team()
+    _ = staff.try_task(["sql", "go"], 900, "failed")
+    expect staff.ali.ratings() == "go 974, sql 974"
+  })
+}
+
+test "a loss of six and a half points is rounded up" {
+  with_server(() => {
+    staff = team()
+    staff.train("sql", 1280)
+    _ = staff.try_task(["sql", "go"], 980, "failed")
+    expect staff.ali.ratings() == "go 979, sql 1273"
+  })
+}
+
 test "doing as predicted on mixed tasks leaves a strong topic where it was" {
   with_server(() => {
     staff = team()

@@ -96,7 +96,9 @@ pub fn Board.end(edit self, junior: Int, ending: Str) {
     @ratings[(junior, topic)] = if ending == "succeeded" {
       rating + (40 * (100 - chance(rating - difficulty)) + 50) / 100
     } else {
-      rating - (40 * predicted + 50) / 100
+      loss =
+        F64(40 * predicted * (100 - chance(rating - difficulty))) / F64(100 * (100 - predicted))
+      rating - (loss.round().to_int() else panic("it's finite"))
     }
   }
 

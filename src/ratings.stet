@@ -1,8 +1,8 @@
 // Ratings, the chance of success that they predict, and how an outcome moves them. This is Elo's
 // system, played between a junior and a task. It's all in whole numbers, so that a replay is exact.
 //
-// Saved ratings were worked out by this module. If you change its numbers or formulas, they will no
-// longer match a replay, and have to be rebuilt from the outcomes. formulas.stet pins them.
+// Saved ratings were worked out by this module, and a replay has to give the same. So to change how
+// an outcome counts, add a Formula and leave the old ones as they are. formulas.stet pins them.
 
 pub const max_rating = 3000
 pub const starting_rating = 1000
@@ -39,6 +39,10 @@ pub type Topics = List<Topic>
 pub type Levels = Map<Topic, Rating>
 
 pub type Verdict = succeeded | failed
+
+// Which formula rates an outcome. They only differ in what a failure costs.
+pub type Formula = Int where 1 <= it <= 2
+pub const current_formula = 2
 
 pub fn difficulty_of(guess: Guess, bias: Bias) -> Rating {
   claim result == guess + bias
@@ -86,19 +90,35 @@ pub proof fn a_higher_level_is_never_less_likely(low: Rating, high: Rating, diff
   claim chance_of_success(low, difficulty) <= chance_of_success(high, difficulty)
 }
 
-// Rounds to the nearest whole number.
-fn share_of(step: Percent, share: Percent) -> Int { (step * share + 50) / 100 }
+// Divides to the nearest whole number, with halves going up.
+fn rounded(dividend: Size, divisor: Size) -> Int { (dividend + divisor / 2) / divisor }
+
+fn share_of(step: Percent, share: Percent) -> Int { rounded(step * share, 100) }
+
+// What a failure costs one topic. By formula 1, that's what the weakest topic predicted. By formula
+// 2, it's what a success would earn this topic times the odds of one, so that the two balance.
+fn loss(rating: Rating, level: Rating, difficulty: Rating, formula: Formula) -> Int {
+  chance = chance_of_success(level, difficulty)
+  if formula == 1 { return share_of(rating_step, chance) }
+  own_chance = chance_of_success(rating, difficulty)
+  rounded(rating_step * chance * (100 - own_chance), 100 * (100 - chance))
+}
 
 // `level` is the junior's level for the whole task. A success earns what that topic's own rating
-// didn't predict, so easy work earns little. A failure costs every topic the same, which is what
-// the weakest one predicted. Ratings stop at the ends of the scale.
-pub fn rating_after(rating: Rating, level: Rating, difficulty: Rating, verdict: Verdict) -> Rating {
+// didn't predict, so easy work earns little. Ratings stop at the ends of the scale.
+pub fn rating_after(
+  rating: Rating,
+  level: Rating,
+  difficulty: Rating,
+  verdict: Verdict,
+  formula: Formula,
+) -> Rating {
   match verdict {
     :succeeded => {
       gain = share_of(rating_step, 100 - chance_of_success(rating, difficulty))
       min(rating + gain, max_rating)
     }
-    :failed => max(rating - share_of(rating_step, chance_of_success(level, difficulty)), 0)
+    :failed => max(rating - loss(rating, level, difficulty, formula), 0)
   }
 }
 
@@ -107,10 +127,16 @@ pub fn levels_after(
   topics: Topics,
   difficulty: Rating,
   verdict: Verdict,
+  formula: Formula,
 ) -> Levels {
   claim every topic in topics {
-    rating_in(result, topic)
-      == rating_after(rating_in(levels, topic), level_for(levels, topics), difficulty, verdict)
+    rating_in(result, topic) == rating_after(
+      rating_in(levels, topic),
+      level_for(levels, topics),
+      difficulty,
+      verdict,
+      formula,
+    )
   }
 
   claim every topic: Topic {
@@ -127,7 +153,7 @@ pub fn levels_after(
   level = level_for(levels, topics)
   var after = copy levels
   for topic in topics {
-    after[topic] = rating_after(rating_in(levels, topic), level, difficulty, verdict)
+    after[topic] = rating_after(rating_in(levels, topic), level, difficulty, verdict, formula)
   }
 
   after

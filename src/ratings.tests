@@ -27,14 +27,26 @@ test "a junior's level is their weakest topic, and a new topic starts at 1000" {
 }
 
 test "a stretch earns more than it risks, and very easy work earns nothing" {
-  expect levels_after(levels(1000, 900), ["sql"], 1100, :succeeded) == levels(1026, 900)
-  expect levels_after(levels(1000, 900), ["sql"], 1100, :failed) == levels(986, 900)
-  expect levels_after(levels(2000, 900), ["sql"], 1000, :succeeded) == levels(2000, 900)
+  formula = each(1, 2)
+  expect levels_after(levels(1000, 900), ["sql"], 1100, :succeeded, formula) == levels(1026, 900)
+  expect levels_after(levels(1000, 900), ["sql"], 1100, :failed, formula) == levels(986, 900)
+  expect levels_after(levels(2000, 900), ["sql"], 1000, :succeeded, formula) == levels(2000, 900)
 }
 
 test "a strong topic neither earns much from a task nor takes the blame for it" {
-  expect levels_after(levels(1500, 1000), ["sql", "css"], 1100, :succeeded) == levels(1504, 1026)
-  expect levels_after(levels(1500, 1000), ["sql", "css"], 1100, :failed) == levels(1486, 986)
+  expect levels_after(levels(1500, 1000), ["sql", "css"], 1100, :succeeded, each(1, 2))
+    == levels(1504, 1026)
+  expect levels_after(levels(1500, 1000), ["sql", "css"], 1100, :failed, 2) == levels(1498, 986)
+}
+
+test "by formula 1, a failure costs every topic what it costs the weakest" {
+  expect levels_after(levels(1500, 1000), ["sql", "css"], 1100, :failed, 1) == levels(1486, 986)
+}
+
+test "the weakest topic loses the same by both formulas, over the whole scale" {
+  for level in 0..=max_rating {
+    expect loss(level, level, 1500, 2) == loss(level, level, 1500, 1)
+  }
 }
 
 test "a surprise moves the lead's bias most" {
@@ -43,8 +55,9 @@ test "a surprise moves the lead's bias most" {
 }
 
 test "ratings and biases stop at the ends of their scales" {
-  expect levels_after(levels(2990, 5), ["sql"], 3000, :succeeded) == levels(3000, 5)
-  expect levels_after(levels(2990, 5), ["css"], 0, :failed) == levels(2990, 0)
+  formula = each(1, 2)
+  expect levels_after(levels(2990, 5), ["sql"], 3000, :succeeded, formula) == levels(3000, 5)
+  expect levels_after(levels(2990, 5), ["css"], 0, :failed, formula) == levels(2990, 0)
   expect bias_after(395, 90, :failed) == 400 and bias_after(-395, 10, :succeeded) == -400
 }
 

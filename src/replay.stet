@@ -74,7 +74,7 @@ spec fn replayed_rating(outcomes: Outcomes, count: Int, junior: Text, topic: Top
   if last.junior != junior or not last.topics.has(topic) { return rating }
   level = replayed_level(outcomes, count - 1, junior, last.topics, last.topics.size)
   difficulty = last.guess + replayed_bias(outcomes, count - 1, last.lead)
-  agreed_rating(rating, level, difficulty, last.verdict)
+  agreed_rating(rating, level, difficulty, last.verdict, last.formula)
 }
 
 // The lowest of those ratings, in the first `size` topics.

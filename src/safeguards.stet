@@ -118,7 +118,7 @@ fn Offer.verdict(self) -> Verdict? {
   }
 }
 
-// This change judged the offer, and added the one outcome that says so.
+// This change judged the offer, and added the one outcome that says so, under today's formula.
 fn is_recorded(before: State, after: State, id: Str) -> Bool {
   count = before.ledger.outcomes.size()
   outcome = after.ledger.outcomes.get(count + 1) else return false
@@ -134,5 +134,6 @@ fn is_recorded(before: State, after: State, id: Str) -> Bool {
       topics: task.topics,
       guess: task.guess,
       verdict,
+      formula: 2,
     }
 }

@@ -358,7 +358,7 @@ test "only a lead ends an offer, unless its junior declines it" {
     == rule
 }
 
-fn judge(edit state: State, status: OfferStatus, outcome_count: Int) {
+fn judge(edit state: State, status: OfferStatus, outcome_count: Int, formula: ratings.Formula = 2) {
   set_offer(edit state, status)
   for _ in 0..outcome_count {
     state.ledger.record(Outcome {
@@ -368,6 +368,7 @@ fn judge(edit state: State, status: OfferStatus, outcome_count: Int) {
       topics: ["sql"],
       guess: 1100,
       verdict: :succeeded,
+      formula,
     })
   }
 }
@@ -390,6 +391,14 @@ test "each judged offer has exactly one outcome" {
     "lubna",
     state => judge(edit state, :succeeded, 1),
   ) == rule
+}
+
+test "a new outcome can't use the old formula" {
+  expect broken_rule(
+    board_with_offer(),
+    "lubna",
+    state => judge(edit state, :succeeded, 1, formula: 1),
+  ) == "each judged offer has exactly one outcome"
 }
 
 test "only a lead adds an outcome, and none is ever changed" {
