@@ -1,15 +1,7 @@
 # Notes
 
 ## Open questions about the spec
-- **Who does a task that no junior can get?** Here nobody: it stays open, and no lead is told. That happens once every junior has declined or failed it, or it's close to its deadline and above them all. One failure can do that, since it raises the difficulty. Leads can't assign a task, or mark one done themselves, so they have to revise, repost or cancel it.
-- **May a junior decline urgent work?** Here they may, at no cost, and then get a stretch by asking again.
-- **How close is "close to their deadline"?** Here it's three calendar days or fewer, by the date in Lahore, and overdue tasks count. So a task that's due on Monday is close from Friday on.
-- **Does urgent work come before a stretch?** The spec offers a stretch "whenever a mentor has room", but also "when time allows" and "without endangering client deadlines". Here a junior who can do a task that's close to its deadline gets that first.
-- **What is a task rated?** Here it's the lead's guess plus that lead's bias as it is now, and not the bare guess. A junior is compared with it by their weakest of its topics.
-- **Who is a qualified mentor?** Here it's someone whom a lead has rated at or above the task in each of its topics. Outcomes don't move those ratings.
-- **What if things change after an offer?** The rules on mentors and deadlines are applied when a task is given out. A junior keeps a stretch when its deadline comes close, or its mentor's places or ratings are lowered, unless a lead withdraws it. They keep it even once it's overdue, and it holds its mentor's place all that time.
-- **How much may one junior work out about another?** The spec doesn't say. Here a task's difficulty and status stay visible, with the limits that README.md gives. A mentor's count of taken places is hidden from juniors, since it showed whether another's task was a stretch.
-- **Should a wrong verdict or a forgotten password be mendable?** Here neither is. A junior who forgets theirs has to join again, and starts at 1000.
+None.
 
 ## Rules that must always hold
 1. No junior is given a task above their rating without a qualified mentor who has a free place.
@@ -24,13 +16,21 @@
 10. A failure never costs a stronger topic more than a weaker one, unless the weaker one stops at 0.
 
 ## Other rules
+- A task is close to its deadline when it's due in three calendar days or fewer, by the date in Lahore, or is overdue. So one that's due on Monday is close from Friday on.
+- A task is rated at its lead's guess plus that lead's bias as it is now. A junior is compared with it by their weakest of its topics.
+- A qualified mentor is someone whom a lead has rated at or above the task in each of its topics. Outcomes don't move those ratings.
+- Urgent work comes before a stretch. A junior may decline it at no cost, and then get a stretch by asking again.
+- A task that no junior can get stays open, and no lead is told. That happens once every junior has declined or failed it, or it's close to its deadline and above them all, as it may be after one failure. Leads can't assign a task, or mark one done themselves, so they have to revise, repost or cancel it.
+- The rules on mentors and deadlines are applied when a task is given out. A junior keeps a stretch when its deadline comes close or passes, or its mentor's places or ratings are lowered, unless a lead withdraws it. It holds its mentor's place all that time.
+- Juniors see a task's difficulty and status, with the limits that README.md gives, but not a mentor's count of taken places.
 - An offer assigns its task at once. There's no step to accept it, and it never expires, even once it's overdue.
-- The lead decides whether late or heavily helped work succeeded. An outcome can't be corrected afterward.
+- The lead decides whether late or heavily helped work succeeded. A wrong verdict can't be corrected afterward.
+- A forgotten password can't be reset. A junior who forgets theirs has to join again, and starts at 1000.
 - Any lead may act on any task. Its guess belongs to the lead who last changed the number, and it's their bias that applies and moves.
 - A task may be posted with a due date in the past. To change an assigned task, withdraw its offer first.
 - A withdrawn task may be offered to the same junior again. A declined or failed one never is, even after it's revised.
 - Nobody can be given a role that can't carry on an active offer of theirs, as its junior or its mentor.
-- A replaced admin who is made a lead again can give out roles again.
+- An admin can't step down by themself. A replaced admin who is made a lead again can give out roles again.
 - Someone who becomes a junior or `former` loses their ratings as a mentor. Accounts, tasks and offers are never deleted.
 - A topic is 1 to 40 lower-case letters, digits or any of `+#.-_`. A task has 1 to 10 topics, a title of up to 200 characters and details of up to 4,000.
 - A mentor has up to 100 topics and 100 places, and there are at most 200 mentors. Posting is refused while 10,000 tasks are open.
