@@ -11,6 +11,8 @@ It listens on 127.0.0.1:8080 and saves to data/. `HOST`, `PORT` and `DATA` chang
 
 To replace an admin, restart with a new `ADMIN_NAME` and `ADMIN_PASSWORD`, which adds another, and have them give the old one any role but `lead`. An admin can only give out roles while they're a lead.
 
+A board that an earlier release saved opens as it is. Once it has an outcome of formula 2, a release from before that formula won't start on it.
+
 In another shell:
 
 ```sh
