@@ -1,35 +1,41 @@
 # Notes
 
 ## Open questions about the spec
-None.
+- Should a failed cover count against its holder if they're later made a junior? For now it does, since nobody who asks is offered a task that they've failed. A lead can still hand it to them.
+- What should declining a handed offer say once that offer has ended? For now it's 409 `ended`, as for any other, and `handed_over` is for an active one.
 
 ## Rules that must always hold
 1. No junior is given a task above their rating without a qualified mentor who has a free place.
 2. A task that's close to its deadline only goes to someone who is rated at or above it.
 3. Replaying the recorded outcomes gives exactly the same whole-number ratings and biases. Each keeps the formula that it was recorded under, so opening an existing board changes no rating, bias or history. No outcome is lost, rewritten or counted twice.
-4. No task is with two juniors at once, and no junior has two tasks at once.
-5. A junior is offered a stretch whenever time and mentoring allow one, and is told why they got each offer.
+4. No task is with two people at once, and no junior has two tasks at once.
+5. A junior who asks is offered a stretch whenever time and mentoring allow one. They're told why they got each offer, even one that a lead handed them.
 6. Succeeding never lowers my rating, and failing never raises it.
-7. Only leads post tasks and record outcomes, and no junior sees another's ratings or offers.
+7. Only leads post tasks, hand them over and record outcomes, and no junior sees another's ratings or offers.
 8. Someone who has left can't see or change the board, even if they were an admin. There's always an admin who can give out roles.
 9. Doing as predicted neither wears a topic down nor pumps it up. In every topic of a task, away from the ends of the scale, the gain from a success and the loss from a failure, each weighted by its predicted chance, differ by at most half a point.
 10. A failure never costs a stronger topic more than a weaker one, unless the weaker one stops at 0.
+11. A handover is all or nothing, and keeps rules 1, 2 and 4. A refusal changes nothing.
+12. `/risks` has each task that's at risk once, and no other. Someone is a taker exactly when handing them the task would succeed.
+13. A cover never moves a rating or a bias.
 
 ## Other rules
 - A task is close to its deadline when it's due in three calendar days or fewer, by the date in Lahore, or is overdue. So one that's due on Monday is close from Friday on.
 - A task is rated at its lead's guess plus that lead's bias as it is now. A junior is compared with it by their weakest of its topics.
 - A qualified mentor is someone whom a lead has rated at or above the task in each of its topics. Outcomes don't move those ratings.
 - Urgent work comes before a stretch. A junior may decline it at no cost, and then get a stretch by asking again.
-- A task that no junior can get stays open, and no lead is told. That happens once every junior has declined or failed it, or it's close to its deadline and above them all, as it may be after one failure. Leads can't assign a task, or mark one done themselves, so they have to revise, repost or cancel it.
-- The rules on mentors and deadlines are applied when a task is given out. A junior keeps a stretch when its deadline comes close or passes, or its mentor's places or ratings are lowered, unless a lead withdraws it. It holds its mentor's place all that time.
+- A task that no junior can get stays open, and shows in `/risks`, where a lead has to look for it. They can hand it over, revise it or cancel it.
+- A task is in reach if it suits some junior, even one who would be given other work first. With no juniors, none is.
+- A lead may hand a task to themself, if they're rated for it as a mentor, and may record that cover's verdict.
+- The rules on mentors and deadlines are applied when a task is given out. A junior keeps a stretch when its deadline comes close or passes, or its mentor's places or ratings are lowered, unless a lead withdraws it or hands it over. It holds its mentor's place all that time. A cover likewise outlasts a cut in its holder's ratings.
 - Juniors see a task's difficulty and status, with the limits that README.md gives, but not a mentor's count of taken places.
 - An offer assigns its task at once. There's no step to accept it, and it never expires, even once it's overdue.
 - The lead decides whether late or heavily helped work succeeded. A wrong verdict can't be corrected afterward.
 - A forgotten password can't be reset. A junior who forgets theirs has to join again, and starts at 1000.
 - Any lead may act on any task. Its guess belongs to the lead who last changed the number, and it's their bias that applies and moves.
 - A task may be posted with a due date in the past. To change an assigned task, withdraw its offer first.
-- A withdrawn task may be offered to the same junior again. A declined or failed one never is, even after it's revised.
-- Nobody can be given a role that can't carry on an active offer of theirs, as its junior or its mentor.
+- A withdrawn task may be offered to the same junior again. A declined or failed one never is, even after it's revised, unless a lead hands it to them.
+- Nobody can be given a role that can't carry on an active offer of theirs, as its junior, its mentor or a cover's holder. Someone who is made a junior still sees their own past covers.
 - An admin can't step down by themself. A replaced admin who is made a lead again can give out roles again.
 - Someone who becomes a junior or `former` loses their ratings as a mentor. Accounts, tasks and offers are never deleted.
 - A topic is 1 to 40 lower-case letters, digits or any of `+#.-_`. A task has 1 to 10 topics, a title of up to 200 characters and details of up to 4,000.
