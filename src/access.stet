@@ -50,20 +50,20 @@ pub fn permit_giving_role(state: State, admin_id: Str, person_id: Str, role: Rol
 
 // Someone else's offer gets 404, as if it didn't exist.
 pub fn own_offer(state: State, user_id: Str, id: Str) -> Offer {
-  claim if succeeds { result.junior == user_id }
+  claim if succeeds { result.holder == user_id }
 
   permit(state, user_id, :ask_for_work)
   offer = error.found(state.offers.get(id))
-  if offer.junior != user_id { fail error.not_found() }
+  if offer.holder != user_id { fail error.not_found() }
   offer
 }
 
 // An offer shows its junior's rating, so it's only for them, its mentor and the leads.
 pub fn may_see_offer(state: State, user_id: Str, offer: Offer) -> Bool {
-  claim if result and state.role_of(user_id) == :junior { offer.junior == user_id }
+  claim if result and state.role_of(user_id) == :junior { offer.holder == user_id }
 
   role = state.role_of(user_id) else return false
-  offer.junior == user_id or may(role, :oversee) or (role.can_mentor() and offer.mentor == user_id)
+  offer.holder == user_id or may(role, :oversee) or (role.can_mentor() and offer.mentor == user_id)
 }
 
 // The count would show a junior whether the task that another just took is a stretch for them.

@@ -102,7 +102,7 @@ pub fn offer_next(edit state: State, junior: Str, offer_id: Str, now: Moment) ->
 
   offer = Offer {
     task: choice.task.id,
-    junior,
+    holder: junior,
     mentor: choice.mentor,
     kind: choice.kind,
     level: ratings.level_for(levels, choice.task.topics),
@@ -139,7 +139,7 @@ pub fn record_outcome(edit state: State, id: Str, verdict: Verdict) -> Offer {
     every junior: Text {
       every topic: Topic {
         spec change = saved_rating(state, junior, topic) - saved_rating(old state, junior, topic)
-        if junior != result.junior {
+        if junior != result.holder {
           change == 0
         } else if verdict is :succeeded {
           change >= 0
@@ -162,17 +162,17 @@ pub fn record_outcome(edit state: State, id: Str, verdict: Verdict) -> Offer {
   // The changes that the junior is shown are the ones that were saved.
   claim if succeeds {
     every shown in result.changes {
-      shown.before == saved_rating(old state, result.junior, shown.topic)
-        and shown.after == saved_rating(state, result.junior, shown.topic)
+      shown.before == saved_rating(old state, result.holder, shown.topic)
+        and shown.after == saved_rating(state, result.holder, shown.topic)
     }
   }
 
   var offer = end_offer(edit state, id, if verdict is :succeeded { :succeeded } else { :failed })
   Task { lead, topics, guess, .. } = state.task_of(offer)
-  before = state.ledger.levels_of(offer.junior)
+  before = state.ledger.levels_of(offer.holder)
   state.ledger.record(Outcome {
     offer: id,
-    junior: offer.junior,
+    junior: offer.holder,
     lead,
     topics,
     guess,
@@ -180,7 +180,7 @@ pub fn record_outcome(edit state: State, id: Str, verdict: Verdict) -> Offer {
     formula: ratings.current_formula,
   })
 
-  after = state.ledger.levels_of(offer.junior)
+  after = state.ledger.levels_of(offer.holder)
   offer.changes = topics.map(topic => {
     RatingChange {
       topic,

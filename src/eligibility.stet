@@ -6,7 +6,7 @@ import ./state { State, Task }
 // They're a junior, and have no active offer.
 pub spec fn is_waiting(state: State, junior: Str) -> Bool {
   state.people.row(junior)?.role == :junior and every id: Text {
-    if state.offers.row(id) is some(offer) and offer.junior == junior {
+    if state.offers.row(id) is some(offer) and offer.holder == junior {
       offer.status is not :active
     }
   }
@@ -15,7 +15,7 @@ pub spec fn is_waiting(state: State, junior: Str) -> Bool {
 pub spec fn has_given_up(state: State, junior: Str, task_id: Str) -> Bool {
   any id: Text {
     state.offers.row(id) is some(offer)
-      and offer.junior == junior
+      and offer.holder == junior
       and offer.task == task_id
       and offer.status is :declined | :failed
   }

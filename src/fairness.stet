@@ -8,7 +8,7 @@ import ./state { State }
 fn rating_if(state: State, id: Str, verdict: Verdict, topic: Topic) -> Rating {
   claim if succeeds and state.offers.get(id) is some(judged) {
     spec task = state.task_of(judged)
-    spec levels = state.ledger.levels_of(judged.junior)
+    spec levels = state.ledger.levels_of(judged.holder)
     spec rating = ratings.rating_in(levels, topic)
     spec level = ratings.level_for(levels, task.topics)
     if task.topics.has(topic) {
@@ -23,7 +23,7 @@ fn rating_if(state: State, id: Str, verdict: Verdict, topic: Topic) -> Rating {
 
   // allow(lost-edit): This is a dry run.
   offer = assigning.record_outcome(edit after, id, verdict)
-  ratings.rating_in(after.ledger.levels_of(offer.junior), topic)
+  ratings.rating_in(after.ledger.levels_of(offer.holder), topic)
 }
 
 // The gain from a success and the loss from a failure, each weighted by its predicted chance,
@@ -32,7 +32,7 @@ pub fn doing_as_predicted_keeps_a_rating(state: State, id: Str, topic: Topic) ->
   claim if succeeds { result }
 
   offer = state.offers.get(id) else return true
-  (task, levels) = (state.task_of(offer), state.ledger.levels_of(offer.junior))
+  (task, levels) = (state.task_of(offer), state.ledger.levels_of(offer.holder))
   level = ratings.level_for(levels, task.topics)
   chance = ratings.chance_of_success(level, state.difficulty_of(task))
   now = ratings.rating_in(levels, topic)
@@ -47,7 +47,7 @@ pub fn a_stronger_topic_loses_no_more(state: State, id: Str, weak: Topic, strong
   claim if succeeds { result }
 
   offer = state.offers.get(id) else return true
-  (task, levels) = (state.task_of(offer), state.ledger.levels_of(offer.junior))
+  (task, levels) = (state.task_of(offer), state.ledger.levels_of(offer.holder))
   (low, high) = (ratings.rating_in(levels, weak), ratings.rating_in(levels, strong))
   if not task.topics.has(weak) or not task.topics.has(strong) or low > high { return true }
   proof losses_shrink(low, high, ratings.level_for(levels, task.topics), state.difficulty_of(task))

@@ -45,7 +45,7 @@ fn view_of(state: State, id: Str, offer: Offer, now: Moment) -> OfferView {
     status: offer.status,
     kind: offer.kind,
     reason: offer.reason,
-    junior: offer.junior,
+    junior: offer.holder,
     mentor: offer.mentor,
     level: offer.level,
     difficulty: offer.difficulty,
@@ -113,7 +113,7 @@ fn give_work(edit state: State, edit tx: Tx) -> Response {
   claim if waits and succeeds {
     result.status == 201 and any id: Text {
       state.offers.row(id) is some(offer)
-        and offer.junior == old tx.user_id
+        and offer.holder == old tx.user_id
         and offer.status is :active
         and (offer.kind is :urgent) == is_needed
         and (offer.kind is :stretch) == (could_stretch and not is_needed)

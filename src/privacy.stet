@@ -85,7 +85,7 @@ pub fn others_offers_change_no_reply(
   claim result
 
   if state.people.get(viewer)?.role != :junior { return proof_only(true) }
-  if other.junior == viewer or state.offers.get(offer_id)?.junior == viewer {
+  if other.holder == viewer or state.offers.get(offer_id)?.holder == viewer {
     return proof_only(true)
   }
 

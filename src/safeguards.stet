@@ -21,7 +21,7 @@ fn State.is_rated_for(self, junior: Str, task: Task) -> Bool {
 // In these three, `self` is the state from before the offer was made.
 fn State.has_mentor_if_needed(self, offer: Offer) -> Bool {
   task = @tasks.get(offer.task) else return false
-  if @is_rated_for(offer.junior, task) { return true }
+  if @is_rated_for(offer.holder, task) { return true }
   id = offer.mentor else return false
   mentor = @mentors.get(id) else return false
   @places_taken(id) < mentor.places
@@ -32,14 +32,14 @@ fn State.has_mentor_if_needed(self, offer: Offer) -> Bool {
 
 fn State.respects_deadline(self, offer: Offer, now: Moment) -> Bool {
   task = @tasks.get(offer.task) else return false
-  @is_rated_for(offer.junior, task) or task.has_time(now)
+  @is_rated_for(offer.holder, task) or task.has_time(now)
 }
 
 // What the offer records is true at the moment that it's made.
 pub fn State.bears_out(self, offer: Offer, now: Moment) -> Bool {
   task = @tasks.get(offer.task) else return false
-  levels = @ledger.levels_of(offer.junior)
-  kind: Kind = if not @is_rated_for(offer.junior, task) {
+  levels = @ledger.levels_of(offer.holder)
+  kind: Kind = if not @is_rated_for(offer.holder, task) {
     :stretch
   } else if task.has_time(now) {
     :routine
@@ -129,7 +129,7 @@ fn is_recorded(before: State, after: State, id: Str) -> Bool {
     and after.ledger.outcomes.size() == count + 1
     and outcome == Outcome {
       offer: id,
-      junior: offer.junior,
+      junior: offer.holder,
       lead: task.lead,
       topics: task.topics,
       guess: task.guess,

@@ -54,10 +54,10 @@ pub type OfferStatus = active | declined | withdrawn | succeeded | failed
 
 pub data RatingChange is Json { topic: Text, before: Rating, after: Rating }
 
-// `level` and `difficulty` are the junior's and the task's when the offer was made.
+// `level` and `difficulty` are the holder's and the task's when the offer was made.
 pub data Offer {
   task: Text,
-  junior: Text,
+  holder: Text,
   mentor: Text?,
   kind: Kind,
   level: Rating,
@@ -68,8 +68,10 @@ pub data Offer {
   changes: List<RatingChange> = [],  // what its outcome did to the junior's ratings
 }
 
+pub Offer is store.Row { holder as "junior" }
+
 pub data OfferIndexes {
-  person: store.Index<Text>,  // its junior and its mentor
+  person: store.Index<Text>,  // its holder and its mentor
   active_task: store.Index<Text>,
   active_junior: store.Index<Text>,
   active_mentor: store.Index<Text>,
@@ -78,13 +80,13 @@ pub data OfferIndexes {
 
 pub OfferIndexes is store.Indexes<Text, Offer> {
   fn add_keys(edit self, _id: Text, offer: Offer) {
-    @person.add(offer.junior)
+    @person.add(offer.holder)
     if offer.mentor is some(mentor) { @person.add(mentor) }
-    if offer.status is :declined | :failed { @given_up.add((offer.junior, offer.task)) }
+    if offer.status is :declined | :failed { @given_up.add((offer.holder, offer.task)) }
     if offer.status is :active {
       // The store refuses a change that gives a task two juniors, or a junior two tasks.
       @active_task.add_unique(offer.task)
-      @active_junior.add_unique(offer.junior)
+      @active_junior.add_unique(offer.holder)
       if offer.mentor is some(mentor) { @active_mentor.add(mentor) }
     }
   }
@@ -125,7 +127,7 @@ pub fn State.tasks_held(self, junior: Str) -> Int {
   claim result == min(counted.size(), 1 << 50)
   claim every id: Text {
     counted.has(id)
-      == (@offers.row(id) is some(offer) and offer.status is :active and offer.junior == junior)
+      == (@offers.row(id) is some(offer) and offer.status is :active and offer.holder == junior)
   }
 
   @offers.count_by(it => it.active_junior, junior)
@@ -250,7 +252,7 @@ pub State is saved_state.Stored {
     kept_in_step = tx.keeps_rule("a task's status follows its offers", in_step)
     proved require kept_in_step
 
-    one_task_each = all_new_offers(before, after, offer => after.tasks_held(offer.junior) <= 1)
+    one_task_each = all_new_offers(before, after, offer => after.tasks_held(offer.holder) <= 1)
 
     kept_one_task_each = tx.keeps_rule("a junior has one task at a time", one_task_each)
     proved require kept_one_task_each
@@ -258,7 +260,7 @@ pub State is saved_state.Stored {
     asked_for = all_new_offers(
       before,
       after,
-      offer => offer.junior == tx.user_id and before.role_of(tx.user_id) == :junior,
+      offer => offer.holder == tx.user_id and before.role_of(tx.user_id) == :junior,
     )
     kept_asked_for = tx.keeps_rule("an offer goes to the junior who asked", asked_for)
     proved require kept_asked_for
@@ -283,7 +285,7 @@ pub State is saved_state.Stored {
     ended_by_right = offers.all_changes(before.offers, (_, old_offer, new_offer) => {
       old_offer is none
         or is_lead
-        or (old_offer?.junior == tx.user_id and new_offer?.status == :declined)
+        or (old_offer?.holder == tx.user_id and new_offer?.status == :declined)
     })
 
     kept_ended_by_right =

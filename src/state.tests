@@ -116,7 +116,7 @@ test "there's room for 200 mentors" {
 fn offer(task_id: Str, junior: Str, mentor_id: Text? = none) -> Offer {
   Offer {
     task: task_id,
-    junior,
+    holder: junior,
     mentor: mentor_id,
     kind: if mentor_id is none { :routine } else { :stretch },
     level: 1000,
@@ -141,7 +141,7 @@ fn assign(edit state: State, id: Str, made: Offer) {
 }
 
 fn broken_by(board: State, made: Offer) -> Text {
-  broken_rule(board, made.junior, state => assign(edit state, "o", made))
+  broken_rule(board, made.holder, state => assign(edit state, "o", made))
 }
 
 fn broken_by_offer(board: State, mentor_id: Text?) -> Text {
