@@ -4,7 +4,7 @@ import ./deadlines
 import ./eligibility { has_a_stretch, has_given_up, has_urgent_work, has_work_in_reach, is_open_to }
 import ./ledger { Outcome }
 import ./matching { Candidate, Choice }
-import ./ratings { Topic, Verdict }
+import ./ratings { Levels, Topic, Verdict }
 import ./reasons
 import ./roster { Helper, Roster }
 import ./state { Offer, OfferStatus, RatingChange, State, Task }
@@ -13,6 +13,10 @@ fn gave_up(state: State, junior: Str, task_id: Str) -> Bool {
   claim result == has_given_up(state, junior, task_id)
 
   state.offers.count_by(it => it.given_up, (junior, task_id)) > 0
+}
+
+pub fn candidate_of(state: State, id: Str, task: Task) -> Candidate {
+  Candidate { id, topics: task.topics, difficulty: state.difficulty_of(task), due: task.due }
 }
 
 // The open tasks, oldest first, apart from those that this junior has declined or failed.
@@ -34,20 +38,17 @@ fn candidates_for(state: State, junior: Str) -> List<Candidate> {
   state.tasks.all_with_key(it => it.status, "open").filter_map(row => {
     (id, task) = (row.key(), row.value())
     if gave_up(state, junior, id) { return none }
-    some(Candidate {
-      id,
-      topics: task.topics,
-      difficulty: state.difficulty_of(task),
-      due: task.due,
-    })
+    some(candidate_of(state, id, task))
   })
 }
 
-fn helpers_in(state: State) -> List<Helper> {
+// `freed` is a mentor who is about to get a place back.
+pub fn helpers_in(state: State, freed: Text? = none) -> List<Helper> {
   claim every helper in result {
     state.mentors.row(helper.id) is some(mentor)
       and identical(helper.levels, mentor.levels)
-      and helper.free_places == mentor.places - state.places_taken(helper.id)
+      and helper.free_places
+        == mentor.places - state.places_taken(helper.id) + Int(freed == helper.id)
   }
 
   claim every id: Text {
@@ -57,7 +58,8 @@ fn helpers_in(state: State) -> List<Helper> {
   }
 
   state.mentors.all().to_list().map(((id, mentor)) => {
-    Helper { id, levels: mentor.levels, free_places: mentor.places - state.places_taken(id) }
+    free_places = mentor.places - state.places_taken(id) + Int(freed == id)
+    Helper { id, levels: mentor.levels, free_places }
   })
 }
 
@@ -93,16 +95,29 @@ pub fn offer_next(edit state: State, junior: Str, offer_id: Str, now: Moment) ->
     :urgent => reasons.for_urgent(choice, levels)
     :stretch => {
       mentor = choice.mentor else panic("a stretch has a mentor")
-      name = state.people.get(mentor)?.name else panic("a mentor is on the team")
-      reasons.for_stretch(choice, levels, name, today)
+      reasons.for_stretch(choice, levels, state.name_of(mentor), today)
     }
     :routine =>
       reasons.for_routine(choice, levels, matching.nearest_obstacle(tasks, levels, mentors, today))
   }
 
+  assign(edit state, offer_id, choice, junior, levels, reason, now)
+}
+
+// Saves a new offer. `levels` are its holder's.
+pub fn assign(
+  edit state: State,
+  offer_id: Str,
+  choice: Choice,
+  holder: Str,
+  levels: Levels,
+  reason: Str,
+  now: Moment,
+  handed_by: Text? = none,
+) -> Offer {
   offer = Offer {
     task: choice.task.id,
-    holder: junior,
+    holder,
     mentor: choice.mentor,
     kind: choice.kind,
     level: ratings.level_for(levels, choice.task.topics),
@@ -110,6 +125,7 @@ pub fn offer_next(edit state: State, junior: Str, offer_id: Str, now: Moment) ->
     reason,
     made_at: now,
     status: :active,
+    handed_by,
   }
 
   state.offers.insert(offer_id, offer)

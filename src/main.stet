@@ -13,6 +13,7 @@ import ./accounts
 import ./audit
 import ./board
 import ./fairness
+import ./handover
 import ./mentors
 import ./offers
 import ./people
@@ -26,6 +27,7 @@ fn add_routes(edit router: http.Router<Text>) {
   mentors.add_routes(edit router)
   board.add_routes(edit router)
   offers.add_routes(edit router)
+  handover.add_routes(edit router)
   progress.add_routes(edit router)
   audit.add_routes(edit router)
   router.health("/healthz", () => true)

@@ -529,6 +529,149 @@ test "an offer is only shown to its junior, its mentor and the leads" {
   })
 }
 
+// ## Handovers
+
+fn due_in(days: Int) -> Text {
+  "{time.Date { year: 2027, month: 3, day: 1 }.plus_days(days) else panic("that's a date")}"
+}
+
+fn User.hand(self, task: Str, person: Str) -> Reply {
+  @client.post("/tasks/{task}/handover", json.object().put("person", person).finish())
+}
+
+// The code of a 409.
+fn refusal_of(reply: Reply) -> Text {
+  expect reply.status() == 409
+  reply.text_at("error")
+}
+
+fn User.latest_offer(self) -> Reply { @client.get("/people/{@id}/offers?limit=1") }
+fn User.places_taken(self) -> Int { @client.get("/mentors").int_at("items.0.places_taken") }
+
+test "a stretch is handed to another junior with its mentor's place, and they can't decline it" {
+  with_server(() => {
+    Team { lead, maha, ali, bilal } = team()
+    lubna = lead.enroll("lubna", "lead")
+    task = lead.post_task(1100, due_in(4))
+    expect ali.ask().json_at("handed_by") == "null"
+    expect refusal_of(lubna.hand(task, ali.id)) == "busy"
+
+    handed = lubna.hand(task, bilal.id)
+    offer = handed.text_at("id")
+    expect handed.status() == 201 and handed.text_at("kind") == "stretch"
+    expect handed.text_at("junior") == bilal.id
+      and handed.text_at("mentor") == maha.id
+      and handed.text_at("handed_by") == lubna.id
+    expect handed.text_at("reason")
+      == "lubna handed you this task. It's rated 1100 and you're rated 1000 in sql, so your predicted chance is 36%. It's a stretch, and maha will mentor you."
+    expect ali.latest_offer().text_at("items.0.status") == "withdrawn"
+    expect ali.ratings() == "" and lead.places_taken() == 1  // Ali is still at the starting 1000.
+
+    shown = bilal.ask()
+    expect shown.status() == 200 and shown.body == handed.body
+    expect bilal.latest_offer().text_at("items.0.id") == offer
+    expect lead.client.get("/offers").text_at("items.0.id") == offer
+    expect refusal_of(bilal.end_offer(offer, "decline")) == "handed_over"
+    expect ali.end_offer(offer, "decline").status() == 404
+
+    // Once it's close to its deadline, it can't go back to Ali.
+    wait(24h)
+    expect refusal_of(lubna.hand(task, ali.id)) == "too_hard"
+    expect bilal.latest_offer().text_at("items.0.status") == "active"
+    expect refusal_of(bilal.end_offer(offer, "decline")) == "handed_over"
+  })
+}
+
+test "a junior can be handed a task that they declined, and its outcome counts" {
+  with_server(() => {
+    Team { lead, ali, bilal, .. } = team()
+    task = lead.post_task(900, due_in(9))
+    for junior in [ali, bilal] {
+      expect junior.end_offer(junior.ask().text_at("id"), "decline").status() == 200
+    }
+
+    handed = lead.hand(task, ali.id)
+    expect handed.text_at("kind") == "routine" and handed.json_at("mentor") == "null"
+    _ = lead.judge(handed.text_at("id"), "succeeded")
+    expect ali.ratings() == "sql 1014" and lead.bias() == -6
+    outcomes = lead.client.get("/outcomes")
+    expect outcomes.text_at("items.0.offer") == handed.text_at("id")
+      and outcomes.int_at("items.0.formula") == 2
+    expect lead.client.get("/replay").json_at("matches") == "true"
+  })
+}
+
+test "a lead's choice overrides the order of tasks and a failure, but not the junior's reach" {
+  with_server(() => {
+    Team { lead, ali, bilal, .. } = team()
+    urgent = lead.post_task(800, thursday)
+    expect refusal_of(lead.hand(lead.post_task(1151), bilal.id)) == "too_hard"
+    expect lead.hand(lead.post_task(1150), bilal.id).text_at("kind") == "stretch"
+    expect ali.attempt(lead, "failed").text_at("task.id") == urgent
+    expect lead.hand(urgent, ali.id).text_at("kind") == "urgent"
+  })
+}
+
+test "a handover only frees the place that its own task takes" {
+  with_server(() => {
+    Team { lead, maha, ali, bilal } = team()
+    (older, newer) = (lead.post_task(1100, due_in(9)), lead.post_task(1100, due_in(9)))
+    expect ali.ask().text_at("task.id") == older
+    expect refusal_of(lead.hand(newer, bilal.id)) == "no_mentor"
+    expect refusal_of(lead.hand(newer, ali.id)) == "busy"
+    _ = lead.set_places(maha, 0)
+    expect refusal_of(lead.hand(older, bilal.id)) == "no_mentor"
+    expect ali.latest_offer().text_at("items.0.status") == "active"
+  })
+}
+
+test "a handover needs a known task and someone on the team, and then an unfinished task" {
+  with_server(() => {
+    Team { lead, ali, .. } = team()
+    (canceled, _) = (lead.post_task(2000), lead.post_task(900))
+    _ = lead.client.post("/tasks/{canceled}/cancel", "")
+    expect lead.hand("nothing", ali.id).status() == 404
+    for person in ["nobody", lead.enroll("omar", "former").id, signed_in("/join", "zara").id] {
+      expect lead.hand(canceled, person).status() == 404
+    }
+
+    expect ali.ask().status() == 201 and refusal_of(lead.hand(canceled, ali.id)) == "finished"
+  })
+}
+
+test "when two leads hand a task over as a junior asks for it, one person ends up with it" {
+  with_server(() => {
+    Team { lead, ali, bilal, .. } = team()
+    (lubna, zara) = (lead.enroll("lubna", "lead"), lead.enroll("zara", "junior"))
+    task = lead.post_task(1100)
+    replies = simulate(only: [], () => tasks.map_index(3, i => match i {
+      0 => lead.hand(task, ali.id)
+      1 => lubna.hand(task, bilal.id)
+      else => zara.ask()
+    }))
+
+    expect replies[0].status() == 201 and replies[1].status() == 201
+    active = lead.client.get("/offers")
+    expect active.int_at("items.size") == 1 and lead.places_taken() == 1
+    expect active.text_at("items.0.junior") != zara.id
+  })
+}
+
+test "whatever fails, a handover is all or nothing" {
+  with_server(() => {
+    Team { lead, ali, bilal, .. } = team()
+    task = lead.post_task(1100)
+    _ = ali.ask()
+    reply = simulate(() => lead.hand(task, bilal.id))
+    active = lead.client.get("/offers")
+    expect active.int_at("items.size") == 1 and lead.places_taken() == 1
+    is_handed = active.text_at("items.0.junior") == bilal.id
+    if reply.end is :status(201) { expect is_handed }
+    expect ali.latest_offer().text_at("items.0.status")
+      == if is_handed { "withdrawn" } else { "active" }
+  })
+}
+
 // ## What one junior can tell of another
 // Each scene is played twice, with a difference that leaves every task's status and difficulty the
 // same. The outsiders then call every route, and have to get the same replies both times.
@@ -646,8 +789,7 @@ fn post_in_both(edit board: model.Board, edit rng: random.Rng, leads: [User]) {
   (lead, guess, due) = (rng.below(2), 900 + 50 * rng.below(7), board.today + rng.below(14) - 1)
   choices: List<List<Text>> = [["sql"], ["go"], ["go", "sql"]]
   topics = choices[rng.below(3)]
-  date = time.Date { year: 2027, month: 3, day: 1 }.plus_days(due) else panic("that's a date")
-  id = leads[lead].post_task(guess, "{date}", topics)
+  id = leads[lead].post_task(guess, due_in(due), topics)
   board.tasks.push(model.Task { id, lead, topics, guess, due })
 }
 
@@ -750,6 +892,7 @@ fn set_up_team(name: Str) -> Customer {
   _ = junior.end_offer(junior.ask().text_at("id"), "decline")
   _ = lead.end_offer(junior.ask().text_at("id"), "withdraw")
   _ = lead.judge(junior.ask().text_at("id"), "failed")
+  _ = lead.end_offer(lead.hand(lead.post_task(900), junior.id).text_at("id"), "withdraw")
   _ = junior.ask()
   reads_for_leads = "GET /offers /outcomes /replay"
   for_juniors = "POST /offers /offers/:id/decline"

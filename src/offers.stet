@@ -29,6 +29,7 @@ pub data OfferView {
   reason: Text,
   junior: Text,
   mentor: Text?,
+  handed_by: Text?,
   level: Int,
   difficulty: Int,
   chance_percent: Int,
@@ -39,7 +40,7 @@ pub data OfferView {
 
 OfferView is Json { writes_null = true }
 
-fn view_of(state: State, id: Str, offer: Offer, now: Moment) -> OfferView {
+pub fn view_of(state: State, id: Str, offer: Offer, now: Moment) -> OfferView {
   OfferView {
     id,
     status: offer.status,
@@ -47,6 +48,7 @@ fn view_of(state: State, id: Str, offer: Offer, now: Moment) -> OfferView {
     reason: offer.reason,
     junior: offer.holder,
     mentor: offer.mentor,
+    handed_by: offer.handed_by,
     level: offer.level,
     difficulty: offer.difficulty,
     chance_percent: ratings.chance_of_success(offer.level, offer.difficulty),
@@ -137,6 +139,10 @@ const time_to_decline = 1h
 fn decline(caller: SignedIn<Text>, request: Request, id: Str) -> Response {
   database.write(request, caller, (state, tx) => {
     offer = access.own_offer(state, tx.user_id, id)
+    if offer.status is :active and offer.handed_by is not none {
+      fail error.conflict("a lead handed you this, so ask one to withdraw it", code: "handed_over")
+    }
+
     if offer.status is :active and tx.now > offer.made_at + time_to_decline {
       fail error.conflict(
         "it's too late to decline, so ask a lead to withdraw it",

@@ -33,3 +33,8 @@ pub fn for_stretch(choice: Choice, levels: Levels, mentor_name: Str, today: Date
 pub fn for_routine(choice: Choice, levels: Levels, obstacle: Obstacle?) -> Text {
   "This is within your level. {comparison(choice, levels)} {no_stretch(obstacle)}"
 }
+
+pub fn for_handover(choice: Choice, levels: Levels, lead_name: Str, mentor_name: Text?) -> Text {
+  help = if mentor_name is some(name) { " It's a stretch, and {name} will mentor you." } else { "" }
+  "{lead_name} handed you this task. {comparison(choice, levels)}{help}"
+}

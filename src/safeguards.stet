@@ -24,7 +24,8 @@ fn State.has_mentor_if_needed(self, offer: Offer) -> Bool {
   if @is_rated_for(offer.holder, task) { return true }
   id = offer.mentor else return false
   mentor = @mentors.get(id) else return false
-  @places_taken(id) < mentor.places
+  freed = Int(@mentor_on(offer.task) == id)  // by the offer that a handover withdraws
+  @places_taken(id) - freed < mentor.places
     and task.topics.all(
       topic => (mentor.levels.get(topic) else -1) >= task.guess + @ledger.bias_of(task.lead)
     )
@@ -55,6 +56,14 @@ pub fn State.bears_out(self, offer: Offer, now: Moment) -> Bool {
     and offer.made_at == now
     and offer.status is :active
     and offer.changes.is_empty()
+}
+
+// The new offer is a handover, and the same change withdraws the task from somebody else.
+fn takes_over(before: State, after: State, offer: Offer) -> Bool {
+  (id, held) = before.offer_on(offer.task) else return false
+  offer.handed_by is not none
+    and held.holder != offer.holder
+    and after.offers.get(id)?.status == :withdrawn
 }
 
 // Here `self` is the state after the change, so that two offers can't both take the last place.

@@ -66,6 +66,7 @@ pub data Offer {
   made_at: Moment,
   status: OfferStatus,
   changes: List<RatingChange> = [],  // what its outcome did to the junior's ratings
+  handed_by: Text? = none,           // the lead who chose its holder, if they didn't ask for it
 }
 
 pub Offer is store.Row { holder as "junior" }
@@ -106,6 +107,10 @@ pub const database = saved_state.Database<State>.new()
 
 pub fn State.role_of(self, id: Str) -> Role? { @people.get(id)?.role }
 
+pub fn State.name_of(self, id: Str) -> Text {
+  @people.get(id)?.name else panic("people are never removed")
+}
+
 pub fn State.difficulty_of(self, task: Task) -> Rating {
   ratings.difficulty_of(task.guess, @ledger.bias_of(task.lead))
 }
@@ -131,6 +136,16 @@ pub fn State.tasks_held(self, junior: Str) -> Int {
   }
 
   @offers.count_by(it => it.active_junior, junior)
+}
+
+// A task's active offer, with its id.
+pub fn State.offer_on(self, task_id: Str) -> (Text, Offer)? {
+  @offers.find(it => it.active_task, task_id)
+}
+
+pub fn State.mentor_on(self, task_id: Str) -> Text? {
+  (_, offer) = try @offer_on(task_id)
+  offer.mentor
 }
 
 pub fn State.task_of(self, offer: Offer) -> Task {
@@ -237,12 +252,12 @@ pub State is saved_state.Stored {
     kept_frozen = tx.keeps_rule("only an open task is revised or canceled", frozen)
     proved require kept_frozen
 
-    was_open = offers.all_new_values(
-      before.offers,
-      offer => offer.task,
-      id => before.tasks.get(id)?.status == :open,
+    was_open = all_new_offers(
+      before,
+      after,
+      offer => before.tasks.get(offer.task)?.status == :open or takes_over(before, after, offer),
     )
-    kept_was_open = tx.keeps_rule("only an open task is offered", was_open)
+    kept_was_open = tx.keeps_rule("only an open task is offered, or one that's handed on", was_open)
     proved require kept_was_open
 
     // An assigned task has one active offer, a done task has one that succeeded, and no other task
@@ -257,13 +272,26 @@ pub State is saved_state.Stored {
     kept_one_task_each = tx.keeps_rule("a junior has one task at a time", one_task_each)
     proved require kept_one_task_each
 
-    asked_for = all_new_offers(
-      before,
-      after,
-      offer => offer.holder == tx.user_id and before.role_of(tx.user_id) == :junior,
-    )
-    kept_asked_for = tx.keeps_rule("an offer goes to the junior who asked", asked_for)
+    asked_for = all_new_offers(before, after, offer => {
+      offer.handed_by is not none
+        or (offer.holder == tx.user_id and before.role_of(tx.user_id) == :junior)
+    })
+
+    kept_asked_for =
+      tx.keeps_rule("an offer goes to the junior who asked, unless it's handed over", asked_for)
     proved require kept_asked_for
+
+    handed_by_leads = all_new_offers(before, after, offer => {
+      offer.handed_by is none or (is_lead and offer.handed_by == tx.user_id)
+    })
+
+    kept_handed_by_leads =
+      tx.keeps_rule("only a lead hands a task over, in their own name", handed_by_leads)
+    proved require kept_handed_by_leads
+
+    suits_role = all_new_offers(before, after, offer => before.role_of(offer.holder) == :junior)
+    kept_suits_role = tx.keeps_rule("an offer suits its holder's role", suits_role)
+    proved require kept_suits_role
 
     truthful = all_new_offers(before, after, offer => before.bears_out(offer, tx.now))
     kept_truthful = tx.keeps_rule("a new offer's terms are true", truthful)
@@ -291,6 +319,13 @@ pub State is saved_state.Stored {
     kept_ended_by_right =
       tx.keeps_rule("only a lead ends an offer, unless its junior declines it", ended_by_right)
     proved require kept_ended_by_right
+
+    binding = offers.all_changes(before.offers, (_, _, new_offer) => {
+      new_offer?.handed_by is none or new_offer?.status != :declined
+    })
+
+    kept_binding = tx.keeps_rule("a handed offer is never declined", binding)
+    proved require kept_binding
 
     // Each request for work looks through the mentors and the open tasks, while other writers wait.
     tx.guard_rule(

@@ -192,7 +192,7 @@ test "a task close to its deadline goes to someone rated for it" {
 }
 
 test "an offer goes to the junior who asked" {
-  rule = "an offer goes to the junior who asked"
+  rule = "an offer goes to the junior who asked, unless it's handed over"
   board = board_with(task(1000))
   caller = each("bilal", "lubna", "")
   expect broken_rule(board, caller, state => assign(edit state, "o", offer("t", "ali"))) == rule
@@ -306,7 +306,7 @@ test "a task isn't removed, reopened, canceled while it's held, or revised as it
 test "only an open task is offered" {
   board = board_with(Task { ..task(1000), status: each(:assigned, :done, :canceled) })
   expect broken_rule(board, "ali", state => state.offers.put("o", offer("t", "ali")))
-    == "only an open task is offered"
+    == "only an open task is offered, or one that's handed on"
 }
 
 test "a task's status follows its offers" {
@@ -356,6 +356,57 @@ test "only a lead ends an offer, unless its junior declines it" {
   expect broken_rule(board, "ali", state => set_offer(edit state, :withdrawn)) == rule
   expect broken_rule(board, each("bilal", "maha"), state => set_offer(edit state, :declined))
     == rule
+}
+
+fn handed(junior: Str) -> Offer { Offer { ..offer("t", junior, "maha"), handed_by: "lubna" } }
+
+test "only a lead hands a task over, in their own name" {
+  rule = "only a lead hands a task over, in their own name"
+  board = board_with(task(1100))
+  expect broken_rule(board, "lubna", state => assign(edit state, "o", handed("ali"))) == ""
+  caller = each("admin", "maha", "ali", "")
+  expect broken_rule(board, caller, state => assign(edit state, "o", handed("ali"))) == rule
+  expect broken_by(board, Offer { ..handed("ali"), handed_by: "ali" }) == rule
+}
+
+test "only a junior is handed a junior's offer" {
+  made = handed(each("maha", "lubna", "stranger"))
+  expect broken_rule(board_with(task(1100)), "lubna", state => assign(edit state, "o", made))
+    == "an offer suits its holder's role"
+}
+
+// Gives Ali's stretch this status, and makes another offer of its task.
+fn broken_by_replacing(board: State, status: OfferStatus, made: Offer) -> Text {
+  broken_rule(board, "lubna", state => {
+    set_offer(edit state, status)
+    assign(edit state, "p", made)
+  })
+}
+
+test "a held task is only handed on to somebody else, as its offer is withdrawn" {
+  rule = "only an open task is offered, or one that's handed on"
+  var board = board_with_offer()
+  expect broken_by_replacing(board, :withdrawn, handed("bilal")) == ""
+  expect broken_by_replacing(board, :withdrawn, handed("ali")) == rule
+  expect broken_by_replacing(board, :withdrawn, offer("t", "bilal", "maha")) == rule
+  board.mentors.put("maha", mentor(1100, 2))
+  expect broken_by_replacing(board, each(:active, :declined), handed("bilal")) == rule
+}
+
+test "a handover frees one place, which may not be enough" {
+  var board = board_with_offer()
+  board.offers.put("other", offer("u", "zara", "maha"))
+  expect broken_by_replacing(board, :withdrawn, handed("bilal"))
+    == "a stretch has a qualified mentor with a free place"
+}
+
+test "a handed offer is never declined" {
+  var board = board_with(task(1100))
+  assign(edit board, "o", handed("ali"))
+  expect broken_rule(board, "ali", state => {
+    state.offers.put("o", Offer { ..handed("ali"), status: :declined })
+    state.set_task_status("t", :open)
+  }) == "a handed offer is never declined"
 }
 
 fn judge(edit state: State, status: OfferStatus, outcome_count: Int, formula: ratings.Formula = 2) {

@@ -1,0 +1,92 @@
+// The routes by which a lead hands a task to someone of their choice.
+import error
+import json { Json }
+import server/http { Request, Response, SignedIn }
+import server/verbs { Verbs }
+import ./access
+import ./assigning
+import ./deadlines
+import ./matching { Choice }
+import ./offers
+import ./reasons
+import ./roster { Roster }
+import ./state { database, Offer, Role, State, Task }
+
+pub fn add_routes(edit router: http.Router<Text>) { router.write("POST /tasks/:id/handover", post) }
+
+type Refusal = finished | busy | too_hard | no_mentor
+
+table conflict(refusal: Refusal) -> error.Error {
+  :finished  => error.conflict("that task is done or canceled", code: "finished")
+  :busy      => error.conflict("they hold this task already, or another", code: "busy")
+  :too_hard  => error.conflict("that task is too far above their rating", code: "too_hard")
+  :no_mentor => error.conflict("no qualified mentor has a free place", code: "no_mentor")
+}
+
+type Decision = allowed(Choice) | refused(Refusal)
+
+// A handover withdraws the task's offer, so the place that it takes counts as free.
+fn mentors_for(state: State, task_id: Str) -> Roster {
+  Roster(assigning.helpers_in(state, freed: state.mentor_on(task_id)))
+}
+
+// What handing the task to this person would do now.
+fn decide(
+  state: State,
+  task_id: Str,
+  task: Task,
+  person: Str,
+  role: Role,
+  mentors: Roster,
+  now: Moment,
+) -> Decision {
+  if task.status is :done | :canceled { return :refused(:finished) }
+  if role is not :junior { return :refused(:too_hard) }
+  if state.tasks_held(person) > 0 { return :refused(:busy) }
+
+  // It's as if they'd asked, and this were the only task.
+  only = [assigning.candidate_of(state, task_id, task)]
+  (levels, today) = (state.ledger.levels_of(person), deadlines.today(now))
+  if matching.choose(only, levels, mentors, today) is some(choice) { return :allowed(choice) }
+  obstacle = matching.nearest_obstacle(only, levels, mentors, today)
+  :refused(if obstacle == :no_mentor { :no_mentor } else { :too_hard })
+}
+
+fn hand_over(
+  edit state: State,
+  task_id: Str,
+  person: Str,
+  lead: Str,
+  offer_id: Str,
+  now: Moment,
+) -> Offer {
+  task = error.found(state.tasks.get(task_id))
+  role = error.found(state.role_of(person))
+  if role is :former { fail error.not_found() }
+  choice = match decide(state, task_id, task, person, role, mentors_for(state, task_id), now) {
+    :allowed(allowed) => allowed
+    :refused(refusal) => fail conflict(refusal)
+  }
+
+  if state.offer_on(task_id) is some((held_id, _)) {
+    _ = assigning.end_offer(edit state, held_id, :withdrawn)
+  } else if task.status is not :open {
+    panic("an assigned task has an active offer")
+  }
+
+  levels = state.ledger.levels_of(person)
+  mentor_name = choice.mentor.map(id => state.name_of(id))
+  reason = reasons.for_handover(choice, levels, state.name_of(lead), mentor_name)
+  assigning.assign(edit state, offer_id, choice, person, levels, reason, now, handed_by: lead)
+}
+
+data Recipient is Json { person: Text }
+
+fn post(caller: SignedIn<Text>, request: Request, id: Str, recipient: Recipient) -> Response {
+  database.write(request, caller, (state, tx) => {
+    access.permit(state, tx.user_id, :manage_tasks)
+    offer_id = tx.new_id()
+    offer = hand_over(edit state, id, recipient.person, tx.user_id, offer_id, tx.now)
+    http.json_of(201, offers.view_of(state, offer_id, offer, tx.now))
+  })
+}
