@@ -48,17 +48,20 @@ pub fn permit_giving_role(state: State, admin_id: Str, person_id: Str, role: Rol
   }
 }
 
-// Someone else's offer gets 404, as if it didn't exist.
+// A junior gets 404 for someone else's offer, as if it didn't exist. Other roles only get as far as
+// their own covers.
 pub fn own_offer(state: State, user_id: Str, id: Str) -> Offer {
   claim if succeeds { result.holder == user_id }
 
-  permit(state, user_id, :ask_for_work)
-  offer = error.found(state.offers.get(id))
+  found = state.offers.get(id)
+  is_own_cover = found?.holder == user_id and found?.kind == :cover
+  permit(state, user_id, if is_own_cover { :see_board } else { :ask_for_work })
+  offer = error.found(found)
   if offer.holder != user_id { fail error.not_found() }
   offer
 }
 
-// An offer shows its junior's rating, so it's only for them, its mentor and the leads.
+// An offer shows its holder's rating, so it's only for them, its mentor and the leads.
 pub fn may_see_offer(state: State, user_id: Str, offer: Offer) -> Bool {
   claim if result and state.role_of(user_id) == :junior { offer.holder == user_id }
 

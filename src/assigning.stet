@@ -99,6 +99,7 @@ pub fn offer_next(edit state: State, junior: Str, offer_id: Str, now: Moment) ->
     }
     :routine =>
       reasons.for_routine(choice, levels, matching.nearest_obstacle(tasks, levels, mentors, today))
+    :cover => panic("a junior never gets a cover")
   }
 
   assign(edit state, offer_id, choice, junior, levels, reason, now)
@@ -166,17 +167,21 @@ pub fn record_outcome(edit state: State, id: Str, verdict: Verdict) -> Offer {
     }
   }
 
-  // The offer is saved with this verdict, and with a change for each of its task's topics.
+  // The offer is saved with this verdict.
   claim if succeeds {
     state.offers.row(id) == result
       and result.status == (if verdict is :succeeded { OfferStatus.succeeded } else { :failed })
-      and state.tasks.row(result.task) is some(task)
+  }
+
+  // Unless it's a cover, it has a change for each of its task's topics.
+  claim if succeeds and result.kind is not :cover {
+    state.tasks.row(result.task) is some(task)
       and result.changes.size == task.topics.size
       and every i in 0..task.topics.size { result.changes[i].topic == task.topics[i] }
   }
 
   // The changes that the junior is shown are the ones that were saved.
-  claim if succeeds {
+  claim if succeeds and result.kind is not :cover {
     every shown in result.changes {
       shown.before == saved_rating(old state, result.holder, shown.topic)
         and shown.after == saved_rating(state, result.holder, shown.topic)
@@ -184,6 +189,8 @@ pub fn record_outcome(edit state: State, id: Str, verdict: Verdict) -> Offer {
   }
 
   var offer = end_offer(edit state, id, if verdict is :succeeded { :succeeded } else { :failed })
+  if offer.kind is :cover { return offer }
+
   Task { lead, topics, guess, .. } = state.task_of(offer)
   before = state.ledger.levels_of(offer.holder)
   state.ledger.record(Outcome {

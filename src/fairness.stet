@@ -11,7 +11,7 @@ fn rating_if(state: State, id: Str, verdict: Verdict, topic: Topic) -> Rating {
     spec levels = state.ledger.levels_of(judged.holder)
     spec rating = ratings.rating_in(levels, topic)
     spec level = ratings.level_for(levels, task.topics)
-    if task.topics.has(topic) {
+    if task.topics.has(topic) and judged.kind is not :cover {
       result
         == ratings.rating_after(rating, level, state.difficulty_of(task), verdict, current_formula)
     } else {

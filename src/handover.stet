@@ -8,6 +8,7 @@ import ./assigning
 import ./deadlines
 import ./matching { Choice }
 import ./offers
+import ./ratings { Levels }
 import ./reasons
 import ./roster { Roster }
 import ./state { database, Offer, Role, State, Task }
@@ -19,7 +20,7 @@ type Refusal = finished | busy | too_hard | no_mentor
 table conflict(refusal: Refusal) -> error.Error {
   :finished  => error.conflict("that task is done or canceled", code: "finished")
   :busy      => error.conflict("they hold this task already, or another", code: "busy")
-  :too_hard  => error.conflict("that task is too far above their rating", code: "too_hard")
+  :too_hard  => error.conflict("they aren't rated high enough for that task", code: "too_hard")
   :no_mentor => error.conflict("no qualified mentor has a free place", code: "no_mentor")
 }
 
@@ -28,6 +29,11 @@ type Decision = allowed(Choice) | refused(Refusal)
 // A handover withdraws the task's offer, so the place that it takes counts as free.
 fn mentors_for(state: State, task_id: Str) -> Roster {
   Roster(assigning.helpers_in(state, freed: state.mentor_on(task_id)))
+}
+
+fn levels_of(state: State, person: Str, role: Role) -> Levels {
+  if role is :junior { return state.ledger.levels_of(person) }
+  state.mentors.get(person)?.levels else Map()
 }
 
 // What handing the task to this person would do now.
@@ -41,12 +47,21 @@ fn decide(
   now: Moment,
 ) -> Decision {
   if task.status is :done | :canceled { return :refused(:finished) }
-  if role is not :junior { return :refused(:too_hard) }
-  if state.tasks_held(person) > 0 { return :refused(:busy) }
+  (candidate, levels) =
+    (assigning.candidate_of(state, task_id, task), levels_of(state, person, role))
+  if role is not :junior {
+    if state.offer_on(task_id) is some((_, held)) and held.holder == person {
+      return :refused(:busy)
+    }
 
-  // It's as if they'd asked, and this were the only task.
-  only = [assigning.candidate_of(state, task_id, task)]
-  (levels, today) = (state.ledger.levels_of(person), deadlines.today(now))
+    is_rated = task.topics.all(topic => (levels.get(topic) else -1) >= candidate.difficulty)
+    if not is_rated { return :refused(:too_hard) }
+    return :allowed(Choice { task: candidate, kind: :cover, mentor: none })
+  }
+
+  // It's as if the junior had asked, and this were the only task.
+  if state.tasks_held(person) > 0 { return :refused(:busy) }
+  (only, today) = ([candidate], deadlines.today(now))
   if matching.choose(only, levels, mentors, today) is some(choice) { return :allowed(choice) }
   obstacle = matching.nearest_obstacle(only, levels, mentors, today)
   :refused(if obstacle == :no_mentor { :no_mentor } else { :too_hard })
@@ -74,7 +89,7 @@ fn hand_over(
     panic("an assigned task has an active offer")
   }
 
-  levels = state.ledger.levels_of(person)
+  levels = levels_of(state, person, role)
   mentor_name = choice.mentor.map(id => state.name_of(id))
   reason = reasons.for_handover(choice, levels, state.name_of(lead), mentor_name)
   assigning.assign(edit state, offer_id, choice, person, levels, reason, now, handed_by: lead)

@@ -560,6 +560,7 @@ test "a stretch is handed to another junior with its mentor's place, and they ca
     offer = handed.text_at("id")
     expect handed.status() == 201 and handed.text_at("kind") == "stretch"
     expect handed.text_at("junior") == bilal.id
+      and handed.json_at("senior") == "null"
       and handed.text_at("mentor") == maha.id
       and handed.text_at("handed_by") == lubna.id
     expect handed.text_at("reason")
@@ -579,6 +580,9 @@ test "a stretch is handed to another junior with its mentor's place, and they ca
     expect refusal_of(lubna.hand(task, ali.id)) == "too_hard"
     expect bilal.latest_offer().text_at("items.0.status") == "active"
     expect refusal_of(bilal.end_offer(offer, "decline")) == "handed_over"
+    expect lubna.hand(task, maha.id).text_at("kind") == "cover"
+    expect bilal.latest_offer().text_at("items.0.status") == "withdrawn"
+    expect lead.places_taken() == 0
   })
 }
 
@@ -622,6 +626,89 @@ test "a handover only frees the place that its own task takes" {
     _ = lead.set_places(maha, 0)
     expect refusal_of(lead.hand(older, bilal.id)) == "no_mentor"
     expect ali.latest_offer().text_at("items.0.status") == "active"
+
+    // Covers need no place, and there's no limit on them.
+    for task in [older, newer] { expect lead.hand(task, maha.id).status() == 201 }
+    history = maha.client.get("/people/{maha.id}/offers")
+    for i in 0..2 {
+      expect history.text_at("items.{i}.senior") == maha.id
+        and history.text_at("items.{i}.status") == "active"
+    }
+  })
+}
+
+test "a mentor covers a task that a failure put above every junior, and no rating moves" {
+  with_server(() => {
+    Team { lead, maha, ali, bilal } = team()
+    task = lead.post_task(1000, due_in(2))
+    offer = ali.ask().text_at("id")
+    expect lead.judge(offer, "failed").int_at("task.difficulty") == 1008
+    expect ali.ratings() == "sql 980"
+    for user in [ali, bilal, lead] { expect refusal_of(lead.hand(task, user.id)) == "too_hard" }
+
+    cover = lead.hand(task, maha.id)
+    expect cover.status() == 201 and cover.text_at("kind") == "cover"
+    expect cover.int_at("level") == 1800 and cover.int_at("difficulty") == 1008
+    expect cover.text_at("senior") == maha.id and cover.text_at("handed_by") == lead.id
+    expect cover.json_at("junior") == "null" and cover.json_at("mentor") == "null"
+    expect cover.text_at("reason")
+      == "admin handed you this task. It's rated 1008 and you're rated 1800 in sql, so your predicted chance is 99%."
+    expect lead.client.get("/offers").text_at("items.0.id") == cover.text_at("id")
+    expect lead.places_taken() == 0 and refusal_of(lead.hand(task, maha.id)) == "busy"
+    for role in ["former", "junior"] { expect refusal_of(lead.set_role(maha.id, role)) == "busy" }
+
+    kill()
+    start([])
+    done = lead.judge(cover.text_at("id"), "succeeded")
+    expect done.text_at("task.status") == "done" and done.json_at("rating_changes") == "[]"
+    expect lead.bias() == 8 and lead.client.get("/outcomes").int_at("items.size") == 1
+    expect lead.client.get("/replay").json_at("matches") == "true"
+    expect refusal_of(lead.hand(task, maha.id)) == "finished"
+  })
+}
+
+test "a cover needs the task's rating in every topic, and its level is the weakest" {
+  with_server(() => {
+    Team { lead, maha, .. } = team()
+    task = lead.post_task(900, topics: ["sql", "go"])
+    expect refusal_of(lead.hand(task, maha.id)) == "too_hard"
+    _ = lead.appoint(lead, 0, `{"sql":1500,"go":899}`)
+    expect refusal_of(lead.hand(task, lead.id)) == "too_hard"
+    _ = lead.appoint(lead, 0, `{"sql":1500,"go":900}`)
+    expect lead.hand(task, lead.id).int_at("level") == 900
+  })
+}
+
+test "a cover can't be declined, and one that's withdrawn or failed opens its task again" {
+  with_server(() => {
+    Team { lead, maha, ali, .. } = team()
+    task = lead.post_task(900)
+    cover = lead.hand(task, maha.id).text_at("id")
+    expect refusal_of(maha.end_offer(cover, "decline")) == "handed_over"
+    expect lead.end_offer(cover, "decline").status() == 403
+    expect ali.end_offer(cover, "decline").status() == 404
+    expect maha.judge(cover, "succeeded").status() == 403
+    expect lead.end_offer(cover, "withdraw").text_at("task.status") == "open"
+    expect refusal_of(maha.end_offer(cover, "decline")) == "ended"
+
+    failed = lead.judge(lead.hand(task, maha.id).text_at("id"), "failed")
+    expect failed.text_at("task.status") == "open" and failed.int_at("task.difficulty") == 900
+    expect lead.client.get("/replay").int_at("outcomes") == 0
+  })
+}
+
+test "a mentor who is made a junior has their covers in their history, but not their progress" {
+  with_server(() => {
+    Team { lead, maha, .. } = team()
+    for verdict in ["succeeded", "failed"] {
+      _ = lead.judge(lead.hand(lead.post_task(900), maha.id).text_at("id"), verdict)
+    }
+
+    expect lead.set_role(maha.id, "junior").status() == 200
+    expect maha.client.get("/people/{maha.id}/offers").int_at("items.size") == 2
+    expect maha.client.get("/people/{maha.id}/progress").body
+      == `{"topics":[],"succeeded":0,"failed":0,"stretches_succeeded":0}`
+    expect refusal_of(maha.ask()) == "nothing_suits"  // They failed the task that's open.
   })
 }
 
@@ -893,6 +980,7 @@ fn set_up_team(name: Str) -> Customer {
   _ = lead.end_offer(junior.ask().text_at("id"), "withdraw")
   _ = lead.judge(junior.ask().text_at("id"), "failed")
   _ = lead.end_offer(lead.hand(lead.post_task(900), junior.id).text_at("id"), "withdraw")
+  _ = lead.hand(lead.post_task(1500), mentor.id)
   _ = junior.ask()
   reads_for_leads = "GET /offers /outcomes /replay"
   for_juniors = "POST /offers /offers/:id/decline"

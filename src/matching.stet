@@ -10,11 +10,13 @@ const max_stretch = 150
 // An open task that the junior may be considered for.
 pub data Candidate { id: Text, topics: Topics, difficulty: Rating, due: Date }
 
-// Urgent work comes first, so that nobody's growth puts a client's deadline at risk.
+// Urgent work comes first, so that nobody's growth puts a client's deadline at risk. A cover is
+// a mentor's or a lead's, so it's never chosen here.
 pub table Kind | priority: Int {
   urgent       | 1
   stretch      | 2
   routine      | 3
+  cover        | 4
 }
 
 // Why a task that's above a junior's level isn't a stretch for them now.

@@ -27,7 +27,8 @@ pub data OfferView {
   status: OfferStatus,
   kind: Kind,
   reason: Text,
-  junior: Text,
+  junior: Text?,
+  senior: Text?,
   mentor: Text?,
   handed_by: Text?,
   level: Int,
@@ -46,7 +47,8 @@ pub fn view_of(state: State, id: Str, offer: Offer, now: Moment) -> OfferView {
     status: offer.status,
     kind: offer.kind,
     reason: offer.reason,
-    junior: offer.holder,
+    junior: if offer.kind is :cover { none } else { offer.holder },
+    senior: if offer.kind is :cover { offer.holder } else { none },
     mentor: offer.mentor,
     handed_by: offer.handed_by,
     level: offer.level,

@@ -44,7 +44,7 @@ data NewRole is Json { role: Role }
 
 fn has_work_outside(state: State, id: Str, role: Role) -> Bool {
   (role is not :junior and state.tasks_held(id) > 0)
-    or (not role.can_mentor() and state.places_taken(id) > 0)
+    or (not role.can_mentor() and (state.places_taken(id) > 0 or state.covers_held(id) > 0))
 }
 
 fn set_role(admin: Staff<Text>, request: Request, id: Str, new: NewRole) -> Response {

@@ -48,6 +48,7 @@ fn progress_of(
   for row in offers.all_with_key(it => it.person, id) {
     offer = row.value()
     if offer.holder != id { continue }  // They only mentored this one.
+    if offer.kind is :cover { continue }
     if offer.status is :failed { progress.failed += 1 }
     if offer.status is :succeeded {
       progress.succeeded += 1

@@ -1,4 +1,4 @@
-// The words that tell a junior why they got an offer, or why there was none.
+// The words that tell someone why they got an offer, or why there was none.
 import time { Date }
 import ./matching { Choice, Obstacle }
 import ./ratings { Levels }
@@ -10,7 +10,7 @@ pub table no_stretch(obstacle: Obstacle?) -> Literal {
   none             => "There's no open task above your level for you."
 }
 
-// Compares the task with the junior's weakest of its topics.
+// Compares the task with the holder's weakest of its topics.
 fn comparison(choice: Choice, levels: Levels) -> Text {
   task = choice.task
   topic =

@@ -12,16 +12,24 @@ fn Task.has_time(self, now: Moment) -> Bool {
   @due.day_number() > time.date(now + 5h).day_number() + 3
 }
 
-// The junior is rated at or above the task, in each of its topics.
-fn State.is_rated_for(self, junior: Str, task: Task) -> Bool {
-  levels = @ledger.levels_of(junior)
-  task.topics.all(topic => (levels.get(topic) else 1000) >= task.guess + @ledger.bias_of(task.lead))
+// A cover goes by its holder's ratings as a mentor.
+fn State.holders_rating(self, offer: Offer, topic: Str) -> Int {
+  if offer.kind is :cover {
+    @mentors.get(offer.holder)?.levels.get(topic) else -1
+  } else {
+    @ledger.levels_of(offer.holder).get(topic) else 1000
+  }
+}
+
+// The offer's holder is rated at or above the task, in each of its topics.
+fn State.is_rated_for(self, offer: Offer, task: Task) -> Bool {
+  task.topics.all(topic => @holders_rating(offer, topic) >= task.guess + @ledger.bias_of(task.lead))
 }
 
 // In these three, `self` is the state from before the offer was made.
 fn State.has_mentor_if_needed(self, offer: Offer) -> Bool {
   task = @tasks.get(offer.task) else return false
-  if @is_rated_for(offer.holder, task) { return true }
+  if @is_rated_for(offer, task) { return true }
   id = offer.mentor else return false
   mentor = @mentors.get(id) else return false
   freed = Int(@mentor_on(offer.task) == id)  // by the offer that a handover withdraws
@@ -33,15 +41,16 @@ fn State.has_mentor_if_needed(self, offer: Offer) -> Bool {
 
 fn State.respects_deadline(self, offer: Offer, now: Moment) -> Bool {
   task = @tasks.get(offer.task) else return false
-  @is_rated_for(offer.holder, task) or task.has_time(now)
+  @is_rated_for(offer, task) or task.has_time(now)
 }
 
 // What the offer records is true at the moment that it's made.
 pub fn State.bears_out(self, offer: Offer, now: Moment) -> Bool {
   task = @tasks.get(offer.task) else return false
-  levels = @ledger.levels_of(offer.holder)
-  kind: Kind = if not @is_rated_for(offer.holder, task) {
+  kind: Kind = if not @is_rated_for(offer, task) {
     :stretch
+  } else if offer.kind is :cover {
+    :cover
   } else if task.has_time(now) {
     :routine
   } else {
@@ -51,8 +60,8 @@ pub fn State.bears_out(self, offer: Offer, now: Moment) -> Bool {
   offer.kind == kind
     and (offer.mentor is not none) == (kind is :stretch)
     and offer.difficulty == task.guess + @ledger.bias_of(task.lead)
-    and task.topics.all(topic => offer.level <= (levels.get(topic) else 1000))
-    and task.topics.any(topic => offer.level == (levels.get(topic) else 1000))
+    and task.topics.all(topic => offer.level <= @holders_rating(offer, topic))
+    and task.topics.any(topic => offer.level == @holders_rating(offer, topic))
     and offer.made_at == now
     and offer.status is :active
     and offer.changes.is_empty()
@@ -78,7 +87,8 @@ fn State.may_keep_mentor_row(self, id: Str) -> Bool {
 // Their role suits each active offer that they work on or mentor.
 fn State.can_carry_on(self, id: Str) -> Bool {
   (@role_of(id) == :junior or @tasks_held(id) == 0)
-    and (@role_of(id) is some(:mentor | :lead) or @places_taken(id) == 0)
+    and (@role_of(id) is some(:mentor | :lead)
+      or (@places_taken(id) == 0 and @covers_held(id) == 0))
 }
 
 // An offer can end, once, and nothing else about it changes. So it can't dodge the rules on new
@@ -145,4 +155,10 @@ fn is_recorded(before: State, after: State, id: Str) -> Bool {
       verdict,
       formula: 2,
     }
+}
+
+fn leaves_ledger_alone(before: State, after: State) -> Bool {
+  after.ledger.outcomes.all_changes(before.ledger.outcomes, (_, _, _) => false)
+    and after.ledger.levels.all_changes(before.ledger.levels, (_, _, _) => false)
+    and after.ledger.biases.all_changes(before.ledger.biases, (_, _, _) => false)
 }

@@ -54,7 +54,8 @@ pub type OfferStatus = active | declined | withdrawn | succeeded | failed
 
 pub data RatingChange is Json { topic: Text, before: Rating, after: Rating }
 
-// `level` and `difficulty` are the holder's and the task's when the offer was made.
+// A cover's holder is a mentor or a lead, and any other's is a junior. `level` and `difficulty` are
+// the holder's and the task's when the offer was made.
 pub data Offer {
   task: Text,
   holder: Text,
@@ -71,12 +72,15 @@ pub data Offer {
 
 pub Offer is store.Row { holder as "junior" }
 
+pub spec fn Offer.is_held_by(self, person: Str) -> Bool { @status is :active and @holder == person }
+
 pub data OfferIndexes {
   person: store.Index<Text>,  // its holder and its mentor
   active_task: store.Index<Text>,
   active_junior: store.Index<Text>,
+  active_senior: store.Index<Text>,
   active_mentor: store.Index<Text>,
-  given_up: store.Index<(Text, Text)>,  // by junior and task
+  given_up: store.Index<(Text, Text)>,  // by holder and task
 }
 
 pub OfferIndexes is store.Indexes<Text, Offer> {
@@ -85,9 +89,14 @@ pub OfferIndexes is store.Indexes<Text, Offer> {
     if offer.mentor is some(mentor) { @person.add(mentor) }
     if offer.status is :declined | :failed { @given_up.add((offer.holder, offer.task)) }
     if offer.status is :active {
-      // The store refuses a change that gives a task two juniors, or a junior two tasks.
+      // The store refuses a change that gives a task two holders, or a junior two tasks.
       @active_task.add_unique(offer.task)
-      @active_junior.add_unique(offer.holder)
+      if offer.kind is :cover {
+        @active_senior.add(offer.holder)
+      } else {
+        @active_junior.add_unique(offer.holder)
+      }
+
       if offer.mentor is some(mentor) { @active_mentor.add(mentor) }
     }
   }
@@ -132,10 +141,21 @@ pub fn State.tasks_held(self, junior: Str) -> Int {
   claim result == min(counted.size(), 1 << 50)
   claim every id: Text {
     counted.has(id)
-      == (@offers.row(id) is some(offer) and offer.status is :active and offer.holder == junior)
+      == (@offers.row(id) is some(offer) and offer.is_held_by(junior) and offer.kind is not :cover)
   }
 
   @offers.count_by(it => it.active_junior, junior)
+}
+
+pub fn State.covers_held(self, senior: Str) -> Int {
+  spec counted = @offers.rows_with(it => it.active_senior, senior)
+  claim result == min(counted.size(), 1 << 50)
+  claim every id: Text {
+    counted.has(id)
+      == (@offers.row(id) is some(offer) and offer.is_held_by(senior) and offer.kind is :cover)
+  }
+
+  @offers.count_by(it => it.active_senior, senior)
 }
 
 // A task's active offer, with its id.
@@ -197,7 +217,9 @@ pub State is saved_state.Stored {
     proved require kept_only_added
 
     none_lost = offers.all_changes(before.offers, (id, old_offer, new_offer) => {
-      new_offer?.verdict() == old_offer?.verdict() or is_recorded(before, after, id)
+      new_offer?.verdict() == old_offer?.verdict()
+        or new_offer?.kind == :cover
+        or is_recorded(before, after, id)
     })
 
     none_extra = outcomes.all_new_values(
@@ -208,6 +230,17 @@ pub State is saved_state.Stored {
     kept_one_each =
       tx.keeps_rule("each judged offer has exactly one outcome", none_lost and none_extra)
     proved require kept_one_each
+
+    covers_unrated = offers.all_changes(before.offers, (_, _, new_offer) => {
+      if new_offer is some(offer) and offer.kind is :cover {
+        offer.changes.is_empty() and leaves_ledger_alone(before, after)
+      } else {
+        true
+      }
+    })
+
+    kept_covers_unrated = tx.keeps_rule("a cover never moves a rating or a bias", covers_unrated)
+    proved require kept_covers_unrated
 
     if not tx.skips_proof {
       proved require if before.ledger.matches_replay() { after.ledger.matches_replay() }
@@ -267,7 +300,11 @@ pub State is saved_state.Stored {
     kept_in_step = tx.keeps_rule("a task's status follows its offers", in_step)
     proved require kept_in_step
 
-    one_task_each = all_new_offers(before, after, offer => after.tasks_held(offer.holder) <= 1)
+    one_task_each = all_new_offers(
+      before,
+      after,
+      offer => offer.kind is :cover or after.tasks_held(offer.holder) <= 1,
+    )
 
     kept_one_task_each = tx.keeps_rule("a junior has one task at a time", one_task_each)
     proved require kept_one_task_each
@@ -289,7 +326,12 @@ pub State is saved_state.Stored {
       tx.keeps_rule("only a lead hands a task over, in their own name", handed_by_leads)
     proved require kept_handed_by_leads
 
-    suits_role = all_new_offers(before, after, offer => before.role_of(offer.holder) == :junior)
+    suits_role = all_new_offers(before, after, offer => match before.role_of(offer.holder) {
+      some(:junior) => offer.kind is not :cover
+      some(:mentor | :lead) => offer.kind is :cover
+      some(:former) | none => false
+    })
+
     kept_suits_role = tx.keeps_rule("an offer suits its holder's role", suits_role)
     proved require kept_suits_role
 

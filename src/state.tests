@@ -452,6 +452,81 @@ test "a new outcome can't use the old formula" {
   ) == "each judged offer has exactly one outcome"
 }
 
+// This is true of Maha, and a task that's rated 1100.
+fn cover(task_id: Str = "t", senior: Str = "maha") -> Offer {
+  Offer {
+    ..offer(task_id, senior),
+    kind: :cover,
+    level: 1100,
+    difficulty: 1100,
+    handed_by: "lubna",
+  }
+}
+
+fn broken_by_handing(board: State, made: Offer) -> Text {
+  broken_rule(board, "lubna", state => assign(edit state, "o", made))
+}
+
+fn board_with_cover() -> State {
+  var board = board_with(task(1100))
+  assign(edit board, "o", cover())
+  board
+}
+
+test "a cover is handed to a mentor or a lead who is rated for it" {
+  unrated = "a stretch has a qualified mentor with a free place"
+  var board = board_with(task(1100, each(30, 3, -1)))
+  expect broken_by_handing(board, cover()) == ""
+  expect broken_by_handing(board, cover("t", each("lubna", "ali"))) == unrated
+  expect broken_by_handing(board_with(task(1101)), cover()) == unrated
+  expect broken_by_handing(board_with(Task { ..task(400), topics: ["sql", "go"] }), cover())
+    == unrated
+  expect broken_by_handing(board, Offer { ..cover(), level: 1000 })
+    == "a new offer's terms are true"
+  expect broken_by(board, Offer { ..cover(), handed_by: none })
+    == "an offer goes to the junior who asked, unless it's handed over"
+
+  board.people.put("maha", Person { name: "maha", role: each(:junior, :former) })
+  expect broken_by_handing(board, cover()) == "an offer suits its holder's role"
+}
+
+test "someone may hold several covers, but can't leave with one" {
+  var board = board_with_cover()
+  board.tasks.put("u", task(1100))
+  expect not board.offers.has_conflict("p", cover("u")) and board.offers.has_conflict("p", cover())
+  expect broken_rule(board, "lubna", state => assign(edit state, "p", cover("u"))) == ""
+  expect broken_by_role(board, "maha", :lead) == ""
+  expect broken_rule(board, "admin", state => {
+    state.people.put("maha", Person { name: "maha", role: each(:junior, :former) })
+    state.mentors.remove("maha")
+  }) == "nobody leaves in the middle of an offer"
+}
+
+fn finish_cover(edit state: State, changes: List<RatingChange> = []) {
+  state.offers.put("o", Offer { ..cover(), status: :succeeded, changes })
+  state.set_task_status("t", :done)
+}
+
+test "a cover never moves a rating or a bias" {
+  rule = "a cover never moves a rating or a bias"
+  expect broken_rule(board_with_cover(), "lubna", state => finish_cover(edit state)) == ""
+  change = RatingChange { topic: "sql", before: 1000, after: 1026 }
+  expect broken_rule(board_with_cover(), "lubna", state => finish_cover(edit state, [change]))
+    == rule
+  expect broken_rule(board_with_cover(), "lubna", state => {
+    finish_cover(edit state)
+    state.ledger.record(Outcome {
+      offer: "o",
+      junior: "maha",
+      lead: "lubna",
+      topics: ["sql"],
+      guess: 1100,
+      verdict: :succeeded,
+      formula: 2,
+    })
+  }) == rule
+}
+
 test "only a lead adds an outcome, and none is ever changed" {
   rule = "only a lead adds an outcome, and none is ever changed"
   expect broken_rule(board_with_offer(), "ali", state => judge(edit state, :succeeded, 1)) == rule

@@ -17,13 +17,16 @@ data Offer is Json {
   kind: Text,
   reason: Text,
   junior: Text?,
+  senior: Text?,
   mentor: Text?,
+  handed_by: Text?,
   level: Int,
   difficulty: Int,
   made_at: Text,
   task: Task,
 }
 
+data History is Json { items: List<Offer> }
 data Replay is Json { matches: Bool, outcomes: Int }
 
 fn main() {
@@ -40,7 +43,9 @@ fn main() {
     kind: "stretch",
     reason: "This is a stretch. It's rated 1090 and you're rated 1026 in sql, so your predicted chance is 42%. There are 2912071 days left, and maha has a place to mentor you.",
     junior: ali.id,
+    senior: none,
     mentor: maha.id,
+    handed_by: none,
     level: 1026,
     difficulty: 1090,
     made_at: "2027-01-07T08:35:46.167Z",
@@ -50,6 +55,14 @@ fn main() {
   if ali.api.post_json<Offer>("/offers", json.object().finish()) != stretch {
     panic("the offer has changed")
   }
+
+  cover = lead.api.post_json<Offer>(
+    "/tasks/{stretch.task.id}/handover",
+    json.object().put("person", maha.id).finish(),
+  )
+  if cover.senior != maha.id { panic("Maha doesn't cover the task") }
+  latest = ali.api.get_json<History>("/people/{ali.id}/offers").items[0]
+  if latest != Offer { ..stretch, status: "withdrawn" } { panic("the stretch wasn't withdrawn") }
 
   if lead.api.get_json<Replay>("/replay") != Replay { matches: true, outcomes: 1 } {
     panic("the replay is wrong")
