@@ -1,4 +1,4 @@
-// The routes by which a lead hands a task to someone of their choice.
+// The routes by which a lead hands a task to someone of their choice, and sees who could take it.
 import error
 import json { Json }
 import server/http { Request, Response, SignedIn }
@@ -6,14 +6,18 @@ import server/verbs { Verbs }
 import ./access
 import ./assigning
 import ./deadlines
-import ./matching { Choice }
+import ./matching { Choice, Kind }
 import ./offers
+import ./paging { Page, Wanted }
 import ./ratings { Levels }
 import ./reasons
 import ./roster { Roster }
 import ./state { database, Offer, Role, State, Task }
 
-pub fn add_routes(edit router: http.Router<Text>) { router.write("POST /tasks/:id/handover", post) }
+pub fn add_routes(edit router: http.Router<Text>) {
+  router.write("POST /tasks/:id/handover", post)
+  router.read("GET /tasks/:id/takers", list_takers)
+}
 
 type Refusal = finished | busy | too_hard | no_mentor
 
@@ -36,7 +40,7 @@ fn levels_of(state: State, person: Str, role: Role) -> Levels {
   state.mentors.get(person)?.levels else Map()
 }
 
-// What handing the task to this person would do now.
+// What handing the task to this person would do now. Both routes go by this, so they can't differ.
 fn decide(
   state: State,
   task_id: Str,
@@ -104,4 +108,28 @@ fn post(caller: SignedIn<Text>, request: Request, id: Str, recipient: Recipient)
     offer = hand_over(edit state, id, recipient.person, tx.user_id, offer_id, tx.now)
     http.json_of(201, offers.view_of(state, offer_id, offer, tx.now))
   })
+}
+
+pub data Taker is Json { id: Text, name: Text, kind: Kind }
+
+fn list_takers(caller: SignedIn<Text>, request: Request, id: Str, wanted: Wanted) -> Page<Taker> {
+  now = Clock.now()
+  database.read(request, state => takers_page(state, caller.id, id, wanted, now))
+}
+
+pub fn takers_page(
+  state: State,
+  viewer: Str,
+  task_id: Str,
+  wanted: Wanted,
+  now: Moment,
+) -> Page<Taker> {
+  access.permit(state, viewer, :oversee)
+  task = error.found(state.tasks.get(task_id))
+  mentors = mentors_for(state, task_id)
+  paging.reply(state.people.all().page(wanted.from, wanted.limit, (id, person) => {
+    if person.role is :former { return none }
+    :allowed(choice) = decide(state, task_id, task, id, person.role, mentors, now) else return none
+    some(Taker { id, name: person.name, kind: choice.kind })
+  }))
 }

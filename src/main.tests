@@ -548,12 +548,43 @@ fn refusal_of(reply: Reply) -> Text {
 fn User.latest_offer(self) -> Reply { @client.get("/people/{@id}/offers?limit=1") }
 fn User.places_taken(self) -> Int { @client.get("/mentors").int_at("items.0.places_taken") }
 
+// Every item of a list, fetched `limit` at a time by following `next`.
+fn User.list_all(self, path: Str, limit: Int, describe: fn(json.Node) -> Text) -> List<Text> {
+  var items = List<Text>(), from = ""
+  loop {
+    page = json.parse(@client.get("{path}?limit={limit}&from={from}").body)
+    for item in page.at("items").items() { items.push(describe(item)) }
+    from = page.at("next").opt_text() else return items
+  }
+}
+
+// As in ["maha cover"].
+fn User.takers(self, task: Str, limit: Int = 50) -> List<Text> {
+  @list_all("/tasks/{task}/takers", limit, it => "{it.at("name").text()} {it.at("kind").text()}")
+}
+
+test "takers come in the order of the people, a page at a time, without those who have left" {
+  with_server(() => {
+    Team { lead, ali, .. } = team()
+    _ = lead.enroll("omar", "former")
+    _ = lead.enroll("zara", "junior")
+    task = lead.post_task(900, thursday)
+    for limit in [1, 50] {
+      expect lead.takers(task, limit) == ["maha cover", "ali urgent", "bilal urgent", "zara urgent"]
+    }
+
+    expect lead.client.get("/tasks/{task}/takers").text_at("items.1.id") == ali.id
+    expect lead.client.get("/tasks/nothing/takers").status() == 404
+  })
+}
+
 test "a stretch is handed to another junior with its mentor's place, and they can't decline it" {
   with_server(() => {
     Team { lead, maha, ali, bilal } = team()
     lubna = lead.enroll("lubna", "lead")
     task = lead.post_task(1100, due_in(4))
     expect ali.ask().json_at("handed_by") == "null"
+    expect lead.takers(task) == ["maha cover", "bilal stretch"]
     expect refusal_of(lubna.hand(task, ali.id)) == "busy"
 
     handed = lubna.hand(task, bilal.id)
@@ -643,7 +674,7 @@ test "a mentor covers a task that a failure put above every junior, and no ratin
     task = lead.post_task(1000, due_in(2))
     offer = ali.ask().text_at("id")
     expect lead.judge(offer, "failed").int_at("task.difficulty") == 1008
-    expect ali.ratings() == "sql 980"
+    expect ali.ratings() == "sql 980" and lead.takers(task) == ["maha cover"]
     for user in [ali, bilal, lead] { expect refusal_of(lead.hand(task, user.id)) == "too_hard" }
 
     cover = lead.hand(task, maha.id)
@@ -663,7 +694,7 @@ test "a mentor covers a task that a failure put above every junior, and no ratin
     expect done.text_at("task.status") == "done" and done.json_at("rating_changes") == "[]"
     expect lead.bias() == 8 and lead.client.get("/outcomes").int_at("items.size") == 1
     expect lead.client.get("/replay").json_at("matches") == "true"
-    expect refusal_of(lead.hand(task, maha.id)) == "finished"
+    expect lead.takers(task).is_empty() and refusal_of(lead.hand(task, maha.id)) == "finished"
   })
 }
 
@@ -982,7 +1013,7 @@ fn set_up_team(name: Str) -> Customer {
   _ = lead.end_offer(lead.hand(lead.post_task(900), junior.id).text_at("id"), "withdraw")
   _ = lead.hand(lead.post_task(1500), mentor.id)
   _ = junior.ask()
-  reads_for_leads = "GET /offers /outcomes /replay"
+  reads_for_leads = "GET /offers /outcomes /replay /tasks/:id/takers"
   for_juniors = "POST /offers /offers/:id/decline"
   for_leads = "POST PUT /tasks/* /mentors/:id /offers/:id/withdraw /offers/:id/outcome"
   Customer {

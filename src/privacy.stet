@@ -4,6 +4,7 @@
 import error
 import ./audit { Replay }
 import ./board { Search, TaskView }
+import ./handover { Taker }
 import ./ledger { Ledger, Outcome }
 import ./mentors { MentorView }
 import ./offers { OfferView }
@@ -18,6 +19,7 @@ pub type Read =
   | mentors(Wanted)
   | tasks(Search)
   | task(id: Text)
+  | takers(id: Text, wanted: Wanted)
   | active_offers(Wanted)
   | history(id: Text, wanted: Wanted)
   | progress(id: Text)
@@ -29,6 +31,7 @@ type Answer =
   | mentors(Page<MentorView>)
   | tasks(Page<TaskView>)
   | task(TaskView)
+  | takers(Page<Taker>)
   | offers(Page<OfferView>)
   | progress(Progress)
   | outcomes(Page<Outcome>)
@@ -41,6 +44,7 @@ fn reply_to(state: State, viewer: Str, asked: Read, now: Moment) -> Answer {
     :mentors(wanted) => :mentors(mentors.page(state, viewer, wanted))
     :tasks(search) => :tasks(board.page(state, viewer, search, now))
     :task(id) => :task(board.one_task(state, viewer, id, now))
+    :takers(id, wanted) => :takers(handover.takers_page(state, viewer, id, wanted, now))
     :active_offers(wanted) => :offers(offers.active_page(state, viewer, wanted, now))
     :history(id, wanted) => :offers(offers.history_page(state, viewer, id, wanted, now))
     :progress(id) => :progress(progress.report(state, viewer, id))
