@@ -9,7 +9,7 @@ import ./reasons
 import ./roster { Helper, Roster }
 import ./state { Offer, OfferStatus, RatingChange, State, Task }
 
-fn gave_up(state: State, junior: Str, task_id: Str) -> Bool {
+pub fn gave_up(state: State, junior: Str, task_id: Str) -> Bool {
   claim result == has_given_up(state, junior, task_id)
 
   state.offers.count_by(it => it.given_up, (junior, task_id)) > 0

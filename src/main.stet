@@ -19,6 +19,7 @@ import ./offers
 import ./people
 import ./privacy
 import ./progress
+import ./risks
 import ./state { admin_role, database }
 
 fn add_routes(edit router: http.Router<Text>) {
@@ -28,6 +29,7 @@ fn add_routes(edit router: http.Router<Text>) {
   board.add_routes(edit router)
   offers.add_routes(edit router)
   handover.add_routes(edit router)
+  risks.add_routes(edit router)
   progress.add_routes(edit router)
   audit.add_routes(edit router)
   router.health("/healthz", () => true)

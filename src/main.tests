@@ -584,7 +584,7 @@ test "a stretch is handed to another junior with its mentor's place, and they ca
     lubna = lead.enroll("lubna", "lead")
     task = lead.post_task(1100, due_in(4))
     expect ali.ask().json_at("handed_by") == "null"
-    expect lead.takers(task) == ["maha cover", "bilal stretch"]
+    expect lead.risks().is_empty() and lead.takers(task) == ["maha cover", "bilal stretch"]
     expect refusal_of(lubna.hand(task, ali.id)) == "busy"
 
     handed = lubna.hand(task, bilal.id)
@@ -608,12 +608,13 @@ test "a stretch is handed to another junior with its mentor's place, and they ca
 
     // Once it's close to its deadline, it can't go back to Ali.
     wait(24h)
+    expect lead.risks() == ["{task} stretch_close {offer}"]
     expect refusal_of(lubna.hand(task, ali.id)) == "too_hard"
     expect bilal.latest_offer().text_at("items.0.status") == "active"
     expect refusal_of(bilal.end_offer(offer, "decline")) == "handed_over"
     expect lubna.hand(task, maha.id).text_at("kind") == "cover"
     expect bilal.latest_offer().text_at("items.0.status") == "withdrawn"
-    expect lead.places_taken() == 0
+    expect lead.places_taken() == 0 and lead.risks().is_empty()
   })
 }
 
@@ -622,9 +623,11 @@ test "a junior can be handed a task that they declined, and its outcome counts" 
     Team { lead, ali, bilal, .. } = team()
     task = lead.post_task(900, due_in(9))
     for junior in [ali, bilal] {
+      expect lead.risks().is_empty()
       expect junior.end_offer(junior.ask().text_at("id"), "decline").status() == 200
     }
 
+    expect lead.risks() == ["{task} out_of_reach null"]
     handed = lead.hand(task, ali.id)
     expect handed.text_at("kind") == "routine" and handed.json_at("mentor") == "null"
     _ = lead.judge(handed.text_at("id"), "succeeded")
@@ -652,9 +655,11 @@ test "a handover only frees the place that its own task takes" {
     Team { lead, maha, ali, bilal } = team()
     (older, newer) = (lead.post_task(1100, due_in(9)), lead.post_task(1100, due_in(9)))
     expect ali.ask().text_at("task.id") == older
+    expect lead.risks().is_empty()  // Maha's place is only taken for now.
     expect refusal_of(lead.hand(newer, bilal.id)) == "no_mentor"
     expect refusal_of(lead.hand(newer, ali.id)) == "busy"
     _ = lead.set_places(maha, 0)
+    expect lead.risks() == ["{newer} out_of_reach null"]
     expect refusal_of(lead.hand(older, bilal.id)) == "no_mentor"
     expect ali.latest_offer().text_at("items.0.status") == "active"
 
@@ -673,7 +678,9 @@ test "a mentor covers a task that a failure put above every junior, and no ratin
     Team { lead, maha, ali, bilal } = team()
     task = lead.post_task(1000, due_in(2))
     offer = ali.ask().text_at("id")
+    expect lead.risks().is_empty()
     expect lead.judge(offer, "failed").int_at("task.difficulty") == 1008
+    expect lead.risks() == ["{task} unclaimed null"]
     expect ali.ratings() == "sql 980" and lead.takers(task) == ["maha cover"]
     for user in [ali, bilal, lead] { expect refusal_of(lead.hand(task, user.id)) == "too_hard" }
 
@@ -685,6 +692,7 @@ test "a mentor covers a task that a failure put above every junior, and no ratin
     expect cover.text_at("reason")
       == "admin handed you this task. It's rated 1008 and you're rated 1800 in sql, so your predicted chance is 99%."
     expect lead.client.get("/offers").text_at("items.0.id") == cover.text_at("id")
+    expect lead.risks().is_empty()
     expect lead.places_taken() == 0 and refusal_of(lead.hand(task, maha.id)) == "busy"
     for role in ["former", "junior"] { expect refusal_of(lead.set_role(maha.id, role)) == "busy" }
 
@@ -787,6 +795,87 @@ test "whatever fails, a handover is all or nothing" {
     if reply.end is :status(201) { expect is_handed }
     expect ali.latest_offer().text_at("items.0.status")
       == if is_handed { "withdrawn" } else { "active" }
+  })
+}
+
+// ## Risks
+
+// Each item's task, risk and offer.
+fn User.risks(self, limit: Int = 50) -> List<Text> {
+  @list_all("/risks", limit, it => {
+    "{it.at("task").at("id").text()} {it.at("risk").text()} {it.at("offer").opt_text() else "null"}"
+  })
+}
+
+test "only leads see the risks, which come by deadline and then by age" {
+  with_server(() => {
+    Team { lead, maha, ali, .. } = team()
+    a = lead.post_task(900, due_in(-1))
+    b = lead.post_task(900, due_in(3))
+    c = lead.post_task(900, due_in(4))
+    _ = lead.post_task(1150, due_in(9))
+    e = lead.post_task(1151, due_in(9))
+    f = lead.post_task(1001, due_in(9), ["go"])
+    for limit in [1, 50] {
+      expect lead.risks(limit) == [
+        "{a} overdue null",
+        "{b} unclaimed null",
+        "{e} out_of_reach null",
+        "{f} out_of_reach null",
+      ]
+    }
+
+    expect lead.client.get("/risks").json_at("items.0.offer") == "null"
+    for user in [ali, maha] {
+      expect user.client.get("/risks").status() == 403
+      expect user.client.get("/tasks/{c}/takers").status() == 403
+      expect user.hand(c, user.id).status() == 403
+    }
+  })
+}
+
+test "a task is overdue once its day ends in Lahore, whoever holds it, until it's finished" {
+  with_server(() => {
+    Team { lead, maha, ali, .. } = team()
+    tasks_due = List.filled_by(3, _ => lead.post_task(900, due_in(0)))
+    (urgent, cover) = (ali.ask().text_at("id"), lead.hand(tasks_due[2], maha.id).text_at("id"))
+    wait(9h + 50m)
+    expect lead.risks() == ["{tasks_due[1]} unclaimed null"]
+    wait(10m)
+    expect lead.risks() == [
+      "{tasks_due[0]} overdue {urgent}",
+      "{tasks_due[1]} overdue null",
+      "{tasks_due[2]} overdue {cover}",
+    ]
+
+    _ = lead.judge(urgent, "succeeded")
+    _ = lead.client.post("/tasks/{tasks_due[1]}/cancel", "")
+    expect lead.risks() == ["{tasks_due[2]} overdue {cover}"]
+  })
+}
+
+test "a busy junior keeps a task in reach, and one who has left doesn't" {
+  with_server(() => {
+    lead = log_in_admin()
+    task = lead.post_task(400, "9999-12-31")
+    expect lead.risks() == ["{task} out_of_reach null"]
+    ali = lead.enroll("ali", "junior")
+    offer = lead.hand(lead.post_task(1000), ali.id).text_at("id")
+    expect lead.risks().is_empty()
+    _ = lead.judge(offer, "succeeded")
+    expect lead.set_role(ali.id, each("former", "mentor")).status() == 200
+    expect lead.risks() == ["{task} out_of_reach null"]
+  })
+}
+
+test "a task that's handed over between two pages of risks isn't listed again" {
+  with_server(() => {
+    Team { lead, maha, .. } = team()
+    (older, newer) = (lead.post_task(900, "0001-01-01"), lead.post_task(900, "0001-01-01"))
+    first = lead.client.get("/risks?limit=1")
+    expect first.text_at("items.0.task.id") == older and lead.hand(older, maha.id).status() == 201
+    rest = lead.client.get("/risks?from={first.text_at("next")}")
+    expect rest.int_at("items.size") == 1 and rest.text_at("items.0.task.id") == newer
   })
 }
 
@@ -1011,9 +1100,9 @@ fn set_up_team(name: Str) -> Customer {
   _ = lead.end_offer(junior.ask().text_at("id"), "withdraw")
   _ = lead.judge(junior.ask().text_at("id"), "failed")
   _ = lead.end_offer(lead.hand(lead.post_task(900), junior.id).text_at("id"), "withdraw")
-  _ = lead.hand(lead.post_task(1500), mentor.id)
+  _ = lead.hand(lead.post_task(1500, due_in(-1)), mentor.id)
   _ = junior.ask()
-  reads_for_leads = "GET /offers /outcomes /replay /tasks/:id/takers"
+  reads_for_leads = "GET /offers /outcomes /replay /risks /tasks/:id/takers"
   for_juniors = "POST /offers /offers/:id/decline"
   for_leads = "POST PUT /tasks/* /mentors/:id /offers/:id/withdraw /offers/:id/outcome"
   Customer {

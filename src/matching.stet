@@ -5,7 +5,7 @@ import ./ratings { Levels, Rating, Topics }
 import ./roster { could_mentor, Roster }
 
 // How far above a junior's level a stretch may be. That leaves them a 30% chance on their own.
-const max_stretch = 150
+pub const max_stretch = 150
 
 // An open task that the junior may be considered for.
 pub data Candidate { id: Text, topics: Topics, difficulty: Rating, due: Date }

@@ -11,6 +11,7 @@ import ./offers { OfferView }
 import ./paging { Page, Wanted }
 import ./people { PersonView }
 import ./progress { Progress }
+import ./risks { RiskView }
 import ./state { Offer, State }
 
 // Each GET route that reads the store. A new one needs a case here.
@@ -20,6 +21,7 @@ pub type Read =
   | tasks(Search)
   | task(id: Text)
   | takers(id: Text, wanted: Wanted)
+  | risks(Wanted)
   | active_offers(Wanted)
   | history(id: Text, wanted: Wanted)
   | progress(id: Text)
@@ -32,6 +34,7 @@ type Answer =
   | tasks(Page<TaskView>)
   | task(TaskView)
   | takers(Page<Taker>)
+  | risks(Page<RiskView>)
   | offers(Page<OfferView>)
   | progress(Progress)
   | outcomes(Page<Outcome>)
@@ -45,6 +48,7 @@ fn reply_to(state: State, viewer: Str, asked: Read, now: Moment) -> Answer {
     :tasks(search) => :tasks(board.page(state, viewer, search, now))
     :task(id) => :task(board.one_task(state, viewer, id, now))
     :takers(id, wanted) => :takers(handover.takers_page(state, viewer, id, wanted, now))
+    :risks(wanted) => :risks(risks.page(state, viewer, wanted, now))
     :active_offers(wanted) => :offers(offers.active_page(state, viewer, wanted, now))
     :history(id, wanted) => :offers(offers.history_page(state, viewer, id, wanted, now))
     :progress(id) => :progress(progress.report(state, viewer, id))

@@ -41,12 +41,17 @@ pub data Task {
   status: TaskStatus,
 }
 
-pub data TaskIndexes { status_and_due: store.Index<(Text, Date)>, status: store.Index<Text> }
+pub data TaskIndexes {
+  status_and_due: store.Index<(Text, Date)>,
+  status: store.Index<Text>,
+  unfinished_by_due: store.Index<Date>,  // A task keeps its place as it's taken or given back.
+}
 
 pub TaskIndexes is store.Indexes<Text, Task> {
   fn add_keys(edit self, _id: Text, task: Task) {
     @status_and_due.add((task.status.name, task.due))
     @status.add(task.status.name)
+    if task.status is :open | :assigned { @unfinished_by_due.add(task.due) }
   }
 }
 

@@ -1,0 +1,85 @@
+// The route that shows leads the deadlines at risk.
+import json { Json }
+import time { Date }
+import server/http { Request, SignedIn }
+import server/verbs { Verbs }
+import ./access
+import ./assigning
+import ./board { TaskView }
+import ./deadlines
+import ./matching
+import ./paging { Page, Wanted }
+import ./ratings { Levels }
+import ./roster { Helper, Roster }
+import ./state { database, State, Task }
+
+pub fn add_routes(edit router: http.Router<Text>) { router.read("GET /risks", list) }
+
+pub type Risk = overdue | stretch_close | unclaimed | out_of_reach
+
+pub data RiskView { task: TaskView, offer: Text?, risk: Risk }
+RiskView is Json { writes_null = true }
+
+data Junior { id: Text, levels: Levels }
+
+fn juniors_in(state: State) -> List<Junior> {
+  state.people.all().to_list().filter_map(((id, person)) => {
+    if person.role is :junior { Junior { id, levels: state.ledger.levels_of(id) } } else { none }
+  })
+}
+
+// The mentors, as if none of their places were taken.
+fn idle_helpers(state: State) -> List<Helper> {
+  state.mentors.all().to_list().map(((id, mentor)) => {
+    Helper { id, levels: mentor.levels, free_places: mentor.places }
+  })
+}
+
+// For an open task that isn't close to its deadline.
+fn is_in_reach(state: State, id: Str, task: Task, juniors: [Junior], mentors: Roster) -> Bool {
+  difficulty = state.difficulty_of(task)
+  has_mentor = mentors.find_mentor(task.topics, difficulty) is not none
+  needed = if has_mentor { difficulty - matching.max_stretch } else { difficulty }
+  juniors.any(junior => {
+    task.topics.all(topic => ratings.rating_in(junior.levels, topic) >= needed)
+      and not assigning.gave_up(state, junior.id, id)
+  })
+}
+
+fn risk_of(
+  state: State,
+  id: Str,
+  task: Task,
+  juniors: [Junior],
+  mentors: Roster,
+  today: Date,
+) -> Risk? {
+  if task.status is :done | :canceled { return none }
+  if task.due < today { return :overdue }
+  is_close = deadlines.is_close(task.due, today)
+  if task.status is :assigned {
+    is_stretch = state.offer_on(id) is some((_, offer)) and offer.kind is :stretch
+    return if is_close and is_stretch { :stretch_close } else { none }
+  }
+
+  if is_close { return :unclaimed }
+  if is_in_reach(state, id, task, juniors, mentors) { none } else { :out_of_reach }
+}
+
+fn list(caller: SignedIn<Text>, request: Request, wanted: Wanted) -> Page<RiskView> {
+  now = Clock.now()
+  database.read(request, state => page(state, caller.id, wanted, now))
+}
+
+// The earliest deadline comes first, and then the oldest task.
+pub fn page(state: State, viewer: Str, wanted: Wanted, now: Moment) -> Page<RiskView> {
+  access.permit(state, viewer, :oversee)
+  (juniors, mentors) = (juniors_in(state), Roster(idle_helpers(state)))
+  today = deadlines.today(now)
+  rows = state.tasks.all_by(it => it.unfinished_by_due)
+  paging.reply(rows.page(wanted.from, wanted.limit, (id, task) => {
+    risk = try risk_of(state, id, task, juniors, mentors, today)
+    offer = state.offer_on(id).map(((offer_id, _)) => offer_id)
+    some(RiskView { task: board.view_of(state, id, task, now), offer, risk })
+  }))
+}
