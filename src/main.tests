@@ -1007,6 +1007,11 @@ fn ask_in_both(edit board: model.Board, junior: Int, user: User) {
     return
   }
 
+  add_to_model(edit board, reply, kind, at, junior)
+}
+
+// Checks a junior's new offer against the model, and adds it there.
+fn add_to_model(edit board: model.Board, reply: Reply, kind: Str, at: Int, junior: Int) {
   task = board.tasks[at]
   expect reply.text_at("kind") == kind and reply.text_at("task.id") == task.id
   expect reply.int_at("difficulty") == board.difficulty(task)
@@ -1018,7 +1023,54 @@ fn ask_in_both(edit board: model.Board, junior: Int, user: User) {
   }
 
   board.tasks[at].is_open = false
-  board.offers[junior] = model.Offer { id: reply.text_at("id"), task: at, mentor }
+  is_handed = reply.json_at("handed_by") != "null"
+  board.offers[junior] = model.Offer { id: reply.text_at("id"), task: at, mentor, is_handed }
+}
+
+// Compares the takers of a task, and then hands it to someone or judges its cover.
+fn hand_in_both(edit board: model.Board, edit rng: random.Rng, lead: User, juniors: [User]) {
+  if board.tasks.is_empty() { return }
+  at = board.tasks.size - 1 - rng.below(min(board.tasks.size, 8))
+  task = board.tasks[at].id
+  people = lead.list_all("/people", 50, it => it.at("id").text())
+  answers = people.map(id => match juniors.find_where(junior => junior.id == id) {
+    some(junior) => board.hand_to_junior(at, junior)
+    none => board.hand_to_senior(at, id)
+  })
+
+  kinds: List<Text> = ["urgent", "stretch", "routine", "cover"]
+  var takers = List<Text>()
+  for i, id in people {
+    if kinds.has(answers[i]) { takers.push("{id} {answers[i]}") }
+  }
+
+  expect takers
+    == lead.list_all("/tasks/{task}/takers", 2, it => "{it.at("id").text()} {it.at("kind").text()}")
+
+  if board.covers.get(at) is some(cover) and rng.below(2) == 0 {
+    verdict = ["succeeded", "failed"][rng.below(2)]
+    expect lead.judge(cover.id, verdict).status() == 200
+    _ = board.covers.swap_remove(at)
+    board.tasks[at].is_open = verdict == "failed"
+    return
+  }
+
+  chosen = rng.below(people.size)
+  (person, answer) = (people[chosen], answers[chosen])
+  reply = lead.hand(task, person)
+  if not kinds.has(answer) {
+    expect refusal_of(reply) == answer
+    return
+  }
+
+  board.withdraw(at)
+  if juniors.find_where(junior => junior.id == person) is some(junior) {
+    add_to_model(edit board, reply, answer, at, junior)
+  } else {
+    expect reply.text_at("kind") == "cover"
+    board.tasks[at].is_open = false
+    board.covers[at] = model.Cover { id: reply.text_at("id"), senior: person }
+  }
 }
 
 // A long run from a seed reaches full mentors and grown juniors, which a short list of steps
@@ -1026,6 +1078,7 @@ fn ask_in_both(edit board: model.Board, junior: Int, user: User) {
 test "the server agrees with a plain model over weeks of work" {
   set_time_limit(5m)
   var rng = random.new(each(0..8))
+  hands_over = each(false, true)
   with_server(() => {
     Team { lead, maha, ali, bilal } = team()
     leads = [lead, lead.enroll("lubna", "lead")]
@@ -1045,6 +1098,11 @@ test "the server agrees with a plain model over weeks of work" {
 
     var offered_on = [0; 4]
     for step in 1..=300 {
+      if hands_over and step % 3 == 0 {
+        hand_in_both(edit board, edit rng, lead, juniors)
+        expect lead.risks(10) == board.risks(juniors.size)
+      }
+
       junior = rng.below(4)
       if step % 15 == 0 {
         wait(24h)
@@ -1063,9 +1121,9 @@ test "the server agrees with a plain model over weeks of work" {
           else => lead.judge(offer.id, ending)
         }
 
-        is_too_late = ending == "declined" and offered_on[junior] < board.today
-        expect reply.status() == if is_too_late { 409 } else { 200 }
-        if not is_too_late { board.end(junior, ending) }
+        is_refused = ending == "declined" and (offer.is_handed or offered_on[junior] < board.today)
+        expect reply.status() == if is_refused { 409 } else { 200 }
+        if not is_refused { board.end(junior, ending) }
       } else {
         ask_in_both(edit board, junior, juniors[junior])
         offered_on[junior] = board.today

@@ -12,14 +12,16 @@ pub data Task {
 }
 
 pub data Mentor { id: Text, ratings: Map<Text, Int>, places: Int }
-pub data Offer { id: Text, task: Int, mentor: Text? }
+pub data Offer { id: Text, task: Int, mentor: Text?, is_handed: Bool = false }
+pub data Cover { id: Text, senior: Text }
 
 // Juniors and leads are known by number.
 pub data Board {
   today: Int = 0,
   tasks: List<Task> = [],
   mentors: List<Mentor> = [],
-  offers: Map<Int, Offer> = Map(),
+  offers: Map<Int, Offer> = Map(),  // by junior
+  covers: Map<Int, Cover> = Map(),  // by task
   ratings: Map<(Int, Text), Int> = Map(),
   biases: Map<Int, Int> = Map(),
 }
@@ -107,4 +109,68 @@ pub fn Board.end(edit self, junior: Int, ending: Str) {
   } else {
     (16 * predicted + 50) / 100
   }
+}
+
+// ## Handovers and risks
+
+fn Board.junior_on(self, at: Int) -> Int? {
+  @offers.keys().first_where(junior => @offers.get(junior)?.task == at)
+}
+
+pub fn Board.is_finished(self, at: Int) -> Bool {
+  not @tasks[at].is_open and @junior_on(at) is none and not @covers.has(at)
+}
+
+// Takes the task back from whoever holds it.
+pub fn Board.withdraw(edit self, at: Int) {
+  if @junior_on(at) is some(junior) { @end(junior, "withdrawn") }
+  if @covers.swap_remove(at) is not none { @tasks[at].is_open = true }
+}
+
+// These two return the kind of offer that a handover would make, or the code of its refusal.
+pub fn Board.hand_to_junior(self, at: Int, junior: Int) -> Text {
+  if @is_finished(at) { return "finished" }
+  if @offers.has(junior) { return "busy" }
+  task = Task { ..@tasks[at], is_open: true, given_up_by: [] }
+  freed = Board { ..self, offers: @offers.filter((_, offer) => offer.task != at) }
+  kind = freed.kind(junior, task)
+  if kind != "" { return kind }
+  is_too_hard = task.due - @today <= 3 or @difficulty(task) - @level(junior, task) > 150
+  if is_too_hard { "too_hard" } else { "no_mentor" }
+}
+
+pub fn Board.hand_to_senior(self, at: Int, senior: Str) -> Text {
+  if @is_finished(at) { return "finished" }
+  if @covers.get(at)?.senior == senior { return "busy" }
+  task = @tasks[at]
+  mentor = @mentors.first_where(each => each.id == senior) else return "too_hard"
+  is_rated = task.topics.all(topic => (mentor.ratings.get(topic) else -1) >= @difficulty(task))
+  if is_rated { "cover" } else { "too_hard" }
+}
+
+// Each item's task, risk and offer, in order.
+pub fn Board.risks(self, junior_count: Int) -> List<Text> {
+  idle = Board { ..self, offers: Map() }
+  var found = List<(Int, Text)>()
+  for at, task in @tasks {
+    if @is_finished(at) { continue }
+    held: Offer? = if @junior_on(at) is some(junior) { @offers.get(junior) } else { none }
+    is_close = task.due - @today <= 3
+    risk = if task.due < @today {
+      "overdue"
+    } else if is_close and held?.mentor is not none {
+      "stretch_close"
+    } else if is_close and task.is_open {
+      "unclaimed"
+    } else if task.is_open
+        and List.filled_by(junior_count, i => idle.kind(i, task)).all(it => it == "") {
+      "out_of_reach"
+    } else {
+      continue
+    }
+
+    found.push((task.due, "{task.id} {risk} {held?.id else @covers.get(at)?.id else "null"}"))
+  }
+
+  found.sorted_by(item => item.0).map(item => item.1)
 }
