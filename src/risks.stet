@@ -6,10 +6,10 @@ import server/verbs { Verbs }
 import ./access
 import ./assigning
 import ./board { TaskView }
+import ./cohort { Cohort, Junior }
 import ./deadlines
 import ./matching
 import ./paging { Page, Wanted }
-import ./ratings { Levels }
 import ./roster { Helper, Roster }
 import ./state { database, State, Task }
 
@@ -19,8 +19,6 @@ pub type Risk = overdue | stretch_close | unclaimed | out_of_reach
 
 pub data RiskView { task: TaskView, offer: Text?, risk: Risk }
 RiskView is Json { writes_null = true }
-
-data Junior { id: Text, levels: Levels }
 
 fn juniors_in(state: State) -> List<Junior> {
   state.people.all().to_list().filter_map(((id, person)) => {
@@ -36,21 +34,19 @@ fn idle_helpers(state: State) -> List<Helper> {
 }
 
 // For an open task that isn't close to its deadline.
-fn is_in_reach(state: State, id: Str, task: Task, juniors: [Junior], mentors: Roster) -> Bool {
+fn is_in_reach(state: State, id: Str, task: Task, cohort: Cohort, mentors: Roster) -> Bool {
   difficulty = state.difficulty_of(task)
   has_mentor = mentors.find_mentor(task.topics, difficulty) is not none
   needed = if has_mentor { difficulty - matching.max_stretch } else { difficulty }
-  juniors.any(junior => {
-    task.topics.all(topic => ratings.rating_in(junior.levels, topic) >= needed)
-      and not assigning.gave_up(state, junior.id, id)
-  })
+  rated = cohort.rated_at(task.topics, needed)
+  rated.any(at => not assigning.gave_up(state, cohort.juniors[at].id, id))
 }
 
 fn risk_of(
   state: State,
   id: Str,
   task: Task,
-  juniors: [Junior],
+  cohort: Cohort,
   mentors: Roster,
   today: Date,
 ) -> Risk? {
@@ -63,7 +59,7 @@ fn risk_of(
   }
 
   if is_close { return :unclaimed }
-  if is_in_reach(state, id, task, juniors, mentors) { none } else { :out_of_reach }
+  if is_in_reach(state, id, task, cohort, mentors) { none } else { :out_of_reach }
 }
 
 fn list(caller: SignedIn<Text>, request: Request, wanted: Wanted) -> Page<RiskView> {
@@ -74,11 +70,11 @@ fn list(caller: SignedIn<Text>, request: Request, wanted: Wanted) -> Page<RiskVi
 // The earliest deadline comes first, and then the oldest task.
 pub fn page(state: State, viewer: Str, wanted: Wanted, now: Moment) -> Page<RiskView> {
   access.permit(state, viewer, :oversee)
-  (juniors, mentors) = (juniors_in(state), Roster(idle_helpers(state)))
+  (cohort, mentors) = (Cohort(juniors_in(state)), Roster(idle_helpers(state)))
   today = deadlines.today(now)
   rows = state.tasks.all_by(it => it.unfinished_by_due)
   paging.reply(rows.page(wanted.from, wanted.limit, (id, task) => {
-    risk = try risk_of(state, id, task, juniors, mentors, today)
+    risk = try risk_of(state, id, task, cohort, mentors, today)
     offer = state.offer_on(id).map(((offer_id, _)) => offer_id)
     some(RiskView { task: board.view_of(state, id, task, now), offer, risk })
   }))
