@@ -42,20 +42,24 @@ fn candidates_for(state: State, junior: Str) -> List<Candidate> {
   })
 }
 
-// `freed` is a mentor who is about to get a place back.
-pub fn helpers_in(state: State, freed: Text? = none) -> List<Helper> {
-  claim every helper in result {
+pub spec fn are_the_mentors(helpers: [Helper], state: State, freed: Text?) -> Bool {
+  are_true = every helper in helpers {
     state.mentors.row(helper.id) is some(mentor)
       and identical(helper.levels, mentor.levels)
       and helper.free_places
         == mentor.places - state.places_taken(helper.id) + Int(freed == helper.id)
   }
 
-  claim every id: Text {
+  are_true and every id: Text {
     if state.mentors.row(id) is not none {
-      any helper in result { helper.id == id }
+      any helper in helpers { helper.id == id }
     }
   }
+}
+
+// `freed` is a mentor who is about to get a place back.
+pub fn helpers_in(state: State, freed: Text? = none) -> List<Helper> {
+  claim are_the_mentors(result, state, freed)
 
   state.mentors.all().to_list().map(((id, mentor)) => {
     free_places = mentor.places - state.places_taken(id) + Int(freed == id)
@@ -91,6 +95,11 @@ pub fn offer_next(edit state: State, junior: Str, offer_id: Str, now: Moment) ->
     )
   }
 
+  prove (choice.kind is :urgent) == has_urgent_work(state, junior, now)
+  prove if choice.kind is not :urgent {
+    (choice.kind is :stretch) == has_a_stretch(state, junior, now)
+  }
+
   reason = match choice.kind {
     :urgent => reasons.for_urgent(choice, levels)
     :stretch => {
@@ -106,7 +115,7 @@ pub fn offer_next(edit state: State, junior: Str, offer_id: Str, now: Moment) ->
 }
 
 // Saves a new offer. `levels` are its holder's.
-pub fn assign(
+pub inline fn assign(
   edit state: State,
   offer_id: Str,
   choice: Choice,
@@ -172,6 +181,8 @@ pub fn record_outcome(edit state: State, id: Str, verdict: Verdict) -> Offer {
     state.offers.row(id) == result
       and result.status == (if verdict is :succeeded { OfferStatus.succeeded } else { :failed })
   }
+
+  claim if succeeds and result.kind is :cover { identical(state.ledger, old state.ledger) }
 
   // Unless it's a cover, it has a change for each of its task's topics.
   claim if succeeds and result.kind is not :cover {

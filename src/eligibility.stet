@@ -1,7 +1,7 @@
-// What work a junior could be given, for the claims that none is withheld. These go by the saved
-// rows, and use no index and nothing that chooses a task, apart from the proved count of places.
+// What work someone could be given, for the claims that none is withheld. These go by the saved
+// rows, and use no index and nothing that chooses a task, apart from State's proved lookups.
 import time
-import ./state { State, Task }
+import ./state { Mentor, State, Task }
 
 // They're a junior, and have no active offer.
 pub spec fn is_waiting(state: State, junior: Str) -> Bool {
@@ -49,7 +49,23 @@ pub spec fn has_a_stretch(state: State, junior: Str, now: Moment) -> Bool {
       and not is_within(state, junior, task, 0)
       and is_within(state, junior, task, 150)
       and has_time(task, now)
-      and has_a_mentor(state, task)
+      and has_a_mentor(state, task, none)
+  }
+}
+
+// A handover of the task to this person should succeed.
+pub spec fn can_take(state: State, person: Str, task_id: Str, now: Moment) -> Bool {
+  task = state.tasks.row(task_id) else return false
+  if state.offer_on(task_id) is some((_, held)) and held.holder == person { return false }
+  task.status is :open | :assigned and match state.people.row(person)?.role {
+    some(:junior) => state.tasks_held(person) == 0
+      and (is_within(state, person, task, 0)
+        or (is_within(state, person, task, 150)
+          and has_time(task, now)
+          and has_a_mentor(state, task, state.mentor_on(task_id))))
+    some(:mentor | :lead) =>
+      state.mentors.row(person) is some(mentor) and is_qualified(state, mentor, task)
+    some(:former) | none => false
   }
 }
 
@@ -64,13 +80,18 @@ spec fn has_time(task: Task, now: Moment) -> Bool {
   task.due.day_number() > time.date(now + 5h).day_number() + 3
 }
 
-spec fn has_a_mentor(state: State, task: Task) -> Bool {
+// `freed` is a mentor who is about to get a place back.
+spec fn has_a_mentor(state: State, task: Task, freed: Text?) -> Bool {
   any id: Text {
     state.mentors.row(id) is some(mentor)
-      and state.places_taken(id) < mentor.places
-      and every topic in task.topics {
-        (mentor.levels.get(topic) else -1) >= difficulty(state, task)
-      }
+      and state.places_taken(id) - Int(freed == id) < mentor.places
+      and is_qualified(state, mentor, task)
+  }
+}
+
+spec fn is_qualified(state: State, mentor: Mentor, task: Task) -> Bool {
+  every topic in task.topics {
+    (mentor.levels.get(topic) else -1) >= difficulty(state, task)
   }
 }
 

@@ -4,8 +4,9 @@ import json { Json }
 import server/http { Request, Response, SignedIn }
 import server/verbs { Verbs }
 import ./access
-import ./assigning
+import ./assigning { are_the_mentors }
 import ./deadlines
+import ./eligibility { can_take }
 import ./matching { Choice, Kind }
 import ./offers
 import ./paging { Page, Wanted }
@@ -32,6 +33,8 @@ type Decision = allowed(Choice) | refused(Refusal)
 
 // A handover withdraws the task's offer, so the place that it takes counts as free.
 fn mentors_for(state: State, task_id: Str) -> Roster {
+  claim are_the_mentors(result.helpers, state, state.mentor_on(task_id))
+
   Roster(assigning.helpers_in(state, freed: state.mentor_on(task_id)))
 }
 
@@ -50,21 +53,26 @@ fn decide(
   mentors: Roster,
   now: Moment,
 ) -> Decision {
+  spec is_current = state.tasks.row(task_id) == task
+    and state.people.row(person)?.role == role
+    and are_the_mentors(mentors.helpers, state, state.mentor_on(task_id))
+  claim if is_current and role is not :former {
+    (result is :allowed(_)) == can_take(state, person, task_id, now)
+  }
+
   if task.status is :done | :canceled { return :refused(:finished) }
+  holds_it = state.offer_on(task_id) is some((_, held)) and held.holder == person
+  if holds_it or (role is :junior and state.tasks_held(person) > 0) { return :refused(:busy) }
+
   (candidate, levels) =
     (assigning.candidate_of(state, task_id, task), levels_of(state, person, role))
   if role is not :junior {
-    if state.offer_on(task_id) is some((_, held)) and held.holder == person {
-      return :refused(:busy)
-    }
-
     is_rated = task.topics.all(topic => (levels.get(topic) else -1) >= candidate.difficulty)
     if not is_rated { return :refused(:too_hard) }
     return :allowed(Choice { task: candidate, kind: :cover, mentor: none })
   }
 
   // It's as if the junior had asked, and this were the only task.
-  if state.tasks_held(person) > 0 { return :refused(:busy) }
   (only, today) = ([candidate], deadlines.today(now))
   if matching.choose(only, levels, mentors, today) is some(choice) { return :allowed(choice) }
   obstacle = matching.nearest_obstacle(only, levels, mentors, today)
@@ -79,6 +87,12 @@ fn hand_over(
   offer_id: Str,
   now: Moment,
 ) -> Offer {
+  claim succeeds == can_take(old state, person, task_id, now)
+  claim if fails { identical(state, old state) }
+  claim if succeeds {
+    state.offers.row(offer_id) == result and result.task == task_id and result.holder == person
+  }
+
   task = error.found(state.tasks.get(task_id))
   role = error.found(state.role_of(person))
   if role is :former { fail error.not_found() }

@@ -13,17 +13,18 @@ fn Task.has_time(self, now: Moment) -> Bool {
 }
 
 // A cover goes by its holder's ratings as a mentor.
-fn State.holders_rating(self, offer: Offer, topic: Str) -> Int {
-  if offer.kind is :cover {
-    @mentors.get(offer.holder)?.levels.get(topic) else -1
-  } else {
-    @ledger.levels_of(offer.holder).get(topic) else 1000
-  }
+fn State.holders_levels(self, offer: Offer) -> Levels {
+  if offer.kind is not :cover { return @ledger.levels_of(offer.holder) }
+  @mentors.get(offer.holder)?.levels else Map()
 }
 
 // The offer's holder is rated at or above the task, in each of its topics.
 fn State.is_rated_for(self, offer: Offer, task: Task) -> Bool {
-  task.topics.all(topic => @holders_rating(offer, topic) >= task.guess + @ledger.bias_of(task.lead))
+  levels = @holders_levels(offer)
+  unrated = if offer.kind is :cover { -1 } else { 1000 }
+  task.topics.all(
+    topic => (levels.get(topic) else unrated) >= task.guess + @ledger.bias_of(task.lead)
+  )
 }
 
 // In these three, `self` is the state from before the offer was made.
@@ -47,6 +48,7 @@ fn State.respects_deadline(self, offer: Offer, now: Moment) -> Bool {
 // What the offer records is true at the moment that it's made.
 pub fn State.bears_out(self, offer: Offer, now: Moment) -> Bool {
   task = @tasks.get(offer.task) else return false
+  levels = @holders_levels(offer)
   kind: Kind = if not @is_rated_for(offer, task) {
     :stretch
   } else if offer.kind is :cover {
@@ -60,8 +62,8 @@ pub fn State.bears_out(self, offer: Offer, now: Moment) -> Bool {
   offer.kind == kind
     and (offer.mentor is not none) == (kind is :stretch)
     and offer.difficulty == task.guess + @ledger.bias_of(task.lead)
-    and task.topics.all(topic => offer.level <= @holders_rating(offer, topic))
-    and task.topics.any(topic => offer.level == @holders_rating(offer, topic))
+    and task.topics.all(topic => offer.level <= (levels.get(topic) else 1000))
+    and task.topics.any(topic => offer.level == (levels.get(topic) else 1000))
     and offer.made_at == now
     and offer.status is :active
     and offer.changes.is_empty()

@@ -165,6 +165,16 @@ pub fn State.covers_held(self, senior: Str) -> Int {
 
 // A task's active offer, with its id.
 pub fn State.offer_on(self, task_id: Str) -> (Text, Offer)? {
+  claim if result is some((id, offer)) {
+    @offers.row(id) == offer and offer.status is :active and offer.task == task_id
+  }
+
+  claim every id: Text {
+    if @offers.row(id) is some(offer) and offer.status is :active and offer.task == task_id {
+      result is some((found, _)) and found == id
+    }
+  }
+
   @offers.find(it => it.active_task, task_id)
 }
 
@@ -236,9 +246,9 @@ pub State is saved_state.Stored {
       tx.keeps_rule("each judged offer has exactly one outcome", none_lost and none_extra)
     proved require kept_one_each
 
-    covers_unrated = offers.all_changes(before.offers, (_, _, new_offer) => {
+    covers_unrated = offers.all_changes(before.offers, (_, old_offer, new_offer) => {
       if new_offer is some(offer) and offer.kind is :cover {
-        offer.changes.is_empty() and leaves_ledger_alone(before, after)
+        offer.changes == (old_offer?.changes else []) and leaves_ledger_alone(before, after)
       } else {
         true
       }
