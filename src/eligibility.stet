@@ -69,6 +69,21 @@ pub spec fn can_take(state: State, person: Str, task_id: Str, now: Moment) -> Bo
   }
 }
 
+// Some junior could get the task by asking, if time allowed, nobody were busy and no place taken.
+pub spec fn suits_a_junior(state: State, task_id: Str, task: Task) -> Bool {
+  has_idle_mentor = any id: Text {
+    state.mentors.row(id) is some(mentor)
+      and mentor.places > 0
+      and is_qualified(state, mentor, task)
+  }
+
+  any junior: Text {
+    state.people.row(junior)?.role == :junior
+      and not has_given_up(state, junior, task_id)
+      and is_within(state, junior, task, if has_idle_mentor { 150 } else { 0 })
+  }
+}
+
 // The task is at most `margin` above the junior's rating, in each of its topics.
 spec fn is_within(state: State, junior: Str, task: Task, margin: Int) -> Bool {
   every topic in task.topics {

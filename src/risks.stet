@@ -8,6 +8,7 @@ import ./assigning
 import ./board { TaskView }
 import ./cohort { Cohort, Junior }
 import ./deadlines
+import ./eligibility { suits_a_junior }
 import ./matching
 import ./paging { Page, Wanted }
 import ./roster { Helper, Roster }
@@ -21,6 +22,8 @@ pub data RiskView { task: TaskView, offer: Text?, risk: Risk }
 RiskView is Json { writes_null = true }
 
 fn juniors_in(state: State) -> List<Junior> {
+  claim are_the_juniors(result, state)
+
   state.people.all().to_list().filter_map(((id, person)) => {
     if person.role is :junior { Junior { id, levels: state.ledger.levels_of(id) } } else { none }
   })
@@ -28,6 +31,8 @@ fn juniors_in(state: State) -> List<Junior> {
 
 // The mentors, as if none of their places were taken.
 fn idle_helpers(state: State) -> List<Helper> {
+  claim are_the_idle_mentors(result, state)
+
   state.mentors.all().to_list().map(((id, mentor)) => {
     Helper { id, levels: mentor.levels, free_places: mentor.places }
   })
@@ -35,6 +40,10 @@ fn idle_helpers(state: State) -> List<Helper> {
 
 // For an open task that isn't close to its deadline.
 fn is_in_reach(state: State, id: Str, task: Task, cohort: Cohort, mentors: Roster) -> Bool {
+  claim if are_the_juniors(cohort.juniors, state) and are_the_idle_mentors(mentors.helpers, state) {
+    result == suits_a_junior(state, id, task)
+  }
+
   difficulty = state.difficulty_of(task)
   has_mentor = mentors.find_mentor(task.topics, difficulty) is not none
   needed = if has_mentor { difficulty - matching.max_stretch } else { difficulty }
@@ -50,6 +59,10 @@ fn risk_of(
   mentors: Roster,
   today: Date,
 ) -> Risk? {
+  claim if are_the_juniors(cohort.juniors, state) and are_the_idle_mentors(mentors.helpers, state) {
+    result == agreed_risk(state, id, task, today)
+  }
+
   if task.status is :done | :canceled { return none }
   if task.due < today { return :overdue }
   is_close = deadlines.is_close(task.due, today)
@@ -78,4 +91,51 @@ pub fn page(state: State, viewer: Str, wanted: Wanted, now: Moment) -> Page<Risk
     offer = state.offer_on(id).map(((offer_id, _)) => offer_id)
     some(RiskView { task: board.view_of(state, id, task, now), offer, risk })
   }))
+}
+
+// ## The claims' terms
+
+spec fn agreed_risk(state: State, id: Str, task: Task, today: Date) -> Risk? {
+  days_left = task.due.day_number() - today.day_number()
+  is_stretch = any offer_id: Text {
+    state.offers.row(offer_id) is some(offer)
+      and offer.task == id
+      and offer.status is :active
+      and offer.kind is :stretch
+  }
+
+  match task.status {
+    :open | :assigned if days_left < 0 => :overdue
+    :assigned if days_left <= 3 and is_stretch => :stretch_close
+    :open if days_left <= 3 => :unclaimed
+    :open if not suits_a_junior(state, id, task) => :out_of_reach
+    else => none
+  }
+}
+
+spec fn are_the_juniors(juniors: [Junior], state: State) -> Bool {
+  are_true = every junior in juniors {
+    state.people.row(junior.id)?.role == :junior
+      and identical(junior.levels, state.ledger.levels_of(junior.id))
+  }
+
+  are_true and every id: Text {
+    if state.people.row(id)?.role == :junior {
+      any junior in juniors { junior.id == id }
+    }
+  }
+}
+
+spec fn are_the_idle_mentors(helpers: [Helper], state: State) -> Bool {
+  are_true = every helper in helpers {
+    state.mentors.row(helper.id) is some(mentor)
+      and identical(helper.levels, mentor.levels)
+      and helper.free_places == mentor.places
+  }
+
+  are_true and every id: Text {
+    if state.mentors.row(id) is not none {
+      any helper in helpers { helper.id == id }
+    }
+  }
 }
