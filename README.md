@@ -1,6 +1,6 @@
 # Stretch Tasks for Juniors
 
-An HTTP task board that rates junior developers by topic, and offers them work slightly above their level whenever a mentor has room to help. Leads post tasks, juniors ask for their next one, and each outcome adjusts the junior's ratings and the lead's difficulty bias.
+An HTTP task board that rates junior developers by topic, and offers them work slightly above their level whenever a mentor has room to help. Leads post tasks, juniors ask for their next one, and each outcome adjusts the junior's ratings and the lead's difficulty bias. Leads see the deadlines at risk, and can hand a task to someone of their choice.
 
 ## Running it
 
@@ -11,7 +11,7 @@ It listens on 127.0.0.1:8080 and saves to data/. `HOST`, `PORT` and `DATA` chang
 
 To replace an admin, restart with a new `ADMIN_NAME` and `ADMIN_PASSWORD`, which adds another, and have them give the old one any role but `lead`. An admin can only give out roles while they're a lead.
 
-A board that an earlier release saved opens as it is. Once it has an outcome of formula 2, a release from before that formula won't start on it.
+A board that an earlier release saved opens as it is. Once it has an outcome of formula 2, a release from before that formula won't start on it. Nor will one from before handovers, once it has a handed offer.
 
 In another shell:
 
@@ -46,9 +46,12 @@ call $(get token "$ali") GET /people/$(get id "$ali")/progress    # sql is now 1
 | `POST /tasks`, `PUT /tasks/:id` | leads | Takes `title`, `topics`, `guess` (400 to 2600), `due` and perhaps `details` |
 | `POST /tasks/:id/cancel` | leads | Like `PUT`, it needs an open task |
 | `POST /offers` | juniors | Assigns their next task and says why (201), shows the one they have (200), or says why there's none (409) |
-| `POST /offers/:id/decline` | its junior | Gives the task back, within an hour |
+| `POST /offers/:id/decline` | its holder | Gives the task back, within an hour. One that was handed to them is 409 `handed_over` |
 | `POST /offers/:id/withdraw` | leads | Takes the task back. Neither of these changes a rating |
 | `POST /offers/:id/outcome` | leads | Takes a `verdict`, `succeeded` or `failed`. A failed task is open again |
+| `GET /risks` | leads | The open and assigned tasks at risk, by deadline and then by age. Each has its `task`, its active `offer`'s id or null, and its `risk` |
+| `POST /tasks/:id/handover` | leads | Gives the task to `person`, an id, and returns the new offer (201). Whoever held it has their offer withdrawn |
+| `GET /tasks/:id/takers` | leads | Everyone to whom a handover would succeed now, in the order of `/people`, with their `id`, `name` and the `kind` that they'd get |
 | `GET /offers` | leads | The active offers |
 | `GET /people/:id/progress`, `/people/:id/offers` | that person, leads | Their ratings, and the offers that they had or mentored, with reasons and rating changes |
 | `GET /outcomes`, `/replay` | leads | The outcomes in order, each with its `formula`, and the ratings and biases that they give, with whether those match the saved ones |
@@ -68,6 +71,26 @@ A list has `items` and `next`. Pass `next` as `?from=` for the following page, a
   - **2** is 40 × C × (100 − T) / (100 × (100 − C)), so a strong topic loses little, just as it earns little. Every new outcome has this one, whatever its verdict and whenever its offer was made.
   - **1** is 40 × C / 100, the same in every topic. Outcomes that were recorded before there was a formula 2 keep this one in every replay.
 
+## Risks and handovers
+
+A task is close to its deadline when it's due within three days in Lahore. Its **risk** is the first of these that applies:
+- `overdue`: it was due before today.
+- `stretch_close`: it's close, and its active offer is a stretch.
+- `unclaimed`: it's close, and open.
+- `out_of_reach`: it's open, and no junior could get it by asking, even if none were busy and no mentor's place were taken.
+
+**A junior** is handed a task as urgent, stretch or routine work, as if they'd asked and it were the only one, even if they've declined or failed it. The place that its current offer takes counts as free. Its outcome counts as any other does.
+
+**A mentor or a lead** is handed it as a `cover`, if their ratings as a mentor are at or above its difficulty in every topic. The weakest of those is its `level`. They may hold any number, which take no places, but can't be made a junior or `former` meanwhile. A lead withdraws a cover or records its verdict as for any offer. That moves no rating or bias, and isn't in `/outcomes`, `/replay` or progress.
+
+An offer's `handed_by` is the lead who handed it over, or null. A cover has its holder in `senior` and a null `junior`, and any other offer has a null `senior`.
+
+A handover of an unknown task, or to someone who isn't on the team, is 404. Any other refusal is 409, with the first of these:
+- `finished`: the task is done or canceled.
+- `busy`: they hold it already, or are a junior who holds another.
+- `too_hard`: a mentor or a lead isn't rated for it. Or it's above the junior's level, and is either close or more than 150 above.
+- `no_mentor`: it would be a stretch, but no qualified mentor has a free place.
+
 ## What one junior can tell of another
 
 A junior is never sent another's ratings or offers. But they share a board, so three things show through. None of them names anyone, though on a small team it's easy to guess who.
@@ -80,23 +103,30 @@ A junior is never sent another's ratings or offers. But they share a board, so t
 The proofs take the store's word for its tables and indexes, and the library's for who is signed in. They don't rule out a panic or a time limit, which fails the request and saves nothing. Those about changes start from an empty board, and don't cover data that was edited in some other way.
 
 Proved of every change, whichever route makes it (src/state.stet):
-- A task above a junior's rating is only assigned with a mentor who is rated for it, has the role of mentor or lead, and has fewer active offers than places.
+- A task above a junior's rating is only assigned with a mentor who is rated for it, has the role of mentor or lead, and mentors fewer active offers than they have places, not counting one that the same handover withdraws.
 - A task that's close to its deadline is only assigned to someone rated at or above it in every topic.
-- Only an open task is offered, revised or canceled. An assigned task has exactly one active offer, a done one has exactly one that succeeded, and no other task has either. No junior has two active offers.
-- A new offer goes to the junior who asked. Its saved `kind`, `level`, `difficulty` and time are true, and never change.
+- A cover only goes to a mentor or a lead who is rated for it as a mentor, and any other offer to a junior.
+- Only an open task is revised or canceled. Only an open one is offered, unless a handover withdraws it from somebody else in the same change. An assigned task has exactly one active offer, a done one has exactly one that succeeded, and no other task has either. No junior has two active offers.
+- A new offer goes to the junior who asked, or else is handed over by the lead whom it names, and is then never declined. Its saved `kind`, `level`, `difficulty` and time are true, and never change.
 - The saved ratings and biases are exactly those that replaying the outcomes gives, each by its own formula above. The proof has its own copy of those in src/formulas.stet, so changing any chance or step in the code fails it. If both are changed, the saved ratings have to be rebuilt, and nothing does that.
-- Each judged offer has exactly one outcome. A new one has formula 2, and none is changed or removed afterward.
+- Each judged offer but a cover has exactly one outcome. A new one has formula 2, and none is changed or removed afterward.
+- A change that makes or ends a cover adds no outcome, and moves no rating or bias.
 - Only leads post or revise tasks, rate mentors, record outcomes and end offers, except that a junior may decline their own. A mentor's places are only changed by them or a lead.
 - Whoever changes a role is a lead at that moment, and stays one. Nobody's role is changed to one that can't carry on their active offers.
 
 Proved of the function that a route calls. That the route calls it for the real caller with what they sent, and sends back what it returns, is only tested:
 - A junior who has no task and asks for one gets urgent work if there's any, or else a stretch if time and mentoring allow one, and is only refused if nothing suits. That covers every saved task and mentor. The task is at most 150 above their level, and isn't one that they declined or failed. The order within a kind, and which qualified mentor they get, are only tested.
-- Recording a success never lowers a rating, a failure never raises one, and neither moves anyone else's. Its offer is saved with that verdict, and with the true rating before and after in each of the task's topics. The formula moves none by more than 40, touches no other topic, and never gives a higher level a lower chance.
+- A handover succeeds exactly when the conditions above allow it, and then saves an offer of that task to that person. A refusal changes nothing. Which code a refusal has, and which qualified mentor a stretch gets, are only tested.
+- Recording a success never lowers a rating, a failure never raises one, and neither moves anyone else's. Its offer is saved with that verdict and, unless it's a cover, with the true rating before and after in each of the task's topics. The formula moves none by more than 40, touches no other topic, and never gives a higher level a lower chance.
 - Doing as predicted neither wears a topic down nor pumps it up. In each of a task's topics, the gain from a success and the loss from a failure, each weighted by its predicted chance, differ by at most half a point, unless one of them ends at 3000 or 0. A failure never costs a stronger topic more than a weaker one, unless the weaker stops at 0 (src/fairness.stet).
 - While the tasks and the biases stay the same, no reply or refusal that a junior gets from a GET depends on the others' ratings or the outcomes. Nor does one depend on the others' offers, but that's only tested of the junior's own history and progress. This covers the routes that src/privacy.stet lists, and not writes.
 
+Proved of the test that each list puts a row to. That the list gives it the board as it is, and has each row that passes once and in order, is only tested:
+- A task is given the risk that's defined above, or none if none applies.
+- Someone on the team passes as a taker exactly when a handover to them would succeed. The `kind` that's listed is only tested.
+
 Checked on every change, but not proved: that whoever gives out a role has an admin's account, and the limits of 200 mentors and 10,000 open tasks.
 
-Only tested: the wording of reasons, the hour to decline, what roles other than junior may see, that a junior's writes show them nothing more of the others, the comparison that `/replay` reports, that a board from before formula 2 opens with its ratings, biases and history unchanged, and that nothing is lost or doubled by a race, a crash or a full disk. The tests also compare the server with a plain model, and run the built program on the fullest board.
+Only tested: the wording of reasons, the hour to decline, what roles other than junior may see, that a junior's writes show them nothing more of the others, the comparison that `/replay` reports, that covers stay out of progress, that a board from before formula 2 or handovers opens with its ratings, biases and history unchanged, and that nothing is lost or doubled by a race, a crash or a full disk. The tests also compare the server with a plain model, and run the built program on the fullest board, with 100 juniors.
 
 Nothing checks whether the time that a reply takes gives anything away.
