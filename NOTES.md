@@ -1,13 +1,13 @@
 # Notes
 
 ## Open questions about the spec
-- Should a failed cover count against its holder if they're later made a junior? For now it does, since nobody who asks is offered a task that they've failed. A lead can still hand it to them.
-- What should declining a handed offer say once that offer has ended? For now it's 409 `ended`, as for any other, and `handed_over` is for an active one.
+- Should leads be able to list the ratings that were set? The brief says that replaying the outcomes gives the same ratings, which a set rating would break. So each setting is recorded in its place among the outcomes, and `/replay` goes through both. For now no route lists them, so `/outcomes` alone isn't enough to work out the ratings by hand once one has been set.
+- Should `/risks` show a task whose junior has since been set below it? For now it doesn't. Their offer stays as it is, so they may carry on with no mentor, even close to the deadline, unless a lead withdraws it or hands it over.
 
 ## Rules that must always hold
 1. No junior is given a task above their rating without a qualified mentor who has a free place.
 2. A task that's close to its deadline only goes to someone who is rated at or above it.
-3. Replaying the recorded outcomes gives exactly the same whole-number ratings and biases. Each keeps the formula that it was recorded under, so opening an existing board changes no rating, bias or history. No outcome is lost, rewritten or counted twice.
+3. Replaying the recorded outcomes, with the ratings that leads set in their places among them, gives exactly the same whole-number ratings and biases. Each outcome keeps the formula that it was recorded under, so opening an existing board changes no rating, bias or history. No outcome or setting is lost, rewritten or counted twice.
 4. No task is with two people at once, and no junior has two tasks at once.
 5. A junior who asks is offered a stretch whenever time and mentoring allow one. They're told why they got each offer, even one that a lead handed them.
 6. Succeeding never lowers my rating, and failing never raises it.
@@ -18,6 +18,8 @@
 11. A handover is all or nothing, and keeps rules 1, 2 and 4. A refusal changes nothing.
 12. `/risks` has each task that's at risk once, and no other. Someone is a taker exactly when handing them the task would succeed.
 13. A cover never moves a rating or a bias.
+14. Only a lead sets a rating, and it changes only that junior's named topics. A refusal changes nothing.
+15. `gained` shows only what a junior's own work has won or lost.
 
 ## Other rules
 - A task is close to its deadline when it's due in three calendar days or fewer, by the date in Lahore, or is overdue. So one that's due on Monday is close from Friday on.
@@ -27,14 +29,16 @@
 - A task that no junior can get stays open, and shows in `/risks`, where a lead has to look for it. They can hand it over, revise it or cancel it.
 - A task is in reach if it suits some junior, even one who would be given other work first. With no juniors, none is.
 - A lead may hand a task to themself, if they're rated for it as a mentor, and may record that cover's verdict.
-- The rules on mentors and deadlines are applied when a task is given out. A junior keeps a stretch when its deadline comes close or passes, or its mentor's places or ratings are lowered, unless a lead withdraws it or hands it over. It holds its mentor's place all that time. A cover likewise outlasts a cut in its holder's ratings.
+- The rules on mentors and deadlines are applied when a task is given out. A junior keeps a stretch when its deadline comes close or passes, or its mentor's places or ratings are lowered, unless a lead withdraws it or hands it over. It holds its mentor's place all that time. Any offer likewise outlasts a cut in its holder's ratings.
 - Juniors see a task's difficulty and status, with the limits that README.md gives, but not a mentor's count of taken places.
 - An offer assigns its task at once. There's no step to accept it, and it never expires, even once it's overdue.
 - The lead decides whether late or heavily helped work succeeded. A wrong verdict can't be corrected afterward.
-- A forgotten password can't be reset. A junior who forgets theirs has to join again, and starts at 1000.
+- A forgotten password can't be reset. A junior who forgets theirs has to join again, and starts at 1000 until a lead sets their ratings.
 - Any lead may act on any task. Its guess belongs to the lead who last changed the number, and it's their bias that applies and moves.
 - A task may be posted with a due date in the past. To change an assigned task, withdraw its offer first.
-- A withdrawn task may be offered to the same junior again. A declined or failed one never is, even after it's revised, unless a lead hands it to them.
+- A withdrawn task may be offered to the same junior again. A declined or failed one never is, even after it's revised, unless a lead hands it to them. That includes a cover that they failed before they were made a junior.
+- Declining a handed offer that has ended is 409 `ended`, as for any other.
+- Setting a topic to the rating that it already has still makes that lead its `set_by`. They stay so after they leave.
 - Nobody can be given a role that can't carry on an active offer of theirs, as its junior, its mentor or a cover's holder. Someone who is made a junior still sees their own past covers.
 - An admin can't step down by themself. A replaced admin who is made a lead again can give out roles again.
 - Someone who becomes a junior or `former` loses their ratings as a mentor. Accounts, tasks and offers are never deleted.
