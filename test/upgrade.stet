@@ -17,16 +17,16 @@ Page<T: Json> is Json
 data Change is Json { topic: Text, before: Int, after: Int }
 data Offer is Json { id: Text, status: Text, difficulty: Int, rating_changes: List<Change> }
 data Outcome is Json { formula: Int }
-data Topic is Json { topic: Text, rating: Int }
+data Topic is Json { topic: Text, rating: Int, gained: Int, set_by: Text? = none }
 data Progress is Json { topics: List<Topic> }
 data Replay is Json { matches: Bool, outcomes: Int, biases: Map<Text, Int> }
+
+fn earned(topic: Str, rating: Int) -> Topic { Topic { topic, rating, gained: rating - 1000 } }
 
 // Checks what's saved, and that a replay gives the same.
 fn check_standings(lead: User, ali: User, sql: Int, go: Int, bias: Int, formulas: [Int]) {
   topics = ali.api.get_json<Progress>("/people/{ali.id}/progress").topics
-  if topics != [Topic { topic: "go", rating: go }, Topic { topic: "sql", rating: sql }] {
-    panic("Ali's ratings are wrong")
-  }
+  if topics != [earned("go", go), earned("sql", sql)] { panic("Ali's ratings are wrong") }
 
   outcomes = lead.api.get_json<Page<Outcome>>("/outcomes").items
   if outcomes.map(outcome => outcome.formula) != formulas { panic("the formulas are wrong") }
