@@ -1,4 +1,4 @@
-// The routes that let a lead check the ratings against the outcomes.
+// The routes that let a lead check the ratings against what was recorded.
 import json { Json }
 import server/http { Request, SignedIn }
 import server/verbs { Verbs }
@@ -36,7 +36,7 @@ fn replay(caller: SignedIn<Text>, request: Request) -> Replay {
 
 pub fn replay_report(state: State, viewer: Str) -> Replay {
   access.permit(state, viewer, :oversee)
-  replayed = ledger.replay(state.ledger.outcomes)
+  replayed = ledger.replay(state.ledger.outcomes, state.ledger.settings)
   Replay {
     matches: replayed == state.ledger.standings(),
     outcomes: state.ledger.outcomes.size(),

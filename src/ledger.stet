@@ -1,5 +1,5 @@
-// The recorded outcomes, and the ratings and biases that follow from them. Other modules can only
-// change these by recording an outcome.
+// The recorded outcomes and settings, and the ratings and biases that follow from them. Other
+// modules can only change these by recording one or the other.
 part formulas, replay
 
 import json { Json }
@@ -27,11 +27,16 @@ fn Outcome.settle(self, levels: Levels, bias: Bias) -> (Levels, Bias) {
   )
 }
 
-// Numbered from 1, in the order that they were recorded.
+// A lead's word for a junior's ratings in some topics. `outcomes_before` is its place in a replay.
+pub data Setting { junior: Text, lead: Text, levels: Levels, outcomes_before: Int }
+
+// Each is numbered from 1, in the order that they were recorded.
 pub type Outcomes = store.Table<Int, Outcome>
+pub type Settings = store.Table<Int, Setting>
 
 pub type Ledger {
   pub readonly outcomes: Outcomes = store.Table(),
+  pub readonly settings: Settings = store.Table(),
   pub readonly levels: store.Table<Text, Levels> = store.Table(),  // by junior
   pub readonly biases: store.Table<Text, Bias> = store.Table(),    // by lead
 }
@@ -51,5 +56,31 @@ pub fn Ledger.record(edit self, outcome: Outcome) {
   @outcomes.insert(@outcomes.size() + 1, outcome)
   @levels.put(outcome.junior, levels)
   @biases.put(outcome.lead, bias)
-  proof later_outcomes_are_ignored(earlier, @outcomes, earlier.size())
+  proof later_rows_are_ignored(
+    earlier,
+    @outcomes,
+    @settings,
+    @settings,
+    earlier.size(),
+    @settings.size(),
+  )
+}
+
+pub fn Ledger.set(edit self, junior: Str, given: Levels, lead: Str) {
+  claim if (old self).matches_replay() { @matches_replay() }
+
+  spec earlier = @settings
+  var levels = @levels_of(junior)
+  ratings.set_levels(edit levels, given)
+  setting = Setting { junior, lead, levels: given, outcomes_before: @outcomes.size() }
+  @settings.insert(@settings.size() + 1, setting)
+  @levels.put(junior, levels)
+  proof later_rows_are_ignored(
+    @outcomes,
+    @outcomes,
+    earlier,
+    @settings,
+    @outcomes.size(),
+    earlier.size(),
+  )
 }

@@ -28,6 +28,18 @@ test "a lead who always guesses too low ends up with a bias near their error" {
   expect 170 <= ledger.bias_of("lubna") <= 220
 }
 
+fn sql(rating: Rating) -> Levels { Map.of_pairs([("sql", rating)]) }
+
+test "a setting replaces the topics that it names, and the next outcome starts from there" {
+  var ledger = Ledger {}
+  ledger.record(Outcome { ..outcome("ali", "lubna", :succeeded), topics: ["sql", "go"] })
+  ledger.set("ali", sql(1090), "omar")
+  expect ledger.levels_of("ali") == Map.of_pairs([("sql", 1090), ("go", 1026)])
+  expect ledger.levels_of("bilal").is_empty() and ledger.biases.all().to_list() == [("lubna", -10)]
+  ledger.record(outcome("ali", "lubna", :succeeded))
+  expect ledger.levels_of("ali").get("sql") == 1110 and ledger.bias_of("lubna") == -18
+}
+
 type Name = a | b | c
 
 data Try {
@@ -40,19 +52,32 @@ data Try {
   formula: Formula,
 }
 
-test "a replay gives the saved standings, whatever happened" (tries: List<Try>) {
-  var ledger = Ledger {}
-  for each in tries {
-    topics: Topics = if each.has_sql { [each.topic.name, "sql"] } else { [each.topic.name] }
-    ledger.record(Outcome {
-      ..outcome(each.junior.name, each.lead.name, each.verdict),
-      topics,
-      guess: each.guess,
-      formula: each.formula,
-    })
-  }
+type Step = outcome(Try) | setting(junior: Name, topic: Name, rating: Rating, sql_rating: Rating?)
 
-  expect replay(ledger.outcomes) == ledger.standings()
+fn Ledger.take_step(edit self, step: Step) {
+  match step {
+    :outcome(each) => {
+      topics: Topics = if each.has_sql { [each.topic.name, "sql"] } else { [each.topic.name] }
+      @record(Outcome {
+        ..outcome(each.junior.name, each.lead.name, each.verdict),
+        topics,
+        guess: each.guess,
+        formula: each.formula,
+      })
+    }
+    :setting(junior, topic, rating, sql_rating) => {
+      var levels: Levels = if sql_rating is some(given) { sql(given) } else { Map() }
+      levels[topic.name] = rating
+      @set(junior.name, levels, "lubna")
+    }
+  }
+}
+
+test "a replay gives the saved standings, whatever happened" (steps: List<Step>) {
+  var ledger = Ledger {}
+  for step in steps { ledger.take_step(step) }
+
+  expect replay(ledger.outcomes, ledger.settings) == ledger.standings()
 }
 
 test "a replay doesn't repeat a saved rating or bias that's wrong" {
@@ -64,5 +89,5 @@ test "a replay doesn't repeat a saved rating or bias that's wrong" {
     ledger.biases.put("lubna", 0)
   }
 
-  expect replay(ledger.outcomes) != ledger.standings()
+  expect replay(ledger.outcomes, ledger.settings) != ledger.standings()
 }

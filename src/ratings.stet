@@ -159,6 +159,15 @@ pub fn levels_after(
   after
 }
 
+// The ratings in `given` replace those in the same topics.
+pub fn set_levels(edit levels: Levels, given: Levels) {
+  claim every topic: Topic {
+    levels.get(topic) == (given.get(topic) else (old levels).get(topic))
+  }
+
+  for topic, rating in given { levels[topic] = rating }
+}
+
 // A failure suggests that the task was harder than its lead guessed, and a success that it was
 // easier. The less it was expected, the more it counts.
 pub fn bias_after(bias: Bias, chance: Percent, verdict: Verdict) -> Bias {
