@@ -34,11 +34,23 @@ pub data Setting { junior: Text, lead: Text, levels: Levels, outcomes_before: In
 pub type Outcomes = store.Table<Int, Outcome>
 pub type Settings = store.Table<Int, Setting>
 
+// What leads have done to one rating. `points` is the total by which their settings have moved it.
+pub data Adjustment { last_lead: Text, points: Int }
+pub type Adjustments = Map<Topic, Adjustment>
+
+// The part of a rating's move from its start that no setting made.
+pub fn gain_in(levels: Levels, adjustments: Adjustments, topic: Str) -> Int {
+  ratings.rating_in(levels, topic)
+    - ratings.starting_rating
+    - (adjustments.get(topic)?.points else 0)
+}
+
 pub type Ledger {
   pub readonly outcomes: Outcomes = store.Table(),
   pub readonly settings: Settings = store.Table(),
-  pub readonly levels: store.Table<Text, Levels> = store.Table(),  // by junior
-  pub readonly biases: store.Table<Text, Bias> = store.Table(),    // by lead
+  pub readonly levels: store.Table<Text, Levels> = store.Table(),            // by junior
+  pub readonly biases: store.Table<Text, Bias> = store.Table(),              // by lead
+  pub readonly adjustments: store.Table<Text, Adjustments> = store.Table(),  // by junior
 }
 
 pub Ledger is store.Tables
@@ -47,6 +59,10 @@ pub fn Ledger.new() -> Ledger { Ledger {} }
 
 pub fn Ledger.levels_of(self, junior: Str) -> Levels { @levels.get(junior) else Map() }
 pub fn Ledger.bias_of(self, lead: Str) -> Bias { @biases.get(lead) else 0 }
+
+pub fn Ledger.adjustments_of(self, junior: Str) -> Adjustments {
+  @adjustments.get(junior) else Map()
+}
 
 pub fn Ledger.record(edit self, outcome: Outcome) {
   claim if (old self).matches_replay() { @matches_replay() }
@@ -70,11 +86,17 @@ pub fn Ledger.set(edit self, junior: Str, given: Levels, lead: Str) {
   claim if (old self).matches_replay() { @matches_replay() }
 
   spec earlier = @settings
-  var levels = @levels_of(junior)
+  var levels = @levels_of(junior), adjustments = @adjustments_of(junior)
+  for topic, rating in given {
+    points = (adjustments.get(topic)?.points else 0) + rating - ratings.rating_in(levels, topic)
+    adjustments[topic] = Adjustment { last_lead: lead, points }
+  }
+
   ratings.set_levels(edit levels, given)
   setting = Setting { junior, lead, levels: given, outcomes_before: @outcomes.size() }
   @settings.insert(@settings.size() + 1, setting)
   @levels.put(junior, levels)
+  @adjustments.put(junior, adjustments)
   proof later_rows_are_ignored(
     @outcomes,
     @outcomes,

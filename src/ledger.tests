@@ -80,6 +80,34 @@ test "a replay gives the saved standings, whatever happened" (steps: List<Step>)
   expect replay(ledger.outcomes, ledger.settings) == ledger.standings()
 }
 
+fn Ledger.gain_in_sql(self, junior: Str) -> Int {
+  gain_in(@levels_of(junior), @adjustments_of(junior), "sql")
+}
+
+test "a gain is the total of what outcomes moved, whatever was set" (steps: List<Step>) {
+  var ledger = Ledger {}, earned = 0
+  for step in steps {
+    before = ratings.rating_in(ledger.levels_of("a"), "sql")
+    ledger.take_step(step)
+    if step is :outcome(_) {
+      earned += ratings.rating_in(ledger.levels_of("a"), "sql") - before
+    }
+
+    expect ledger.gain_in_sql("a") == earned
+  }
+}
+
+test "an outcome that stops at an end of the scale only counts what it moved" {
+  var ledger = Ledger {}
+  ledger.set("ali", sql(5), "lubna")
+  ledger.set("bilal", sql(2999), "lubna")
+  ledger.record(Outcome { ..outcome("bilal", "omar", :succeeded), guess: 2600 })
+  ledger.record(Outcome { ..outcome("ali", "lubna", :failed), guess: 400 })
+  expect ledger.gain_in_sql("ali") == -4 and ledger.gain_in_sql("bilal") == 1
+  ledger.record(Outcome { ..outcome("ali", "lubna", :failed), guess: 400 })
+  expect ledger.gain_in_sql("ali") == -5 and ledger.levels_of("ali").get("sql") == 0
+}
+
 test "a replay doesn't repeat a saved rating or bias that's wrong" {
   var ledger = Ledger {}
   ledger.record(outcome("ali", "lubna", :succeeded))

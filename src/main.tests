@@ -495,7 +495,7 @@ test "a junior sees their ratings, and each offer with its reason" {
 
     progress = ali.client.get("/people/{ali.id}/progress")
     expect progress.json_at("topics")
-      == `[{"topic":"go","rating":980,"gained":-20},{"topic":"sql","rating":1026,"gained":26}]`
+      == `[{"topic":"go","rating":980,"gained":-20,"set_by":null},{"topic":"sql","rating":1026,"gained":26,"set_by":null}]`
     expect progress.int_at("succeeded") == 1
       and progress.int_at("failed") == 1
       and progress.int_at("stretches_succeeded") == 1

@@ -61,7 +61,7 @@ fn answer(state: State, viewer: Str, asked: Read, now: Moment) -> Answer {
   reply_to(state, viewer, asked, now) catch refusal { :refused(refusal) }
 }
 
-// `other` may have any outcomes, and any ratings for everyone but the viewer.
+// `other` may have any outcomes and settings, and any ratings for everyone but the viewer.
 pub fn others_ratings_change_no_reply(
   edit state: State,
   viewer: Str,
@@ -74,6 +74,7 @@ pub fn others_ratings_change_no_reply(
   if state.people.get(viewer)?.role != :junior { return proof_only(true) }
   spec is_alike = identical(other.biases, state.ledger.biases)
     and identical(other.levels.row(viewer), state.ledger.levels.row(viewer))
+    and identical(other.adjustments.row(viewer), state.ledger.adjustments.row(viewer))
   before = answer(state, viewer, asked, now)
   state.ledger = other
   after = answer(state, viewer, asked, now)

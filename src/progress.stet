@@ -5,12 +5,14 @@ import server/http { Request, SignedIn }
 import server/store
 import server/verbs { Verbs }
 import ./access
+import ./ledger { Adjustments }
 import ./ratings { Levels }
 import ./state { Offer, OfferIndexes, State, database }
 
 pub fn add_routes(edit router: http.Router<Text>) { router.read("GET /people/:id/progress", show) }
 
-pub data TopicProgress is Json { topic: Text, rating: Int, gained: Int }
+pub data TopicProgress { topic: Text, rating: Int, gained: Int, set_by: Text? }
+TopicProgress is Json { writes_null = true }
 
 pub data Progress is Json {
   topics: List<TopicProgress>,
@@ -26,16 +28,18 @@ fn show(caller: SignedIn<Text>, request: Request, id: Str) -> Progress {
 pub fn report(state: State, viewer: Str, id: Str) -> Progress {
   access.permit_self_or_lead(state, viewer, id)
   _ = error.found(state.people.get(id))
-  progress_of(id, state.ledger.levels_of(id), state.offers)
+  progress_of(id, state.ledger.levels_of(id), state.ledger.adjustments_of(id), state.offers)
 }
 
 fn progress_of(
   id: Str,
   levels: Levels,
+  adjustments: Adjustments,
   offers: store.Table<Text, Offer, store.InMemory, OfferIndexes>,
 ) -> Progress {
   topics = levels.map((topic, rating) => {
-    TopicProgress { topic, rating, gained: rating - ratings.starting_rating }
+    gained = ledger.gain_in(levels, adjustments, topic)
+    TopicProgress { topic, rating, gained, set_by: adjustments.get(topic)?.last_lead }
   })
 
   var progress = Progress {
