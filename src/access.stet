@@ -8,6 +8,7 @@ pub type Action =
   | ask_for_work
   | manage_tasks
   | rate_mentors
+  | rate_juniors
   | oversee
   | give_roles  // The route also needs an admin's account.
 
@@ -16,7 +17,7 @@ table may(role: Role, action: Action) -> Bool {
   _                | :see_board        => true
   :junior          | :ask_for_work     => true
   :mentor or :lead | :see_places_taken => true
-  :lead            | :manage_tasks or :rate_mentors or :oversee or :give_roles => true
+  :lead            | :manage_tasks or :rate_mentors or :rate_juniors or :oversee or :give_roles => true
   _                | _                 => false
 }
 

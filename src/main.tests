@@ -879,6 +879,142 @@ test "a task that's handed over between two pages of risks isn't listed again" {
   })
 }
 
+// ## Setting a junior's rating
+
+fn User.rate(self, id: Str, ratings: Str) -> Reply {
+  @client.put("/people/{id}/ratings", "\{\"ratings\":{ratings}}")
+}
+
+fn User.progress(self) -> Reply { @client.get("/people/{@id}/progress") }
+
+// Each topic's name, rating, gain and setter, as in ["sql 1020 20 null"].
+fn topics_in(progress: Reply) -> List<Text> {
+  json.parse(progress.body).at("topics").items().map(it => {
+    setter = it.at("set_by").opt_text() else "null"
+    "{it.at("topic").text()} {it.at("rating").int()} {it.at("gained").int()} {setter}"
+  })
+}
+
+test "a set rating outlasts a restart, and counts in offers and outcomes as an earned one does" {
+  with_server(() => {
+    Team { lead, ali, bilal, .. } = team()
+    reply = lead.rate(ali.id, `{"sql":1400,"go":900}`)
+    expect reply.status() == 200
+    expect topics_in(reply) == ["go 900 0 {lead.id}", "sql 1400 0 {lead.id}"]
+    expect reply.int_at("succeeded") == 0 and reply.int_at("failed") == 0
+    expect ali.progress().body == reply.body
+    kill()
+    start([])
+    expect ali.progress().body == reply.body and topics_in(bilal.progress()).is_empty()
+
+    _ = lead.post_task(1300, due_in(2))
+    expect refusal_of(bilal.ask()) == "nothing_suits"
+    offer = ali.ask()
+    expect offer.text_at("kind") == "urgent"
+      and offer.int_at("level") == 1400
+      and offer.int_at("chance_percent") == 64
+    _ = lead.judge(offer.text_at("id"), "succeeded")
+    expect topics_in(ali.progress()) == ["go 900 0 {lead.id}", "sql 1414 14 {lead.id}"]
+
+    replay = lead.client.get("/replay")
+    expect replay.json_at("matches") == "true" and replay.int_at("outcomes") == 1
+    expect replay.int_at("ratings.{ali.id}.sql") == 1414
+    expect lead.client.get("/outcomes").int_at("items.size") == 1
+  })
+}
+
+test "a set rating counts in risks, takers and handovers" {
+  with_server(() => {
+    Team { lead, bilal, .. } = team()
+    task = lead.post_task(1300, due_in(9))
+    expect lead.risks() == ["{task} out_of_reach null"]
+    _ = lead.rate(bilal.id, `{"sql":1149}`)
+    expect lead.risks() == ["{task} out_of_reach null"]
+    expect refusal_of(lead.hand(task, bilal.id)) == "too_hard"
+    _ = lead.rate(bilal.id, `{"sql":1150}`)
+    expect lead.risks().is_empty() and lead.takers(task) == ["maha cover", "bilal stretch"]
+    expect lead.hand(task, bilal.id).int_at("level") == 1150
+  })
+}
+
+test "an offer outlasts a setting, and its outcome starts from the new rating" {
+  with_server(() => {
+    Team { lead, ali, .. } = team()
+    _ = lead.post_task(1000, due_in(9))
+    offer = ali.ask()
+    for rating in [0, 1200] {
+      expect lead.rate(ali.id, "\{\"sql\":{rating}}").status() == 200
+      expect ali.ask().body == offer.body
+    }
+
+    expect offer.text_at("status") == "active" and offer.int_at("level") == 1000
+    _ = lead.judge(offer.text_at("id"), "failed")
+    expect topics_in(ali.progress()) == ["sql 1170 -30 {lead.id}"]
+  })
+}
+
+test "a setting keeps what was gained, the other topics, the past offers and the biases" {
+  with_server(() => {
+    Team { lead, bilal, .. } = team()
+    lubna = lead.enroll("lubna", "lead")
+    _ = lead.post_task(1000)
+    _ = bilal.attempt(lead, "succeeded")
+    expect topics_in(bilal.progress()) == ["sql 1020 20 null"]
+    history = bilal.latest_offer().body
+
+    expect topics_in(lead.rate(bilal.id, `{"go":1000}`))
+      == ["go 1000 0 {lead.id}", "sql 1020 20 null"]
+    expect topics_in(lead.rate(bilal.id, `{"sql":700}`))[1] == "sql 700 20 {lead.id}"
+    again = lubna.rate(bilal.id, `{"sql":700}`)
+    expect topics_in(again) == ["go 1000 0 {lead.id}", "sql 700 20 {lubna.id}"]
+    expect again.int_at("succeeded") == 1 and bilal.latest_offer().body == history
+    expect lead.bias() == -8 and lubna.bias() == 0
+    expect lead.client.get("/replay").json_at("matches") == "true"
+
+    expect lead.set_role(lubna.id, "former").status() == 200
+    expect bilal.progress().body == again.body
+  })
+}
+
+fn many_ratings(count: Int) -> Text {
+  json.encode(Map.of_pairs(List.filled_by(count, i => ("topic{i}", 1400))))
+}
+
+test "only a lead sets a rating, only a junior's, and a refusal changes nothing" {
+  with_server(() => {
+    Team { lead, maha, ali, .. } = team()
+    good = `{"sql":1400}`
+    for user in [ali, maha] { expect user.rate(ali.id, good).status() == 403 }
+    for user in [maha, lead] {
+      expect refusal_of(lead.rate(user.id, good)) == "not_a_junior"
+    }
+
+    for id in ["nobody", lead.enroll("omar", "former").id, signed_in("/join", "zara").id] {
+      expect lead.rate(id, good).status() == 404
+    }
+
+    for bad in [
+      `{"sql":3001}`,
+      `{"sql":1000.5}`,
+      `{"SQL":1400}`,
+      `{}`,
+      `{"sql":1400,"go":-1}`,
+      `{"sql":null}`,
+      `{"sql":1400,"sql":900}`,
+    ] {
+      expect lead.rate(ali.id, bad).status() == 400
+    }
+
+    expect lead.rate(ali.id, many_ratings(101)).status() == 400
+    expect topics_in(ali.progress()).is_empty()
+    expect lead.client.get("/replay").json_at("ratings") == `{}`
+
+    expect topics_in(lead.rate(ali.id, `{"sql":0,"go":3000}`))
+      == ["go 3000 0 {lead.id}", "sql 0 0 {lead.id}"]
+    expect lead.rate(ali.id, many_ratings(100)).int_at("topics.size") == 102
+  })
+}
+
 // ## What one junior can tell of another
 // Each scene is played twice, with a difference that leaves every task's status and difficulty the
 // same. The outsiders then call every route, and have to get the same replies both times.
@@ -887,6 +1023,7 @@ test "a task that's handed over between two pages of risks isn't listed again" {
 fn User.pry_at(self, offer: Reply) {
   for verb in ["decline", "withdraw"] { _ = @end_offer(offer.text_at("id"), verb) }
   _ = @client.post("/tasks/{offer.text_at("task.id")}/cancel", "")
+  _ = @rate(offer.text_at("junior"), `{"sql":1400}`)
 }
 
 test "a junior can't tell that another declined a task, or had it withdrawn" {
@@ -1160,9 +1297,11 @@ fn set_up_team(name: Str) -> Customer {
   _ = lead.end_offer(lead.hand(lead.post_task(900), junior.id).text_at("id"), "withdraw")
   _ = lead.hand(lead.post_task(1500, due_in(-1)), mentor.id)
   _ = junior.ask()
+  _ = lead.rate(junior.id, `{"go":1200}`)
   reads_for_leads = "GET /offers /outcomes /replay /risks /tasks/:id/takers"
   for_juniors = "POST /offers /offers/:id/decline"
-  for_leads = "POST PUT /tasks/* /mentors/:id /offers/:id/withdraw /offers/:id/outcome"
+  for_leads =
+    "POST PUT /tasks/* /mentors/:id /people/:id/ratings /offers/:id/withdraw /offers/:id/outcome"
   Customer {
     people: [lead.client, mentor.client, junior.client, former.client, newcomer],
     refused: [

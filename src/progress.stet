@@ -1,7 +1,7 @@
-// The routes that show how a junior is doing.
+// The routes that show how a junior is doing, and let a lead set their ratings.
 import error
 import json { Json }
-import server/http { Request, SignedIn }
+import server/http { Request, Response, SignedIn }
 import server/store
 import server/verbs { Verbs }
 import ./access
@@ -9,7 +9,10 @@ import ./ledger { Adjustments }
 import ./ratings { Levels }
 import ./state { Offer, OfferIndexes, State, database }
 
-pub fn add_routes(edit router: http.Router<Text>) { router.read("GET /people/:id/progress", show) }
+pub fn add_routes(edit router: http.Router<Text>) {
+  router.read("GET /people/:id/progress", show)
+  router.write("PUT /people/:id/ratings", rate)
+}
 
 pub data TopicProgress { topic: Text, rating: Int, gained: Int, set_by: Text? }
 TopicProgress is Json { writes_null = true }
@@ -61,4 +64,23 @@ fn progress_of(
   }
 
   progress
+}
+
+type GivenLevels = Levels where 1 <= it.size <= 100, "must have 1 to 100 topics"
+data NewRatings is Json { ratings: GivenLevels }
+
+fn rate(caller: SignedIn<Text>, request: Request, id: Str, new: NewRatings) -> Response {
+  database.write(request, caller, (state, tx) => {
+    set_ratings(edit state, tx.user_id, id, new.ratings)
+    http.json_of(200, report(state, tx.user_id, id))
+  })
+}
+
+fn set_ratings(edit state: State, lead: Str, junior: Str, given: Levels) {
+  access.permit(state, lead, :rate_juniors)
+  match error.found(state.role_of(junior)) {
+    :junior => state.ledger.set(junior, given, lead)
+    :mentor | :lead => fail error.conflict("their role has to be junior", code: "not_a_junior")
+    :former => fail error.not_found()
+  }
 }

@@ -246,6 +246,22 @@ pub State is saved_state.Stored {
       tx.keeps_rule("each judged offer has exactly one outcome", none_lost and none_extra)
     proved require kept_one_each
 
+    set_by_leads = after.ledger.settings.all_changes(before.ledger.settings, (_, was, setting) => {
+      was is none and is_lead and setting?.lead == tx.user_id
+    })
+
+    kept_set_by_leads =
+      tx.keeps_rule("only a lead adds a setting, as themself, and it never changes", set_by_leads)
+    proved require kept_set_by_leads
+
+    only_juniors = after.ledger.settings.all_new_values(
+      before.ledger.settings,
+      setting => setting.junior,
+      id => before.role_of(id) == :junior,
+    )
+    kept_only_juniors = tx.keeps_rule("only a junior's rating is set", only_juniors)
+    proved require kept_only_juniors
+
     covers_unrated = offers.all_changes(before.offers, (_, old_offer, new_offer) => {
       if new_offer is some(offer) and offer.kind is :cover {
         offer.changes == (old_offer?.changes else []) and leaves_ledger_alone(before, after)

@@ -525,6 +525,11 @@ test "a cover never moves a rating or a bias" {
       formula: 2,
     })
   }) == rule
+
+  expect broken_rule(board_with_cover(), "lubna", state => {
+    finish_cover(edit state)
+    set_sql(edit state, "ali", "lubna")
+  }) == rule
 }
 
 test "only a lead adds an outcome, and none is ever changed" {
@@ -534,4 +539,30 @@ test "only a lead adds an outcome, and none is ever changed" {
   var judged = board_with_offer()
   judge(edit judged, :succeeded, 1)
   expect broken_rule(judged, "lubna", state => { state.ledger = Ledger.new() }) == rule
+}
+
+fn set_sql(edit state: State, junior: Str, lead: Str) {
+  state.ledger.set(junior, Map.of_pairs([("sql", 1400)]), lead)
+}
+
+test "only a lead adds a setting, as themself, and it never changes" {
+  rule = "only a lead adds a setting, as themself, and it never changes"
+  expect broken_rule(team(), "lubna", state => set_sql(edit state, "ali", "lubna")) == ""
+  expect broken_rule(team(), "admin", state => set_sql(edit state, "ali", "lubna")) == rule
+  caller = each("ali", "maha", "")
+  expect broken_rule(team(), caller, state => set_sql(edit state, "ali", caller)) == rule
+
+  var rated = team()
+  set_sql(edit rated, "ali", "lubna")
+  expect broken_rule(rated, "lubna", state => { state.ledger = Ledger.new() }) == rule
+  expect broken_rule(rated, "lubna", state => {
+    state.ledger = Ledger.new()
+    set_sql(edit state, "bilal", "lubna")
+  }) == rule
+}
+
+test "only a junior's rating is set" {
+  person = each("maha", "lubna", "stranger")
+  expect broken_rule(team(), "lubna", state => set_sql(edit state, person, "lubna"))
+    == "only a junior's rating is set"
 }
