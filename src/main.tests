@@ -1015,6 +1015,44 @@ test "only a lead sets a rating, only a junior's, and a refusal changes nothing"
   })
 }
 
+test "when two leads set a rating as its outcome is recorded, each counts once in some order" {
+  with_server(() => {
+    Team { lead, ali, .. } = team()
+    lubna = lead.enroll("lubna", "lead")
+    _ = lead.post_task(1000)
+    offer = ali.ask().text_at("id")
+    replies = simulate(only: [], () => tasks.map_index(3, i => match i {
+      0 => lead.rate(ali.id, `{"sql":1200,"go":900}`)
+      1 => lubna.rate(ali.id, `{"sql":800,"css":1100}`)
+      else => lead.judge(offer, "failed")
+    }))
+
+    expect replies.all(reply => reply.status() == 200)
+    [css, go, sql] = topics_in(ali.progress()) else panic("there are three topics")
+    expect css == "css 1100 0 {lubna.id}" and go == "go 900 0 {lead.id}"
+    endings: List<Text> = match replies[2].int_at("rating_changes.0.before") {
+      1000 => ["sql 1200 -20 {lead.id}", "sql 800 -20 {lubna.id}"]
+      1200 => ["sql 1170 -30 {lead.id}", "sql 800 -30 {lubna.id}"]
+      else => ["sql 1200 -10 {lead.id}", "sql 790 -10 {lubna.id}"]
+    }
+
+    expect endings.has(sql) and lead.client.get("/replay").json_at("matches") == "true"
+  })
+}
+
+test "whatever fails, a setting is all or nothing and the replay agrees" {
+  with_server(() => {
+    Team { lead, ali, .. } = team()
+    reply = simulate(() => lead.rate(ali.id, `{"sql":1400,"go":900}`))
+    saved = topics_in(ali.progress())
+    if reply.end is :status(200) or not saved.is_empty() {
+      expect saved == ["go 900 0 {lead.id}", "sql 1400 0 {lead.id}"]
+    }
+
+    expect lead.client.get("/replay").json_at("matches") == "true"
+  })
+}
+
 // ## What one junior can tell of another
 // Each scene is played twice, with a difference that leaves every task's status and difficulty the
 // same. The outsiders then call every route, and have to get the same replies both times.
@@ -1062,6 +1100,21 @@ test "a junior can't tell who had an outcome, or how the others are rated" {
     for guess in [1100, 1100, 2000] { _ = lead.post_task(guess) }
     expect bilal.attempt(lead, verdict).status() == 200
     worlds.also_get(["/tasks?status=done", "/people/{bilal.id}/progress"])
+  })
+}
+
+test "a junior can't tell that another's rating was set" {
+  set_time_limit(5m)
+  two_worlds.run(with_server, worlds => {
+    Team { lead, ali, bilal, .. } = team()
+    _ = lead.post_task(900)
+    _ = worlds.secretly(
+      owner: ali.client,
+      outsiders: [bilal.client],
+      () => lead.rate(ali.id, `{"sql":1400}`),
+    )
+    bilal.pry_at(ali.ask())
+    worlds.also_get(["/people/{bilal.id}/progress", "/people/{ali.id}/progress"])
   })
 }
 
@@ -1210,12 +1263,26 @@ fn hand_in_both(edit board: model.Board, edit rng: random.Rng, lead: User, junio
   }
 }
 
+// Most of these ratings are near the tasks', and a few are at the ends of the scale.
+fn rate_in_both(edit board: model.Board, edit rng: random.Rng, lead: User, juniors: [User]) {
+  junior = rng.below(juniors.size)
+  choices: List<List<Text>> = [["sql"], ["go"], ["sql", "go"], ["css"]]
+  var given = Map<Text, Int>()
+  for topic in choices[rng.below(4)] {
+    rating = if rng.below(6) == 0 { 3000 * rng.below(2) } else { 850 + rng.below(400) }
+    given[topic] = rating
+    board.set(junior, topic, rating, lead.id)
+  }
+
+  expect topics_in(lead.rate(juniors[junior].id, json.encode(given))) == board.progress(junior)
+}
+
 // A long run from a seed reaches full mentors and grown juniors, which a short list of steps
 // doesn't.
 test "the server agrees with a plain model over weeks of work" {
   set_time_limit(5m)
   var rng = random.new(each(0..8))
-  hands_over = each(false, true)
+  (hands_over, sets_ratings) = each((false, false), (true, false), (true, true))
   with_server(() => {
     Team { lead, maha, ali, bilal } = team()
     leads = [lead, lead.enroll("lubna", "lead")]
@@ -1238,6 +1305,10 @@ test "the server agrees with a plain model over weeks of work" {
       if hands_over and step % 3 == 0 {
         hand_in_both(edit board, edit rng, lead, juniors)
         expect lead.risks(10) == board.risks(juniors.size)
+      }
+
+      if sets_ratings and rng.below(6) == 0 {
+        rate_in_both(edit board, edit rng, leads[step % 2], juniors)
       }
 
       junior = rng.below(4)
@@ -1273,6 +1344,7 @@ test "the server agrees with a plain model over weeks of work" {
       expect replay.int_at("ratings.{juniors[junior].id}.{topic}") == rating
     }
 
+    for at, junior in juniors { expect topics_in(junior.progress()) == board.progress(at) }
     for at, bias in board.biases { expect replay.int_at("biases.{leads[at].id}") == bias }
   })
 }

@@ -23,6 +23,8 @@ pub data Board {
   offers: Map<Int, Offer> = Map(),  // by junior
   covers: Map<Int, Cover> = Map(),  // by task
   ratings: Map<(Int, Text), Int> = Map(),
+  gains: Map<(Int, Text), Int> = Map(),
+  setters: Map<(Int, Text), Text> = Map(),
   biases: Map<Int, Int> = Map(),
 }
 
@@ -95,13 +97,16 @@ pub fn Board.end(edit self, junior: Int, ending: Str) {
   predicted = chance(@level(junior, task) - difficulty)
   for topic in task.topics {
     rating = @rating(junior, topic)
-    @ratings[(junior, topic)] = if ending == "succeeded" {
+    moved = if ending == "succeeded" {
       rating + (40 * (100 - chance(rating - difficulty)) + 50) / 100
     } else {
       loss =
         F64(40 * predicted * (100 - chance(rating - difficulty))) / F64(100 * (100 - predicted))
       rating - (loss.round().to_int() else panic("it's finite"))
     }
+
+    @ratings[(junior, topic)] = moved.clamp(0, 3000)
+    @gains.get_or_insert((junior, topic), 0) += moved.clamp(0, 3000) - rating
   }
 
   @biases.get_or_insert(task.lead, 0) += if ending == "succeeded" {
@@ -109,6 +114,20 @@ pub fn Board.end(edit self, junior: Int, ending: Str) {
   } else {
     (16 * predicted + 50) / 100
   }
+}
+
+// ## Set ratings and progress
+
+pub fn Board.set(edit self, junior: Int, topic: Str, rating: Int, lead_id: Str) {
+  @ratings[(junior, topic)] = rating
+  @setters[(junior, topic)] = lead_id
+}
+
+// Each topic's name, rating, gain and setter, in order.
+pub fn Board.progress(self, junior: Int) -> List<Text> {
+  @ratings.keys().filter(key => key.0 == junior).sorted().map(key => {
+    "{key.1} {@rating(junior, key.1)} {@gains.get(key) else 0} {@setters.get(key) else "null"}"
+  })
 }
 
 // ## Handovers and risks
