@@ -8,6 +8,7 @@ import ./harness { User, sign_in, start }
 const max_open_tasks = 10_000
 const max_mentors = 200
 const max_mentor_topics = 100
+const max_set_topics = 100
 const weak_juniors = 99
 const topics = List.filled_by(10, i => "{"t".repeat(39)}{i}")
 
@@ -32,12 +33,19 @@ fn post_easy_task(lead: User, task_topics: List<Text>) -> Named {
   lead.api.post_json<Named>("/tasks", task.put("due", "9999-12-31").finish())
 }
 
+// These topics are the junior's alone, so the board has as many different ones as it can.
+fn set_ratings(lead: User, junior: User, name: Str) {
+  ratings = Map.of_pairs(List.filled_by(max_set_topics, i => ("{name}-{i}".pad_end(40, 't'), 3000)))
+  lead.put("/people/{junior.id}/ratings", json.object().put("ratings", ratings).finish())
+}
+
 // They're rated in every topic, and are too weak for a stretch in the last one alone. These tasks
 // have a lead of their own, so that the others' difficulty doesn't move.
 fn add_weak_juniors(admin: User) {
   lead = admin.enroll("lubna", "lead")
   _ = tasks.map_index(weak_juniors, 4, i => {
     junior = admin.enroll("junior{i}", "junior")
+    set_ratings(lead, junior, "junior{i}")
     judge(lead, hand(lead, post_easy_task(lead, topics[..9]), junior), "succeeded")
     task = post_easy_task(lead, topics[9..])
     for _ in 0..3 { judge(lead, hand(lead, task, junior), "failed") }
@@ -107,6 +115,7 @@ fn main() {
   junior = lead.enroll("ali", "junior")
   fill_board(lead)
 
+  timed("setting ratings", () => set_ratings(lead, junior, "ali"))
   offer = timed("an offer", () => junior.api.post_json<Offer>("/offers", json.object().finish()))
   if offer.kind != "routine" { panic("no mentor is qualified for a stretch") }
   _ = lead.api.get("/tasks?limit=200")
@@ -115,7 +124,7 @@ fn main() {
 
   _ = exec.stop(server, :kill, 0s)
   server = start()
-  if lead.api.get_json<Replay>("/replay")
+  if timed("a replay", () => lead.api.get_json<Replay>("/replay"))
       != Replay { matches: true, outcomes: 4 * weak_juniors + 1 } {
     panic("the outcome is lost")
   }
