@@ -45,6 +45,28 @@ pub fn gain_in(levels: Levels, adjustments: Adjustments, topic: Str) -> Int {
     - (adjustments.get(topic)?.points else 0)
 }
 
+// `levels` are the junior's before the lead sets those in `given`.
+fn adjustments_after(before: Adjustments, levels: Levels, given: Levels, lead: Str) -> Adjustments {
+  claim every topic: Topic {
+    if given.get(topic) is some(rating) {
+      result.get(topic) is some(made)
+        and made.last_lead == lead
+        and rating - made.points
+          == (levels.get(topic) else 1000) - (before.get(topic)?.points else 0)
+    } else {
+      result.get(topic) == before.get(topic)
+    }
+  }
+
+  var after = copy before
+  for topic, rating in given {
+    points = (before.get(topic)?.points else 0) + rating - ratings.rating_in(levels, topic)
+    after[topic] = Adjustment { last_lead: lead, points }
+  }
+
+  after
+}
+
 pub type Ledger {
   pub readonly outcomes: Outcomes = store.Table(),
   pub readonly settings: Settings = store.Table(),
@@ -64,8 +86,32 @@ pub fn Ledger.adjustments_of(self, junior: Str) -> Adjustments {
   @adjustments.get(junior) else Map()
 }
 
+pub spec fn Ledger.rating(self, junior: Str, topic: Str) -> Int {
+  @levels.row(junior)?.get(topic) else 1000
+}
+
+pub spec fn Ledger.setter(self, junior: Str, topic: Str) -> Text? {
+  @adjustments.row(junior)?.get(topic)?.last_lead
+}
+
+// The claims below show that this is the total of what outcomes have moved the rating.
+pub spec fn Ledger.gain(self, junior: Str, topic: Str) -> Int {
+  @rating(junior, topic) - 1000 - (@adjustments.row(junior)?.get(topic)?.points else 0)
+}
+
+pub proof fn every_gain_starts_at_zero(junior: Text, topic: Topic) {
+  claim Ledger.new().gain(junior, topic) == 0 and Ledger.new().setter(junior, topic) is none
+}
+
 pub fn Ledger.record(edit self, outcome: Outcome) {
   claim if (old self).matches_replay() { @matches_replay() }
+  claim every junior: Text {
+    every topic: Topic {
+      spec moved = @rating(junior, topic) - (old self).rating(junior, topic)
+      @gain(junior, topic) == (old self).gain(junior, topic) + moved
+        and @setter(junior, topic) == (old self).setter(junior, topic)
+    }
+  }
 
   spec earlier = @outcomes
   (levels, bias) = outcome.settle(@levels_of(outcome.junior), @bias_of(outcome.lead))
@@ -82,16 +128,34 @@ pub fn Ledger.record(edit self, outcome: Outcome) {
   )
 }
 
+// The named ratings are set in the lead's name, and no other rating, gain, bias or outcome changes.
+pub spec fn Ledger.follows_setting(
+  self,
+  was: Ledger,
+  junior: Str,
+  given: Levels,
+  lead: Str,
+) -> Bool {
+  identical(@biases, was.biases) and identical(@outcomes, was.outcomes) and every person: Text {
+    every topic: Topic {
+      @gain(person, topic) == was.gain(person, topic)
+        and if person == junior and given.get(topic) is some(rating) {
+          @rating(person, topic) == rating and @setter(person, topic) == lead
+        } else {
+          @rating(person, topic) == was.rating(person, topic)
+            and @setter(person, topic) == was.setter(person, topic)
+        }
+    }
+  }
+}
+
 pub fn Ledger.set(edit self, junior: Str, given: Levels, lead: Str) {
   claim if (old self).matches_replay() { @matches_replay() }
+  claim @follows_setting(old self, junior, given, lead)
 
   spec earlier = @settings
-  var levels = @levels_of(junior), adjustments = @adjustments_of(junior)
-  for topic, rating in given {
-    points = (adjustments.get(topic)?.points else 0) + rating - ratings.rating_in(levels, topic)
-    adjustments[topic] = Adjustment { last_lead: lead, points }
-  }
-
+  var levels = @levels_of(junior)
+  adjustments = adjustments_after(@adjustments_of(junior), levels, given, lead)
   ratings.set_levels(edit levels, given)
   setting = Setting { junior, lead, levels: given, outcomes_before: @outcomes.size() }
   @settings.insert(@settings.size() + 1, setting)

@@ -29,6 +29,14 @@ fn show(caller: SignedIn<Text>, request: Request, id: Str) -> Progress {
 }
 
 pub fn report(state: State, viewer: Str, id: Str) -> Progress {
+  claim if succeeds {
+    every shown in result.topics {
+      shown.rating == state.ledger.rating(id, shown.topic)
+        and shown.gained == state.ledger.gain(id, shown.topic)
+        and shown.set_by == state.ledger.setter(id, shown.topic)
+    }
+  }
+
   access.permit_self_or_lead(state, viewer, id)
   _ = error.found(state.people.get(id))
   progress_of(id, state.ledger.levels_of(id), state.ledger.adjustments_of(id), state.offers)
@@ -77,6 +85,16 @@ fn rate(caller: SignedIn<Text>, request: Request, id: Str, new: NewRatings) -> R
 }
 
 fn set_ratings(edit state: State, lead: Str, junior: Str, given: Levels) {
+  claim succeeds
+    == ((old state).people.row(lead)?.role == :lead
+      and (old state).people.row(junior)?.role == :junior)
+  claim if fails { identical(state, old state) }
+  claim if succeeds {
+    state.ledger.follows_setting(old state.ledger, junior, given, lead)
+  }
+
+  claim identical(state, State { ..old state, ledger: state.ledger })
+
   access.permit(state, lead, :rate_juniors)
   match error.found(state.role_of(junior)) {
     :junior => state.ledger.set(junior, given, lead)
