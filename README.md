@@ -1,6 +1,6 @@
 # Stretch Tasks for Juniors
 
-An HTTP task board that rates junior developers by topic, and offers them work slightly above their level whenever a mentor has room to help. Leads post tasks, juniors ask for their next one, and each outcome adjusts the junior's ratings and the lead's difficulty bias. Leads see the deadlines at risk, and can hand a task to someone of their choice.
+An HTTP task board that rates junior developers by topic, and offers them work slightly above their level whenever a mentor has room to help. Leads post tasks, juniors ask for their next one, and each outcome adjusts the junior's ratings and the lead's difficulty bias. Leads see the deadlines at risk, and can hand a task to someone of their choice. They can also set a junior's ratings.
 
 ## Running it
 
@@ -11,7 +11,7 @@ It listens on 127.0.0.1:8080 and saves to data/. `HOST`, `PORT` and `DATA` chang
 
 To replace an admin, restart with a new `ADMIN_NAME` and `ADMIN_PASSWORD`, which adds another, and have them give the old one any role but `lead`. An admin can only give out roles while they're a lead.
 
-A board that an earlier release saved opens as it is. Once it has an outcome of formula 2, a release from before that formula won't start on it. Nor will one from before handovers, once it has a handed offer.
+A board that an earlier release saved opens as it is. Once it has an outcome of formula 2, a release from before that formula won't start on it. Nor will one from before handovers, once it has a handed offer, or one from before set ratings, once a lead has set one.
 
 In another shell:
 
@@ -54,7 +54,8 @@ call $(get token "$ali") GET /people/$(get id "$ali")/progress    # sql is now 1
 | `GET /tasks/:id/takers` | leads | Everyone to whom a handover would succeed now, in the order of `/people`, with their `id`, `name` and the `kind` that they'd get |
 | `GET /offers` | leads | The active offers |
 | `GET /people/:id/progress`, `/people/:id/offers` | that person, leads | Their ratings, and the offers that they had or mentored, with reasons and rating changes |
-| `GET /outcomes`, `/replay` | leads | The outcomes in order, each with its `formula`, and the ratings and biases that they give, with whether those match the saved ones |
+| `PUT /people/:id/ratings` | leads | Sets a junior's `ratings` in 1 to 100 topics, and returns their progress |
+| `GET /outcomes`, `/replay` | leads | The outcomes in order, each with its `formula`, and the ratings and biases that they give along with the ratings that leads set, with whether those match the saved ones |
 | `GET /healthz` | anyone | Whether the server is ready |
 
 A list has `items` and `next`. Pass `next` as `?from=` for the following page, and `?limit=` for up to 200 at once.
@@ -70,6 +71,14 @@ A list has `items` and `next`. Pass `next` as `?from=` for the following page, a
 - **A failure** raises the bias by 16 × C / 100, and lowers each topic by the outcome's `formula`:
   - **2** is 40 × C × (100 − T) / (100 × (100 − C)), so a strong topic loses little, just as it earns little. Every new outcome has this one, whatever its verdict and whenever its offer was made.
   - **1** is 40 × C / 100, the same in every topic. Outcomes that were recorded before there was a formula 2 keep this one in every replay.
+
+## Setting a rating
+
+A lead may set a junior's ratings, up or down, at any time, as in `{"ratings": {"sql": 1400, "go": 900}}`. Each is a whole number from 0 to 3000, and from then on counts as an earned one does. Their other topics, their offers and every bias stay as they are. Someone who isn't on the team is 404, a mentor or a lead is 409 `not_a_junior`, and a bad topic, rating or count of topics is 400.
+
+Progress lists each topic that they've tried or that was set. Beside its `rating`, `gained` is the total of what outcomes have moved it, and `set_by` is the id of the lead who last set it, or null.
+
+Each *setting* is recorded in its place among the outcomes, and `/replay` applies it there. It isn't an outcome, so `/outcomes` doesn't list it and `/replay` doesn't count it.
 
 ## Risks and handovers
 
@@ -108,8 +117,9 @@ Proved of every change, whichever route makes it (src/state.stet):
 - A cover only goes to a mentor or a lead who is rated for it as a mentor, and any other offer to a junior.
 - Only an open task is revised or canceled. Only an open one is offered, unless a handover withdraws it from somebody else in the same change. An assigned task has exactly one active offer, a done one has exactly one that succeeded, and no other task has either. No junior has two active offers.
 - A new offer goes to the junior who asked, or else is handed over by the lead whom it names, and is then never declined. Its saved `kind`, `level`, `difficulty` and time are true, and never change.
-- The saved ratings and biases are exactly those that replaying the outcomes gives, each by its own formula above. The proof has its own copy of those in src/formulas.stet, so changing any chance or step in the code fails it. If both are changed, the saved ratings have to be rebuilt, and nothing does that.
+- The saved ratings and biases are exactly those that replaying the outcomes and settings in order gives, each outcome by its own formula above. The proof has its own copy of those in src/formulas.stet, so changing any chance or step in the code fails it. If both are changed, the saved ratings have to be rebuilt, and nothing does that.
 - Each judged offer but a cover has exactly one outcome. A new one has formula 2, and none is changed or removed afterward.
+- Only a lead records a setting, in their own name and only for a junior. None is changed or removed afterward.
 - A change that makes or ends a cover adds no outcome, and moves no rating or bias.
 - Only leads post or revise tasks, rate mentors, record outcomes and end offers, except that a junior may decline their own. A mentor's places are only changed by them or a lead.
 - Whoever changes a role is a lead at that moment, and stays one. Nobody's role is changed to one that can't carry on their active offers.
@@ -117,9 +127,11 @@ Proved of every change, whichever route makes it (src/state.stet):
 Proved of the function that a route calls. That the route calls it for the real caller with what they sent, and sends back what it returns, is only tested:
 - A junior who has no task and asks for one gets urgent work if there's any, or else a stretch if time and mentoring allow one, and is only refused if nothing suits. That covers every saved task and mentor. The task is at most 150 above their level, and isn't one that they declined or failed. The order within a kind, and which qualified mentor they get, are only tested.
 - A handover succeeds exactly when the conditions above allow it, and then saves an offer of that task to that person. A refusal changes nothing. Which code a refusal has, and which qualified mentor a stretch gets, are only tested.
+- Setting ratings succeeds exactly when a lead does it for a junior. It gives the named topics those ratings and that lead as `set_by`, and changes no other rating, no `gained`, and no bias, outcome or offer. A refusal changes nothing. Which code a refusal has, and that a bad body is refused, are only tested.
+- `gained` starts at 0, and an outcome moves it by just as much as it moves the rating. Each topic that progress lists has its true `rating`, `gained` and `set_by`. Which topics it lists is only tested.
 - Recording a success never lowers a rating, a failure never raises one, and neither moves anyone else's. Its offer is saved with that verdict and, unless it's a cover, with the true rating before and after in each of the task's topics. The formula moves none by more than 40, touches no other topic, and never gives a higher level a lower chance.
 - Doing as predicted neither wears a topic down nor pumps it up. In each of a task's topics, the gain from a success and the loss from a failure, each weighted by its predicted chance, differ by at most half a point, unless one of them ends at 3000 or 0. A failure never costs a stronger topic more than a weaker one, unless the weaker stops at 0 (src/fairness.stet).
-- While the tasks and the biases stay the same, no reply or refusal that a junior gets from a GET depends on the others' ratings or the outcomes. Nor does one depend on the others' offers, but that's only tested of the junior's own history and progress. This covers the routes that src/privacy.stet lists, and not writes.
+- While the tasks and the biases stay the same, no reply or refusal that a junior gets from a GET depends on the others' ratings, the outcomes or what was set for the others. Nor does one depend on the others' offers, but that's only tested of the junior's own history and progress. This covers the routes that src/privacy.stet lists, and not writes.
 
 Proved of the test that each list puts a row to. That the list gives it the board as it is, and has each row that passes once and in order, is only tested:
 - A task is given the risk that's defined above, or none if none applies.
@@ -127,6 +139,6 @@ Proved of the test that each list puts a row to. That the list gives it the boar
 
 Checked on every change, but not proved: that whoever gives out a role has an admin's account, and the limits of 200 mentors and 10,000 open tasks.
 
-Only tested: the wording of reasons, the hour to decline, what roles other than junior may see, that a junior's writes show them nothing more of the others, the comparison that `/replay` reports, that covers stay out of progress, that a board from before formula 2 or handovers opens with its ratings, biases and history unchanged, and that nothing is lost or doubled by a race, a crash or a full disk. The tests also compare the server with a plain model, and run the built program on the fullest board, with 100 juniors.
+Only tested: the wording of reasons, the hour to decline, what roles other than junior may see, that a junior's writes show them nothing more of the others, the comparison that `/replay` reports, that covers stay out of progress, that a board from before formula 2 or handovers opens with its ratings, gains, biases and history unchanged, and that nothing is lost or doubled by a race, a crash or a full disk. The tests also compare the server with a plain model, and run the built program on the fullest board, with 100 juniors.
 
 Nothing checks whether the time that a reply takes gives anything away.
