@@ -109,36 +109,58 @@ A junior is never sent another's ratings or offers. But they share a board, so t
 
 ## What's proved, and what isn't
 
-The proofs take the store's word for its tables and indexes, and the library's for who is signed in. They don't rule out a panic or a time limit, which fails the request and saves nothing. Those about changes start from an empty board, and don't cover data that was edited in some other way.
+The proofs trust the store's tables and indexes, and the library's word for who is signed in. They don't rule out a panic or a time limit, which fails the request and saves nothing. Those about changes start from an empty board, and don't cover data that was edited in some other way.
 
-Proved of every change, whichever route makes it (src/state.stet):
-- A task above a junior's rating is only assigned with a mentor who is rated for it, has the role of mentor or lead, and mentors fewer active offers than they have places, not counting one that the same handover withdraws.
+### Proved of every change, whichever route makes it
+
+The first three hold at the moment that a task is given out. An offer stays as it is if its deadline then comes close, or a lead lowers its holder's or its mentor's ratings.
+- A task above a junior's rating is only assigned with a mentor or a lead who is rated for it and has a free place. A place that the same handover frees counts as free.
 - A task that's close to its deadline is only assigned to someone rated at or above it in every topic.
 - A cover only goes to a mentor or a lead who is rated for it as a mentor, and any other offer to a junior.
-- Only an open task is revised or canceled. Only an open one is offered, unless a handover withdraws it from somebody else in the same change. An assigned task has exactly one active offer, a done one has exactly one that succeeded, and no other task has either. No junior has two active offers.
-- A new offer goes to the junior who asked, or else is handed over by the lead whom it names, and is then never declined. Its saved `kind`, `level`, `difficulty` and time are true, and never change.
-- The saved ratings and biases are exactly those that replaying the outcomes and settings in order gives, each outcome by its own formula above. The proof has its own copy of those in src/formulas.stet, so changing any chance or step in the code fails it. If both are changed, the saved ratings have to be rebuilt, and nothing does that.
+- Only an open task is revised or canceled. Only an open one is offered, unless a handover takes it from somebody else.
+- An assigned task has exactly one active offer, a done one has exactly one that succeeded, and no other task has either. No junior has two active offers.
+- A new offer goes to the junior who asked, or is handed over by the lead whom it names. A handed one is never declined.
+- An offer's saved `kind`, `level`, `difficulty` and time are true when it's made, and never change.
+- The saved ratings and biases are exactly those that replaying the outcomes and settings in order gives, each outcome by its own formula above. The proof has its own copy of the formulas, in src/formulas.stet. If both copies are changed, the saved ratings have to be rebuilt, and nothing does that.
 - Each judged offer but a cover has exactly one outcome. A new one has formula 2, and none is changed or removed afterward.
 - Only a lead records a setting, in their own name and only for a junior. None is changed or removed afterward.
-- A change that makes or ends a cover adds no outcome, and moves no rating or bias.
+- Making or ending a cover adds no outcome, and moves no rating or bias.
 - Only leads post or revise tasks, rate mentors, record outcomes and end offers, except that a junior may decline their own. A mentor's places are only changed by them or a lead.
-- Whoever changes a role is a lead at that moment, and stays one. Nobody's role is changed to one that can't carry on their active offers.
+- Only a lead changes a role, and they stay a lead. The exception is that someone with no role may make themself a lead, which is how a new admin starts. That only an admin can do so is checked on every change, but not proved.
+- Nobody's role is changed to one that can't carry on their active offers.
 
-Proved of the function that a route calls. That the route calls it for the real caller with what they sent, and sends back what it returns, is only tested:
-- A junior who has no task and asks for one gets urgent work if there's any, or else a stretch if time and mentoring allow one, and is only refused if nothing suits. That covers every saved task and mentor. The task is at most 150 above their level, and isn't one that they declined or failed. The order within a kind, and which qualified mentor they get, are only tested.
-- A handover succeeds exactly when the conditions above allow it, and then saves an offer of that task to that person. A refusal changes nothing. Which code a refusal has, and which qualified mentor a stretch gets, are only tested.
-- Setting ratings succeeds exactly when a lead does it for a junior. It gives the named topics those ratings and that lead as `set_by`, and changes no other rating, no `gained`, and no bias, outcome or offer. A refusal changes nothing. Which code a refusal has, and that a bad body is refused, are only tested.
-- `gained` starts at 0, and an outcome moves it by just as much as it moves the rating. Each topic that progress lists has its true `rating`, `gained` and `set_by`. Which topics it lists is only tested.
-- Recording a success never lowers a rating, a failure never raises one, and neither moves anyone else's. Its offer is saved with that verdict and, unless it's a cover, with the true rating before and after in each of the task's topics. The formula moves none by more than 40, touches no other topic, and never gives a higher level a lower chance.
-- Doing as predicted neither wears a topic down nor pumps it up. In each of a task's topics, the gain from a success and the loss from a failure, each weighted by its predicted chance, differ by at most half a point, unless one of them ends at 3000 or 0. A failure never costs a stronger topic more than a weaker one, unless the weaker stops at 0 (src/fairness.stet).
-- While the tasks and the biases stay the same, no reply or refusal that a junior gets from a GET depends on the others' ratings, the outcomes or what was set for the others. Nor does one depend on the others' offers, but that's only tested of the junior's own history and progress. This covers the routes that src/privacy.stet lists, and not writes.
+### Proved of the function that a route calls
 
-Proved of the test that each list puts a row to. That the list gives it the board as it is, and has each row that passes once and in order, is only tested:
+It's only tested that the route calls it for the real caller with what they sent, and sends back what it returns. So are which code a refusal has, that a bad body is refused, and which qualified mentor a stretch gets.
+- A junior who has no task and asks for one gets urgent work if there's any, or else a stretch if time and mentoring allow one. They're only refused if no task on the board suits them. The task is at most 150 above their level, and isn't one that they declined or failed. The order within a kind is only tested.
+- A handover succeeds exactly when the conditions above allow it, and then saves an offer of that task to that person. A refusal changes nothing.
+- Setting ratings succeeds exactly when a lead does it for a junior. It gives the named topics those ratings and that lead as `set_by`, and changes no other rating, no `gained`, and no bias, outcome or offer. A refusal changes nothing.
+- `gained` starts at 0, and an outcome moves it by just as much as it moves the rating. Each topic that progress lists has its true `rating`, `gained` and `set_by`. Which topics it lists, and its counts of successes and failures, are only tested.
+- Recording a success never lowers a rating, a failure never raises one, and neither moves anyone else's. The offer is saved with that verdict and, unless it's a cover, with the true rating before and after in each of the task's topics.
+- An outcome moves no rating by more than 40, and only in its task's topics. A higher level never has a lower chance.
+- Doing as predicted moves a topic by at most half a point a task on average, away from 0 and 3000. That can still add up: at a chance of 99%, 99 successes earn nothing and one failure costs 40.
+- A failure never costs a stronger topic more than a weaker one, unless the weaker stops at 0.
+- What a junior reads with a GET doesn't depend on other juniors' ratings, outcomes or settings, except through the tasks and the biases (see "What one junior can tell of another"). Nor does it depend on others' offers, which show their ratings too. For a junior's own history and progress, that last part is only tested. src/privacy.stet lists the routes that this covers.
+
+### Proved of each row of `/risks` and of a task's takers
+
+It's only tested that these lists go by the board and the date as they are now, and have each row that belongs once and in order.
 - A task is given the risk that's defined above, or none if none applies.
-- Someone on the team passes as a taker exactly when a handover to them would succeed. The `kind` that's listed is only tested.
+- Someone on the team counts as a taker exactly when a handover to them would succeed. The `kind` that's listed is only tested.
 
-Checked on every change, but not proved: that whoever gives out a role has an admin's account, and the limits of 200 mentors and 10,000 open tasks.
+### Not proved
 
-Only tested: the wording of reasons, the hour to decline, what roles other than junior may see, that a junior's writes show them nothing more of the others, the comparison that `/replay` reports, that covers stay out of progress, that a board from before formula 2 or handovers opens with its ratings, gains, biases and history unchanged, and that nothing is lost or doubled by a race, a crash or a full disk. The tests also compare the server with a plain model, and run the built program on the fullest board, with 100 juniors.
+Checked on every change: that whoever gives out a role has an admin's account, that there are at most 200 mentors, and that no task is posted while 10,000 are open.
+
+Only tested:
+- That a valid request goes through, other than asking for work, a handover or a setting. The proofs would allow refusing every verdict, for example.
+- What mentors and leads may see, and that someone who has left or has no role sees nothing.
+- That the replies to a junior's writes show them nothing more of the others.
+- Which lead a task's guess belongs to, and so whose bias applies and moves.
+- The wording of reasons, the hour to decline, the `matches` that `/replay` reports, and that covers stay out of progress.
+- That a board from before formula 2 or handovers opens with its ratings, gains, biases and history unchanged.
+- That nothing is lost or doubled by a race, a crash or a full disk.
+
+The tests also compare the server with a plain model, and run the built program on the fullest board, with 100 juniors.
 
 Nothing checks whether the time that a reply takes gives anything away.
