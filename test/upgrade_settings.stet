@@ -1,0 +1,36 @@
+// Runs the built server on a board from before settings were listed and mentors could be replaced.
+//
+// The program at commit a37bb0a wrote old_settings/, so don't write it again with a later one. The
+// admin set Ali's ratings before their one success, and Lubna set them after it. Lubna then became
+// the lead of the admin's next task by revising its guess, and handed it to Ali as a stretch.
+import exec
+import io
+import json { Json }
+import ./harness { sign_in, start }
+
+const old_board = embed "old_settings/"
+
+data Task is Json { id: Text, lead: Text, difficulty: Int }
+data Offer is Json { id: Text, mentor: Text, reason: Text, task: Task }
+
+fn main() {
+  io.make_folders("data")
+  for (name, contents) in old_board { io.save("data/{name}", contents) }
+  server = start()
+  (lubna, ali, maha) =
+    (sign_in("/login", "lubna"), sign_in("/login", "ali"), sign_in("/login", "maha"))
+
+  // This is what the old program replied.
+  stretch = Offer {
+    id: "0664789ad5d108567721aaf636b6276e",
+    mentor: maha.id,
+    reason: "lubna handed you this task. It's rated 1300 and you're rated 1200 in sql, so your predicted chance is 36%. It's a stretch, and maha will mentor you.",
+    task: Task { id: "0664789ad5c93879bb2a7c094423385d", lead: lubna.id, difficulty: 1300 },
+  }
+
+  if ali.api.post_json<Offer>("/offers", json.object().finish()) != stretch {
+    panic("the offer has changed")
+  }
+
+  if exec.stop(server, :term, 10s) is not :exited(0) { panic("the server didn't stop cleanly") }
+}
