@@ -383,6 +383,29 @@ test "near a deadline, it's the corrected guess that a junior has to match" {
   })
 }
 
+test "raising another lead's guess keeps their bias, so the task gets harder" {
+  with_server(() => {
+    Team { lead, ali, bilal, .. } = team()
+    lubna = lead.enroll("lubna", "lead")
+    failed = lead.post_task(1000, due_in(9))
+    _ = bilal.attempt(lead, "failed")
+    expect lead.client.post("/tasks/{failed}/cancel", "").status() == 200
+    task = lead.post_task(995, due_in(2))
+    expect lead.client.get("/tasks/{task}").int_at("difficulty") == 1003
+
+    revised = lubna.client.put("/tasks/{task}", task_body(1000, due_in(2)))
+    expect revised.int_at("difficulty") == 1008
+    expect revised.text_at("lead") == lead.id and refusal_of(ali.ask()) == "nothing_suits"
+
+    _ = lead.rate(ali.id, `{"sql":1008}`)
+    offer = ali.ask()
+    expect offer.text_at("kind") == "urgent"
+    expect lubna.judge(offer.text_at("id"), "succeeded").status() == 200
+    expect lead.client.get("/outcomes").text_at("items.1.lead") == lead.id
+    expect lead.bias() == 0 and lubna.bias() == 0
+  })
+}
+
 test "when two leads judge an offer as its junior declines it, only one counts" {
   with_server(() => {
     Team { lead, ali, .. } = team()
