@@ -316,6 +316,24 @@ pub State is saved_state.Stored {
     kept_frozen = tx.keeps_rule("only an open task is revised or canceled", frozen)
     proved require kept_frozen
 
+    no_easier = tasks.all_changes(before.tasks, (_, old_task, new_task) => {
+      if old_task is some(was) and new_task is some(task) and task.guess > was.guess {
+        task.guess + after.ledger.bias_of(task.lead) > was.guess + before.ledger.bias_of(was.lead)
+      } else {
+        true
+      }
+    })
+
+    kept_no_easier = tx.keeps_rule("raising a guess makes a task harder", no_easier)
+    proved require kept_no_easier
+
+    same_lead = tasks.all_changes(
+      before.tasks,
+      (_, old_task, new_task) => old_task is none or new_task?.lead == old_task?.lead,
+    )
+    kept_same_lead = tx.keeps_rule("a task's lead never changes", same_lead)
+    proved require kept_same_lead
+
     was_open = all_new_offers(
       before,
       after,

@@ -222,9 +222,9 @@ test "a new offer's terms are true" {
     == rule
 }
 
-test "an offer records the weakest topic's rating, and the guess with its lead's bias" {
-  var board = board_with(Task { ..task(900), topics: ["go", "sql"] })
-  board.ledger.record(Outcome {
+// This leaves Ali rated 986 in sql, and Lubna with a bias of 6.
+fn record_failure(edit state: State) {
+  state.ledger.record(Outcome {
     offer: "",
     junior: "ali",
     lead: "lubna",
@@ -232,7 +232,11 @@ test "an offer records the weakest topic's rating, and the guess with its lead's
     guess: 1100,
     verdict: :failed,
   })
+}
 
+test "an offer records the weakest topic's rating, and the guess with its lead's bias" {
+  var board = board_with(Task { ..task(900), topics: ["go", "sql"] })
+  record_failure(edit board)
   (level, difficulty) = (each(986, 1000), each(906, 900))
   expect broken_by(board, Offer { ..offer("t", "ali"), level, difficulty })
     == if (level, difficulty) == (986, 906) { "" } else { "a new offer's terms are true" }
@@ -279,15 +283,31 @@ test "a junior who has a task can't be given a second" {
 
 test "only an open task is revised" {
   status = each(TaskStatus.all)
-  revised = each(
-    task(1200),
-    task(1100, 1),
-    Task { ..task(1100), topics: ["go"] },
-    Task { ..task(1100), lead: "omar" },
-  )
+  revised = each(task(1200), task(1100, 1), Task { ..task(1100), topics: ["go"] })
   board = board_with(Task { ..task(1100), status })
   expect broken_rule(board, "lubna", state => state.tasks.put("t", Task { ..revised, status }))
     == if status is :open { "" } else { "only an open task is revised or canceled" }
+}
+
+test "a task's lead never changes" {
+  status = each(TaskStatus.all)
+  board = board_with(Task { ..task(1100), status })
+  revised = Task { ..task(each(1000, 1100, 1200)), lead: "admin", status }
+  expect broken_rule(board, "admin", state => state.tasks.put("t", revised))
+    == if status is :open {
+      "a task's lead never changes"
+    } else {
+      "only an open task is revised or canceled"
+    }
+}
+
+test "raising a guess makes a task harder" {
+  var board = board_with(task(1000))
+  record_failure(edit board)
+  expect broken_rule(board, "admin", state => state.tasks.put("t", task(1001))) == ""
+  raised = Task { ..task(each(1001, 1006)), lead: "admin" }
+  expect broken_rule(board, "admin", state => state.tasks.put("t", raised))
+    == "raising a guess makes a task harder"
 }
 
 test "a task isn't removed, reopened, canceled while it's held, or revised as it's given out" {
