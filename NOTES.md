@@ -20,6 +20,7 @@
 13. A cover never moves a rating or a bias.
 14. Only a lead sets a rating, and it changes only that junior's named topics. A refusal changes nothing.
 15. `gained` shows only what a junior's own work has won or lost.
+16. Raising a guess never makes a task easier. A revision never changes a task's `lead`.
 
 ## Other rules
 - A task is close to its deadline when it's due in three calendar days or fewer, by the date in Lahore, or is overdue. So one that's due on Monday is close from Friday on.
@@ -34,7 +35,7 @@
 - An offer assigns its task at once. There's no step to accept it, and it never expires, even once it's overdue.
 - The lead decides whether late or heavily helped work succeeded. A wrong verdict can't be corrected afterward.
 - A forgotten password can't be reset. A junior who forgets theirs has to join again, and starts at 1000 until a lead sets their ratings.
-- Any lead may act on any task. Its guess belongs to the lead who last changed the number, and it's their bias that applies and moves.
+- Any lead may act on any task. Its `lead` is the one who posted it, or the one that it had when an earlier release saved it. Their bias applies and moves, even after they leave.
 - A task may be posted with a due date in the past. To change an assigned task, withdraw its offer first.
 - A withdrawn task may be offered to the same junior again. A declined or failed one never is, even after it's revised, unless a lead hands it to them. That includes a cover that they failed before they were made a junior.
 - Declining a handed offer that has ended is 409 `ended`, as for any other.

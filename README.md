@@ -63,7 +63,7 @@ A list has `items` and `next`. Pass `next` as `?from=` for the following page, a
 ## How it decides
 
 - **Ratings** go from 0 to 3000, and a junior starts at 1000 in every topic. Their *level* for a task is their weakest of its topics.
-- **A task's difficulty** is its lead's guess plus that lead's *bias*, which starts at 0 and stays within ±400.
+- **A task's difficulty** is its lead's guess plus that lead's *bias*, which starts at 0 and stays within ±400. A task keeps its `lead` whoever revises it.
 - **The chance of success** is Elo's curve in whole percents, taken every 50 points and joined by straight lines, which are rounded toward 50%. It's 50% at the junior's level, 36% at 100 above it, and never beyond 1% or 99%.
 - **The next task** is *urgent* work if there's any: at or below their level, and due within three days. Otherwise it's a *stretch*: 1 to 150 above their level, due later than that, and with a mentor who has a free place and is rated at or above it in every topic. Otherwise it's *routine* work, at or below their level. Within a kind, the earliest deadline wins, then the hardest task, then the oldest. The mentor with the most free places gets the stretch. Nobody is offered a task that they've declined or failed.
 - **An outcome** goes by the ratings and the bias as they are when it's recorded. Below, C is the chance of success at the junior's level, and T the chance at one topic's own rating, both in whole percents. Each step is rounded once, to the nearest whole number, with halves going up, and stops at the end of its scale.
@@ -118,6 +118,7 @@ The first three hold at the moment that a task is given out. An offer stays as i
 - A task that's close to its deadline is only assigned to someone rated at or above it in every topic.
 - A cover only goes to a mentor or a lead who is rated for it as a mentor, and any other offer to a junior.
 - Only an open task is revised or canceled. Only an open one is offered, unless a handover takes it from somebody else.
+- A task's `lead` never changes, and raising its guess raises its difficulty.
 - An assigned task has exactly one active offer, a done one has exactly one that succeeded, and no other task has either. No junior has two active offers.
 - A new offer goes to the junior who asked, or is handed over by the lead whom it names. A handed one is never declined.
 - An offer's saved `kind`, `level`, `difficulty` and time are true when it's made, and never change.
@@ -156,7 +157,7 @@ Only tested:
 - That a valid request goes through, other than asking for work, a handover or a setting. The proofs would allow refusing every verdict, for example.
 - What mentors and leads may see, and that someone who has left or has no role sees nothing.
 - That the replies to a junior's writes show them nothing more of the others.
-- Which lead a task's guess belongs to, and so whose bias applies and moves.
+- That a new task's `lead` is the one who posted it.
 - The wording of reasons, the hour to decline, the `matches` that `/replay` reports, and that covers stay out of progress.
 - That a board from before formula 2 or handovers opens with its ratings, gains, biases and history unchanged.
 - That nothing is lost or doubled by a race, a crash or a full disk.

@@ -105,10 +105,7 @@ fn open_task(state: State, id: Str) -> Task {
 fn revise(caller: SignedIn<Text>, request: Request, id: Str, draft: Draft) -> Response {
   database.write(request, caller, (state, tx) => {
     access.permit(state, tx.user_id, :manage_tasks)
-    current = open_task(state, id)
-
-    // A guess is corrected by the bias of whoever made it, and not of whoever mended a typo.
-    task = draft.to_task(if draft.guess == current.guess { current.lead } else { tx.user_id })
+    task = draft.to_task(open_task(state, id).lead)
     state.tasks.put(id, task)
     http.json_of(200, view_of(state, id, task, tx.now))
   })

@@ -6,7 +6,7 @@ import json { Json }
 import server/store
 import ./ratings { Bias, Formula, Guess, Levels, Rating, Topic, Topics, Verdict }
 
-// All that a replay needs to know about one try at a task. `lead` is the one who made the guess.
+// All that a replay needs to know about one try at a task. `lead` is the task's.
 pub data Outcome is Json {
   offer: Text,
   junior: Text,

@@ -200,12 +200,14 @@ test "a task needs topics, a guess on the scale and a real date" {
   })
 }
 
-test "a guess belongs to the lead who last changed it" {
+test "a task keeps its lead, whoever revises it" {
   with_server(() => {
     admin = log_in_admin()
     (lubna, task) = (admin.enroll("lubna", "lead"), admin.post_task(1000))
-    expect lubna.client.put("/tasks/{task}", task_body(1000, thursday)).text_at("lead") == admin.id
-    expect lubna.client.put("/tasks/{task}", task_body(1200, thursday)).text_at("lead") == lubna.id
+    for guess in [1000, 1200, 800] {
+      revised = lubna.client.put("/tasks/{task}", task_body(guess, thursday))
+      expect revised.text_at("lead") == admin.id and revised.int_at("guess") == guess
+    }
   })
 }
 

@@ -30,7 +30,7 @@ pub type Title = Text
 pub type Details = Text where it.char_count() <= 4_000, "must be at most 4,000 characters"
 pub type TaskStatus = open | assigned | done | canceled
 
-// `lead` is the one who made the guess.
+// `lead` is the one whose bias applies to the guess, whoever revises it.
 pub data Task {
   title: Title,
   details: Details,
