@@ -893,6 +893,61 @@ test "a busy junior keeps a task in reach, and one who has left doesn't" {
   })
 }
 
+test "a task is unsupported once its junior or its cover's holder is rated below it" {
+  with_server(() => {
+    Team { lead, maha, ali, .. } = team()
+    _ = lead.rate(ali.id, `{"sql":1400}`)
+    task = lead.post_task(1300, due_in(2))
+    offer = ali.ask().text_at("id")
+    _ = lead.rate(ali.id, `{"sql":1300}`)
+    expect lead.risks().is_empty()
+    _ = lead.rate(ali.id, `{"sql":1299}`)
+    expect lead.risks() == ["{task} unsupported {offer}"]
+    expect ali.latest_offer().text_at("items.0.status") == "active"
+
+    cover = lead.hand(task, maha.id).text_at("id")
+    expect lead.risks().is_empty()
+    _ = lead.appoint(maha, 1, `{"sql":1300}`)
+    expect lead.risks().is_empty()
+    _ = lead.appoint(maha, 1, `{"sql":1299}`)
+    expect lead.risks() == ["{task} unsupported {cover}"]
+    wait(72h)
+    expect lead.risks() == ["{task} overdue {cover}"]
+  })
+}
+
+test "a stretch is unsupported once it's over 150 above its junior, or beyond its mentor" {
+  with_server(() => {
+    Team { lead, maha, ali, .. } = team()
+    task = lead.post_task(1100, due_in(9))
+    offer = ali.ask().text_at("id")
+    _ = lead.rate(ali.id, `{"sql":950}`)
+    expect lead.risks().is_empty()
+    _ = lead.rate(ali.id, `{"sql":949}`)
+    expect lead.risks() == ["{task} unsupported {offer}"]
+    _ = lead.rate(ali.id, `{"sql":1000}`)
+    _ = lead.set_places(maha, 0)
+    expect lead.risks().is_empty()
+    _ = lead.appoint(maha, 1, `{"go":1800}`)
+    expect lead.risks() == ["{task} unsupported {offer}"]
+
+    wait(6 * 24h)
+    expect lead.risks() == ["{task} stretch_close {offer}"]
+  })
+}
+
+test "a moving bias doesn't make a task unsupported" {
+  with_server(() => {
+    Team { lead, ali, bilal, .. } = team()
+    for _ in 0..2 { _ = lead.post_task(1000, due_in(9)) }
+    _ = ali.ask()
+    _ = bilal.attempt(lead, "failed")
+    held = ali.ask()
+    expect held.int_at("task.difficulty") == 1008 and held.int_at("difficulty") == 1000
+    expect lead.risks().is_empty()
+  })
+}
+
 test "a task that's handed over between two pages of risks isn't listed again" {
   with_server(() => {
     Team { lead, maha, .. } = team()
