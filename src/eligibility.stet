@@ -84,6 +84,18 @@ pub spec fn suits_a_junior(state: State, task_id: Str, task: Task) -> Bool {
   }
 }
 
+// These two say that someone is rated at least `needed` in each of the task's topics.
+pub spec fn is_rated_as_junior(state: State, person: Str, task: Task, needed: Int) -> Bool {
+  every topic in task.topics {
+    (state.ledger.levels.row(person)?.get(topic) else 1000) >= needed
+  }
+}
+
+pub spec fn is_rated_as_mentor(state: State, person: Str, task: Task, needed: Int) -> Bool {
+  state.mentors.row(person) is some(mentor)
+    and every topic in task.topics { (mentor.levels.get(topic) else -1) >= needed }
+}
+
 // The task is at most `margin` above the junior's rating, in each of its topics.
 spec fn is_within(state: State, junior: Str, task: Task, margin: Int) -> Bool {
   every topic in task.topics {

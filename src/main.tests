@@ -1283,8 +1283,9 @@ fn ask_in_both(edit board: model.Board, junior: Int, user: User) {
 // Checks a junior's new offer against the model, and adds it there.
 fn add_to_model(edit board: model.Board, reply: Reply, kind: Str, at: Int, junior: Int) {
   task = board.tasks[at]
+  difficulty = board.difficulty(task)
   expect reply.text_at("kind") == kind and reply.text_at("task.id") == task.id
-  expect reply.int_at("difficulty") == board.difficulty(task)
+  expect reply.int_at("difficulty") == difficulty
   mentor: Text? = if kind == "stretch" { reply.text_at("mentor") } else { none }
   if mentor is some(id) {
     qualified = board.mentors_for(task)
@@ -1294,7 +1295,13 @@ fn add_to_model(edit board: model.Board, reply: Reply, kind: Str, at: Int, junio
 
   board.tasks[at].is_open = false
   is_handed = reply.json_at("handed_by") != "null"
-  board.offers[junior] = model.Offer { id: reply.text_at("id"), task: at, mentor, is_handed }
+  board.offers[junior] = model.Offer {
+    id: reply.text_at("id"),
+    task: at,
+    difficulty,
+    mentor,
+    is_handed,
+  }
 }
 
 // Compares the takers of a task, and then hands it to someone or judges its cover.
@@ -1339,7 +1346,8 @@ fn hand_in_both(edit board: model.Board, edit rng: random.Rng, lead: User, junio
   } else {
     expect reply.text_at("kind") == "cover"
     board.tasks[at].is_open = false
-    board.covers[at] = model.Cover { id: reply.text_at("id"), senior: person }
+    difficulty = board.difficulty(board.tasks[at])
+    board.covers[at] = model.Cover { id: reply.text_at("id"), difficulty, senior: person }
   }
 }
 
@@ -1357,12 +1365,26 @@ fn rate_in_both(edit board: model.Board, edit rng: random.Rng, lead: User, junio
   expect topics_in(lead.rate(juniors[junior].id, json.encode(given))) == board.progress(junior)
 }
 
+// A mentor's new ratings are near the tasks', and may leave a topic out.
+fn appoint_in_both(edit board: model.Board, edit rng: random.Rng, lead: User, mentors: [User]) {
+  at = rng.below(mentors.size)
+  var ratings = Map<Text, Int>()
+  for topic in ["sql", "go"] {
+    if rng.below(6) > 0 { ratings[topic] = 1000 + 50 * rng.below(8) }
+  }
+
+  places = rng.below(4)
+  expect lead.appoint(mentors[at], places, json.encode(ratings)).status() == 200
+  board.mentors[at] = model.Mentor { id: mentors[at].id, ratings, places }
+}
+
 // A long run from a seed reaches full mentors and grown juniors, which a short list of steps
 // doesn't.
 test "the server agrees with a plain model over weeks of work" {
   set_time_limit(5m)
   var rng = random.new(each(0..8))
-  (hands_over, sets_ratings) = each((false, false), (true, false), (true, true))
+  (hands_over, sets_ratings, changes_team) =
+    each((false, false, false), (true, false, false), (true, true, false), (true, true, true))
   with_server(() => {
     Team { lead, maha, ali, bilal } = team()
     leads = [lead, lead.enroll("lubna", "lead")]
@@ -1390,6 +1412,8 @@ test "the server agrees with a plain model over weeks of work" {
       if sets_ratings and rng.below(6) == 0 {
         rate_in_both(edit board, edit rng, leads[step % 2], juniors)
       }
+
+      if changes_team and step % 5 == 0 { appoint_in_both(edit board, edit rng, lead, mentors) }
 
       junior = rng.below(4)
       if step % 15 == 0 {

@@ -12,8 +12,8 @@ pub data Task {
 }
 
 pub data Mentor { id: Text, ratings: Map<Text, Int>, places: Int }
-pub data Offer { id: Text, task: Int, mentor: Text?, is_handed: Bool = false }
-pub data Cover { id: Text, senior: Text }
+pub data Offer { id: Text, task: Int, difficulty: Int, mentor: Text?, is_handed: Bool = false }
+pub data Cover { id: Text, difficulty: Int, senior: Text }
 
 // Juniors and leads are known by number.
 pub data Board {
@@ -161,10 +161,22 @@ pub fn Board.hand_to_junior(self, at: Int, junior: Int) -> Text {
 pub fn Board.hand_to_senior(self, at: Int, senior: Str) -> Text {
   if @is_finished(at) { return "finished" }
   if @covers.get(at)?.senior == senior { return "busy" }
+  if @is_rated(senior, @tasks[at], @difficulty(@tasks[at])) { "cover" } else { "too_hard" }
+}
+
+fn Board.is_rated(self, senior: Str, task: Task, difficulty: Int) -> Bool {
+  mentor = @mentors.first_where(each => each.id == senior) else return false
+  task.topics.all(topic => (mentor.ratings.get(topic) else -1) >= difficulty)
+}
+
+fn Board.is_unsupported(self, at: Int) -> Bool {
   task = @tasks[at]
-  mentor = @mentors.first_where(each => each.id == senior) else return "too_hard"
-  is_rated = task.topics.all(topic => (mentor.ratings.get(topic) else -1) >= @difficulty(task))
-  if is_rated { "cover" } else { "too_hard" }
+  if @covers.get(at) is some(cover) { return not @is_rated(cover.senior, task, cover.difficulty) }
+  junior = @junior_on(at) else return false
+  offer = @offers.get(junior) else panic("they have an offer")
+  gap = offer.difficulty - @level(junior, task)
+  mentor = offer.mentor else return gap > 0
+  gap > 150 or not @is_rated(mentor, task, offer.difficulty)
 }
 
 // Each item's task, risk and offer, in order.
@@ -184,6 +196,8 @@ pub fn Board.risks(self, junior_count: Int) -> List<Text> {
     } else if task.is_open
         and List.filled_by(junior_count, i => idle.kind(i, task)).all(it => it == "") {
       "out_of_reach"
+    } else if @is_unsupported(at) {
+      "unsupported"
     } else {
       continue
     }

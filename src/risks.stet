@@ -8,15 +8,15 @@ import ./assigning
 import ./board { TaskView }
 import ./cohort { Cohort, Junior }
 import ./deadlines
-import ./eligibility { suits_a_junior }
+import ./eligibility { is_rated_as_junior, is_rated_as_mentor, suits_a_junior }
 import ./matching
 import ./paging { Page, Wanted }
 import ./roster { Helper, Roster }
-import ./state { database, State, Task }
+import ./state { database, Offer, State, Task }
 
 pub fn add_routes(edit router: http.Router<Text>) { router.read("GET /risks", list) }
 
-pub type Risk = overdue | stretch_close | unclaimed | out_of_reach
+pub type Risk = overdue | stretch_close | unclaimed | out_of_reach | unsupported
 
 pub data RiskView { task: TaskView, offer: Text?, risk: Risk }
 RiskView is Json { writes_null = true }
@@ -63,6 +63,11 @@ fn risk_of(
     result == agreed_risk(state, id, task, today)
   }
 
+  // Leads are told of any task that nobody who works on it or mentors it is rated for.
+  claim if task.status is :assigned and result is none and state.offer_on(id) is some((_, offer)) {
+    has_someone_rated(state, offer, task)
+  }
+
   if task.status is :done | :canceled { return none }
   if task.due < today { return :overdue }
   is_close = deadlines.is_close(task.due, today)
@@ -104,13 +109,31 @@ spec fn agreed_risk(state: State, id: Str, task: Task, today: Date) -> Risk? {
       and offer.kind is :stretch
   }
 
+  is_unsupported = state.offer_on(id) is some((_, held)) and lacks_support(state, held, task)
+
   match task.status {
     :open | :assigned if days_left < 0 => :overdue
     :assigned if days_left <= 3 and is_stretch => :stretch_close
     :open if days_left <= 3 => :unclaimed
     :open if not suits_a_junior(state, id, task) => :out_of_reach
+    :assigned if is_unsupported => :unsupported
     else => none
   }
+}
+
+spec fn lacks_support(state: State, offer: Offer, task: Task) -> Bool {
+  (holder, needed) = (offer.holder, offer.difficulty)
+  is_alone = offer.kind is not :cover and offer.mentor is none
+  (is_alone and not is_rated_as_junior(state, holder, task, needed))
+    or (offer.kind is :stretch and not is_rated_as_junior(state, holder, task, needed - 150))
+    or (offer.mentor is some(mentor) and not is_rated_as_mentor(state, mentor, task, needed))
+    or (offer.kind is :cover and not is_rated_as_mentor(state, holder, task, needed))
+}
+
+spec fn has_someone_rated(state: State, offer: Offer, task: Task) -> Bool {
+  is_rated_as_junior(state, offer.holder, task, offer.difficulty)
+    or is_rated_as_mentor(state, offer.holder, task, offer.difficulty)
+    or (offer.mentor is some(id) and is_rated_as_mentor(state, id, task, offer.difficulty))
 }
 
 spec fn are_the_juniors(juniors: [Junior], state: State) -> Bool {
