@@ -2,7 +2,6 @@
 
 ## Open questions about the spec
 - Should leads be able to list the ratings that were set? The brief says that replaying the outcomes gives the same ratings, which a set rating would break. So each setting is recorded in its place among the outcomes, and `/replay` goes through both. For now no route lists them, so `/outcomes` alone isn't enough to work out the ratings by hand once one has been set.
-- Should `/risks` show a task whose junior has since been set below it? For now it doesn't. Their offer stays as it is, so they may carry on with no mentor, even close to the deadline, unless a lead withdraws it or hands it over.
 
 ## Rules that must always hold
 1. No junior is given a task above their rating without a qualified mentor who has a free place.
@@ -30,7 +29,7 @@
 - A task that no junior can get stays open, and shows in `/risks`, where a lead has to look for it. They can hand it over, revise it or cancel it.
 - A task is in reach if it suits some junior, even one who would be given other work first. With no juniors, none is.
 - A lead may hand a task to themself, if they're rated for it as a mentor, and may record that cover's verdict.
-- The rules on mentors and deadlines are applied when a task is given out. A junior keeps a stretch when its deadline comes close or passes, or its mentor's places or ratings are lowered, unless a lead withdraws it or hands it over. It holds its mentor's place all that time. Any offer likewise outlasts a cut in its holder's ratings.
+- The rules on mentors and deadlines are applied when a task is given out. A junior keeps a stretch when its deadline comes close or passes, or its mentor's places or ratings are lowered, unless a lead withdraws it or hands it over. It holds its mentor's place all that time. Any offer likewise outlasts a cut in its holder's ratings. `/risks` shows those that a cut in ratings has left unsupported, but not a mentor who has more stretches than places.
 - Juniors see a task's difficulty and status, with the limits that README.md gives, but not a mentor's count of taken places.
 - An offer assigns its task at once. There's no step to accept it, and it never expires, even once it's overdue.
 - The lead decides whether late or heavily helped work succeeded. A wrong verdict can't be corrected afterward.

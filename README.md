@@ -87,6 +87,10 @@ A task is close to its deadline when it's due within three days in Lahore. Its *
 - `stretch_close`: it's close, and its active offer is a stretch.
 - `unclaimed`: it's close, and open.
 - `out_of_reach`: it's open, and no junior could get it by asking, even if none were busy and no mentor's place were taken.
+- `unsupported`: it's assigned, and one of these holds by the ratings as they are now. They go by the offer's own `difficulty`, so a moving bias raises no alarm, and the offer stays active.
+  - Its junior has no mentor, and a level below that difficulty.
+  - It's a stretch, and its junior's level is more than 150 below it.
+  - Its mentor, or its cover's holder, isn't rated at or above it in every topic.
 
 **A junior** is handed a task as urgent, stretch or routine work, as if they'd asked and it were the only one, even if they've declined or failed it. The place that its current offer takes counts as free. Its outcome counts as any other does.
 
@@ -147,6 +151,7 @@ It's only tested that the route calls it for the real caller with what they sent
 
 It's only tested that these lists go by the board and the date as they are now, and have each row that belongs once and in order.
 - A task is given the risk that's defined above, or none if none applies.
+- An assigned task that's given no risk has a holder or a mentor who is rated at or above its offer's `difficulty` in every topic.
 - Someone on the team counts as a taker exactly when a handover to them would succeed. The `kind` that's listed is only tested.
 
 ### Not proved

@@ -11,6 +11,7 @@ import ./deadlines
 import ./eligibility { is_rated_as_junior, is_rated_as_mentor, suits_a_junior }
 import ./matching
 import ./paging { Page, Wanted }
+import ./ratings { Topics }
 import ./roster { Helper, Roster }
 import ./state { database, Offer, State, Task }
 
@@ -51,6 +52,15 @@ fn is_in_reach(state: State, id: Str, task: Task, cohort: Cohort, mentors: Roste
   rated.any(at => not assigning.gave_up(state, cohort.juniors[at].id, id))
 }
 
+// This goes by the offer's own difficulty, so that a moving bias raises no alarm.
+fn is_unsupported(state: State, offer: Offer, topics: Topics) -> Bool {
+  needed = offer.difficulty
+  if offer.mentor is some(id) and not state.is_qualified(id, topics, needed) { return true }
+  if offer.kind is :cover { return not state.is_qualified(offer.holder, topics, needed) }
+  gap = needed - ratings.level_for(state.ledger.levels_of(offer.holder), topics)
+  (offer.mentor is none and gap > 0) or (offer.kind is :stretch and gap > matching.max_stretch)
+}
+
 fn risk_of(
   state: State,
   id: Str,
@@ -72,8 +82,9 @@ fn risk_of(
   if task.due < today { return :overdue }
   is_close = deadlines.is_close(task.due, today)
   if task.status is :assigned {
-    is_stretch = state.offer_on(id) is some((_, offer)) and offer.kind is :stretch
-    return if is_close and is_stretch { :stretch_close } else { none }
+    (_, offer) = try state.offer_on(id)
+    if is_close and offer.kind is :stretch { return :stretch_close }
+    return if is_unsupported(state, offer, task.topics) { :unsupported } else { none }
   }
 
   if is_close { return :unclaimed }
@@ -109,14 +120,14 @@ spec fn agreed_risk(state: State, id: Str, task: Task, today: Date) -> Risk? {
       and offer.kind is :stretch
   }
 
-  is_unsupported = state.offer_on(id) is some((_, held)) and lacks_support(state, held, task)
+  is_exposed = state.offer_on(id) is some((_, held)) and lacks_support(state, held, task)
 
   match task.status {
     :open | :assigned if days_left < 0 => :overdue
     :assigned if days_left <= 3 and is_stretch => :stretch_close
     :open if days_left <= 3 => :unclaimed
     :open if not suits_a_junior(state, id, task) => :out_of_reach
-    :assigned if is_unsupported => :unsupported
+    :assigned if is_exposed => :unsupported
     else => none
   }
 }

@@ -129,6 +129,12 @@ pub fn State.difficulty_of(self, task: Task) -> Rating {
   ratings.difficulty_of(task.guess, @ledger.bias_of(task.lead))
 }
 
+// They're rated as a mentor at or above `difficulty`, in each of these topics.
+pub fn State.is_qualified(self, id: Str, topics: Topics, difficulty: Rating) -> Bool {
+  @mentors.read(id, mentor => topics.all(topic => (mentor.levels.get(topic) else -1) >= difficulty))
+    == true
+}
+
 // Each active offer takes one of its mentor's places, and nothing else does.
 pub fn State.places_taken(self, mentor: Str) -> Int {
   spec counted = @offers.rows_with(it => it.active_mentor, mentor)
