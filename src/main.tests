@@ -959,6 +959,52 @@ test "a task that's handed over between two pages of risks isn't listed again" {
   })
 }
 
+// ## Leaving
+
+test "making someone former withdraws all that they hold, unless they mentor a stretch" {
+  with_server(() => {
+    Team { lead, maha, ali, .. } = team()
+    task = lead.post_task(1100, due_in(9))
+    expect ali.ask().text_at("kind") == "stretch"
+    for _ in 0..2 { _ = lead.hand(lead.post_task(900), maha.id) }
+    expect refusal_of(lead.set_role(maha.id, "former")) == "busy"
+    expect refusal_of(lead.set_role(ali.id, "mentor")) == "busy"
+    expect lead.client.get("/offers").int_at("items.size") == 3
+
+    expect lead.set_role(ali.id, "former").status() == 200
+    expect lead.statuses_of(ali) == ["withdrawn"] and lead.places_taken() == 0
+    expect lead.client.get("/tasks/{task}").text_at("status") == "open"
+    expect ali.client.get("/tasks").status() == 403 and ali.ask().status() == 403
+
+    expect lead.statuses_of(maha) == ["active", "active", "withdrawn"]
+    expect lead.set_role(maha.id, "former").status() == 200
+    expect lead.statuses_of(maha) == ["withdrawn", "withdrawn", "withdrawn"]
+    expect lead.client.get("/tasks").int_at("items.size") == 3
+    expect lead.client.get("/outcomes").int_at("items.size") == 0
+  })
+}
+
+// Those of the offers that someone has had or mentored, newest first.
+fn User.statuses_of(self, person: User) -> List<Text> {
+  @list_all("/people/{person.id}/offers", 50, it => it.at("status").text())
+}
+
+test "a junior who keeps asking for work is removed the first time" {
+  with_server(() => {
+    Team { lead, ali, .. } = team()
+    _ = lead.post_task(1100)
+    offer = ali.ask().text_at("id")
+    replies = simulate(only: [], () => tasks.map_index(4, i => match i {
+      0 => lead.set_role(ali.id, "former")
+      1 => lead.end_offer(offer, "withdraw")
+      else => ali.ask()
+    }))
+
+    expect replies[0].status() == 200 and ali.ask().status() == 403
+    expect lead.client.get("/offers").int_at("items.size") == 0 and lead.places_taken() == 0
+  })
+}
+
 // ## Setting a junior's rating
 
 fn User.rate(self, id: Str, ratings: Str) -> Reply {
