@@ -1411,9 +1411,15 @@ fn rate_in_both(edit board: model.Board, edit rng: random.Rng, lead: User, junio
   expect topics_in(lead.rate(juniors[junior].id, json.encode(given))) == board.progress(junior)
 }
 
-// A mentor's new ratings are near the tasks', and may leave a topic out.
+// A mentor may leave and come back first. Their new ratings are near the tasks', or left out.
 fn appoint_in_both(edit board: model.Board, edit rng: random.Rng, lead: User, mentors: [User]) {
   at = rng.below(mentors.size)
+  if rng.below(3) == 0 {
+    is_removed = board.remove_mentor(mentors[at].id)
+    expect lead.set_role(mentors[at].id, "former").status() == if is_removed { 200 } else { 409 }
+    expect lead.set_role(mentors[at].id, ["mentor", "lead"][at]).status() == 200
+  }
+
   var ratings = Map<Text, Int>()
   for topic in ["sql", "go"] {
     if rng.below(6) > 0 { ratings[topic] = 1000 + 50 * rng.below(8) }
@@ -1422,6 +1428,12 @@ fn appoint_in_both(edit board: model.Board, edit rng: random.Rng, lead: User, me
   places = rng.below(4)
   expect lead.appoint(mentors[at], places, json.encode(ratings)).status() == 200
   board.mentors[at] = model.Mentor { id: mentors[at].id, ratings, places }
+}
+
+// The junior comes back at once, so that the run keeps its four.
+fn remove_in_both(edit board: model.Board, admin: User, junior: Int, user: User) {
+  for role in ["former", "junior"] { expect admin.set_role(user.id, role).status() == 200 }
+  if board.offers.has(junior) { board.end(junior, "withdrawn") }
 }
 
 // A long run from a seed reaches full mentors and grown juniors, which a short list of steps
@@ -1462,6 +1474,10 @@ test "the server agrees with a plain model over weeks of work" {
       if changes_team and step % 5 == 0 { appoint_in_both(edit board, edit rng, lead, mentors) }
 
       junior = rng.below(4)
+      if changes_team and step % 13 == 0 {
+        remove_in_both(edit board, lead, junior, juniors[junior])
+      }
+
       if step % 15 == 0 {
         wait(24h)
         board.today += 1

@@ -146,6 +146,13 @@ pub fn Board.withdraw(edit self, at: Int) {
   if @covers.swap_remove(at) is not none { @tasks[at].is_open = true }
 }
 
+// Takes back their covers, or returns false if they mentor a stretch.
+pub fn Board.remove_mentor(edit self, id: Str) -> Bool {
+  if @offers.any((_, offer) => offer.mentor == id) { return false }
+  for at in @covers.filter((_, cover) => cover.senior == id).keys() { @withdraw(at) }
+  true
+}
+
 // These two return the kind of offer that a handover would make, or the code of its refusal.
 pub fn Board.hand_to_junior(self, at: Int, junior: Int) -> Text {
   if @is_finished(at) { return "finished" }

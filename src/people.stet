@@ -6,7 +6,7 @@ import server/members
 import server/verbs { Verbs }
 import ./access
 import ./paging { Page, Wanted }
-import ./state { admin_role, database, Person, Role, State }
+import ./state { admin_role, database, Offer, Person, Role, State }
 
 pub fn add_routes(edit router: http.Router<Text>) {
   router.read("GET /people", list)
@@ -47,16 +47,38 @@ fn has_work_outside(state: State, id: Str, role: Role) -> Bool {
     or (not role.can_mentor() and (state.places_taken(id) > 0 or state.covers_held(id) > 0))
 }
 
+fn change_role(edit state: State, id: Str, name: Str, role: Role) {
+  // Only a stretch that they mentor can keep someone from being removed.
+  claim if role is :former { succeeds == ((old state).places_taken(id) == 0) }
+  claim if succeeds { state.people.row(id)?.role == role }
+  claim if fails { identical(state, old state) }
+  claim identical(state.ledger, old state.ledger)
+
+  // Whoever is removed has their active offers withdrawn, and no other offer changes.
+  claim if succeeds {
+    every offer_id: Text {
+      spec was = (old state).offers.row(offer_id)
+      if role is :former and was is some(offer) and offer.is_held_by(id) {
+        state.offers.row(offer_id) == Offer { ..offer, status: :withdrawn }
+      } else {
+        state.offers.row(offer_id) == was
+      }
+    }
+  }
+
+  if has_work_outside(state, id, role) {
+    fail error.conflict("end the offers that they work on or mentor first", code: "busy")
+  }
+
+  state.people.put(id, Person { name, role })
+  if not role.can_mentor() { state.mentors.remove(id) }
+}
+
 fn set_role(admin: Staff<Text>, request: Request, id: Str, new: NewRole) -> Response {
   database.write(request, admin, (state, tx) => {
     access.permit_giving_role(state, tx.user_id, id, new.role)
     name = error.found(tx.members.get(id)).name
-    if has_work_outside(state, id, new.role) {
-      fail error.conflict("end the offers that they work on or mentor first", code: "busy")
-    }
-
-    state.people.put(id, Person { name, role: new.role })
-    if not new.role.can_mentor() { state.mentors.remove(id) }
+    change_role(edit state, id, name, new.role)
     tx.withhold_stored_responses(id)  // Their old role may have let them see more.
     http.json_of(200, PersonView { id, name, role: new.role })
   })
