@@ -20,6 +20,7 @@
 14. Only a lead sets a rating, and it changes only that junior's named topics. A refusal changes nothing.
 15. `gained` shows only what a junior's own work has won or lost.
 16. Raising a guess never makes a task easier. A revision never changes a task's `lead`.
+17. Nothing that someone holds can keep them from being made `former`, which withdraws it all in the same step. Only a stretch that they mentor can.
 
 ## Other rules
 - A task is close to its deadline when it's due in three calendar days or fewer, by the date in Lahore, or is overdue. So one that's due on Monday is close from Friday on.
@@ -39,7 +40,7 @@
 - A withdrawn task may be offered to the same junior again. A declined or failed one never is, even after it's revised, unless a lead hands it to them. That includes a cover that they failed before they were made a junior.
 - Declining a handed offer that has ended is 409 `ended`, as for any other.
 - Setting a topic to the rating that it already has still makes that lead its `set_by`. They stay so after they leave.
-- Nobody can be given a role that can't carry on an active offer of theirs, as its junior, its mentor or a cover's holder. Someone who is made a junior still sees their own past covers.
+- Apart from `former`, nobody can be given a role that can't carry on an active offer of theirs, as its junior, its mentor or a cover's holder. Someone who is made a junior still sees their own past covers.
 - An admin can't step down by themself. A replaced admin who is made a lead again can give out roles again.
 - Someone who becomes a junior or `former` loses their ratings as a mentor. Accounts, tasks and offers are never deleted.
 - A topic is 1 to 40 lower-case letters, digits or any of `+#.-_`. A task has 1 to 10 topics, a title of up to 200 characters and details of up to 4,000.

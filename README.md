@@ -39,7 +39,7 @@ call $(get token "$ali") GET /people/$(get id "$ali")/progress    # sql is now 1
 |-|-|-|
 | `POST /join`, `/login` | anyone | Takes `name` and `password`, and returns `id` and `token` |
 | `POST /logout`, `/password` | signed in | The second takes `old_password` and `new_password` |
-| `PUT /people/:id` | an admin who is a lead | Sets `role` to `junior`, `mentor`, `lead` or `former`. They can't change their own |
+| `PUT /people/:id` | an admin who is a lead | Sets `role` to `junior`, `mentor`, `lead` or `former`. They can't change their own. `former` withdraws every active offer that the person holds, but is 409 `busy` while they mentor a stretch |
 | `GET /people`, `/mentors`, `/tasks`, `/tasks/:id` | the team | Tasks come by deadline. `?status=` is `open` (the default), `assigned`, `done` or `canceled`. Juniors aren't sent a mentor's `places_taken` |
 | `PUT /mentors/:id` | leads | Sets the `ratings` by topic and the `places` of a mentor or a lead |
 | `PUT /mentors/:id/places` | that mentor, leads | Sets `places` |
@@ -94,7 +94,7 @@ A task is close to its deadline when it's due within three days in Lahore. Its *
 
 **A junior** is handed a task as urgent, stretch or routine work, as if they'd asked and it were the only one, even if they've declined or failed it. The place that its current offer takes counts as free. Its outcome counts as any other does.
 
-**A mentor or a lead** is handed it as a `cover`, if their ratings as a mentor are at or above its difficulty in every topic. The weakest of those is its `level`. They may hold any number, which take no places, but can't be made a junior or `former` meanwhile. A lead withdraws a cover or records its verdict as for any offer. That moves no rating or bias, and isn't in `/outcomes`, `/replay` or progress.
+**A mentor or a lead** is handed it as a `cover`, if their ratings as a mentor are at or above its difficulty in every topic. The weakest of those is its `level`. They may hold any number, which take no places, but can't be made a junior meanwhile. A lead withdraws a cover or records its verdict as for any offer. That moves no rating or bias, and isn't in `/outcomes`, `/replay` or progress.
 
 An offer's `handed_by` is the lead who handed it over, or null. A cover has its holder in `senior` and a null `junior`, and any other offer has a null `senior`.
 
@@ -132,13 +132,14 @@ The first three hold at the moment that a task is given out. An offer stays as i
 - Making or ending a cover adds no outcome, and moves no rating or bias.
 - Only leads post or revise tasks, rate mentors, record outcomes and end offers, except that a junior may decline their own. A mentor's places are only changed by them or a lead.
 - Only a lead changes a role, and they stay a lead. The exception is that someone with no role may make themself a lead, which is how a new admin starts. That only an admin can do so is checked on every change, but not proved.
-- Nobody's role is changed to one that can't carry on their active offers.
+- A change of role never leaves someone with an active offer that their new role can't carry on.
 
 ### Proved of the function that a route calls
 
 It's only tested that the route calls it for the real caller with what they sent, and sends back what it returns. So are which code a refusal has, that a bad body is refused, and which qualified mentor a stretch gets.
 - A junior who has no task and asks for one gets urgent work if there's any, or else a stretch if time and mentoring allow one. They're only refused if no task on the board suits them. The task is at most 150 above their level, and isn't one that they declined or failed. The order within a kind is only tested.
 - A handover succeeds exactly when the conditions above allow it, and then saves an offer of that task to that person. A refusal changes nothing.
+- Once the admin may give it, making someone `former` succeeds exactly when they mentor no stretch. It withdraws all the active offers that they hold, and changes no other offer, and no rating, bias or outcome. Other changes of role change no offer. A refusal changes nothing.
 - Setting ratings succeeds exactly when a lead does it for a junior. It gives the named topics those ratings and that lead as `set_by`, and changes no other rating, no `gained`, and no bias, outcome or offer. A refusal changes nothing.
 - `gained` starts at 0, and an outcome moves it by just as much as it moves the rating. Each topic that progress lists has its true `rating`, `gained` and `set_by`. Which topics it lists, and its counts of successes and failures, are only tested.
 - Recording a success never lowers a rating, a failure never raises one, and neither moves anyone else's. The offer is saved with that verdict and, unless it's a cover, with the true rating before and after in each of the task's topics.
@@ -159,7 +160,7 @@ It's only tested that these lists go by the board and the date as they are now, 
 Checked on every change: that whoever gives out a role has an admin's account, that there are at most 200 mentors, and that no task is posted while 10,000 are open.
 
 Only tested:
-- That a valid request goes through, other than asking for work, a handover or a setting. The proofs would allow refusing every verdict, for example.
+- That a valid request goes through, other than asking for work, a handover, a removal or a setting. The proofs would allow refusing every verdict, for example.
 - What mentors and leads may see, and that someone who has left or has no role sees nothing.
 - That the replies to a junior's writes show them nothing more of the others.
 - That a new task's `lead` is the one who posted it.

@@ -159,6 +159,33 @@ pub fn end_offer(edit state: State, id: Str, status: OfferStatus) -> Offer {
   offer
 }
 
+// Withdraws every active offer that this person holds.
+pub fn withdraw_all(edit state: State, holder: Str) {
+  tasks = state.offers.all_with_key(it => it.active_junior, holder).keys()
+  covers = state.offers.all_with_key(it => it.active_senior, holder).keys()
+  held = tasks + covers
+  prove every id: Text {
+    held.has(id) == (state.offers.row(id) is some(offer) and offer.is_held_by(holder))
+  }
+
+  prove every i in 0..held.size {
+    every j in 0..i { held[i] != held[j] }
+  }
+
+  for done, id in held {
+    invariant every other: Text {
+      spec was = (old state).offers.row(other)
+      if held[..done].has(other) and was is some(offer) {
+        state.offers.row(other) == Offer { ..offer, status: :withdrawn }
+      } else {
+        state.offers.row(other) == was
+      }
+    }
+
+    _ = end_offer(edit state, id, :withdrawn)
+  }
+}
+
 pub fn record_outcome(edit state: State, id: Str, verdict: Verdict) -> Offer {
   // Succeeding never lowers a saved rating, failing never raises one, and nobody else's moves.
   claim if succeeds {

@@ -319,13 +319,13 @@ test "after an hour, only a lead can take a task back" {
   })
 }
 
-test "nobody leaves in the middle of an offer" {
+test "nobody is given a role that can't carry on their stretch" {
   with_server(() => {
     Team { lead, maha, ali, .. } = team()
     _ = lead.post_task(1100)
     offer = ali.ask().text_at("id")
-    for user in [maha, ali] {
-      expect lead.set_role(user.id, "former").text_at("error") == "busy"
+    for (user, role) in [(maha, "former"), (maha, "junior"), (ali, "mentor"), (ali, "lead")] {
+      expect lead.set_role(user.id, role).text_at("error") == "busy"
     }
 
     expect lead.set_role(maha.id, "lead").status() == 200  // A lead can go on mentoring.
@@ -719,7 +719,7 @@ test "a mentor covers a task that a failure put above every junior, and no ratin
     expect lead.client.get("/offers").text_at("items.0.id") == cover.text_at("id")
     expect lead.risks().is_empty()
     expect lead.places_taken() == 0 and refusal_of(lead.hand(task, maha.id)) == "busy"
-    for role in ["former", "junior"] { expect refusal_of(lead.set_role(maha.id, role)) == "busy" }
+    expect refusal_of(lead.set_role(maha.id, "junior")) == "busy"
 
     kill()
     start([])
@@ -1002,6 +1002,18 @@ test "a junior who keeps asking for work is removed the first time" {
 
     expect replies[0].status() == 200 and ali.ask().status() == 403
     expect lead.client.get("/offers").int_at("items.size") == 0 and lead.places_taken() == 0
+  })
+}
+
+test "whatever fails, a removal is all or nothing" {
+  with_server(() => {
+    Team { lead, maha, .. } = team()
+    for _ in 0..2 { _ = lead.hand(lead.post_task(900), maha.id) }
+    reply = simulate(() => lead.set_role(maha.id, "former"))
+    has_left = maha.client.get("/tasks").status() == 403
+    if reply.end is :status(200) { expect has_left }
+    status = if has_left { "withdrawn" } else { "active" }
+    expect lead.statuses_of(maha) == [status, status]
   })
 }
 

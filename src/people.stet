@@ -5,6 +5,7 @@ import server/http { Request, Response, SignedIn, Staff }
 import server/members
 import server/verbs { Verbs }
 import ./access
+import ./assigning
 import ./paging { Page, Wanted }
 import ./state { admin_role, database, Offer, Person, Role, State }
 
@@ -42,7 +43,9 @@ pub fn page(state: State, viewer: Str, wanted: Wanted) -> Page<PersonView> {
 
 data NewRole is Json { role: Role }
 
-fn has_work_outside(state: State, id: Str, role: Role) -> Bool {
+// What someone holds is withdrawn as they leave, but a junior mustn't lose a stretch that way.
+fn is_too_busy_for(state: State, id: Str, role: Role) -> Bool {
+  if role is :former { return state.places_taken(id) > 0 }
   (role is not :junior and state.tasks_held(id) > 0)
     or (not role.can_mentor() and (state.places_taken(id) > 0 or state.covers_held(id) > 0))
 }
@@ -66,10 +69,11 @@ fn change_role(edit state: State, id: Str, name: Str, role: Role) {
     }
   }
 
-  if has_work_outside(state, id, role) {
+  if is_too_busy_for(state, id, role) {
     fail error.conflict("end the offers that they work on or mentor first", code: "busy")
   }
 
+  if role is :former { assigning.withdraw_all(edit state, id) }
   state.people.put(id, Person { name, role })
   if not role.can_mentor() { state.mentors.remove(id) }
 }
