@@ -930,7 +930,10 @@ test "a stretch is unsupported once it's over 150 above its junior, or beyond it
     expect lead.risks().is_empty()
     _ = lead.appoint(maha, 1, `{"go":1800}`)
     expect lead.risks() == ["{task} unsupported {offer}"]
+    omar = lead.enroll_omar()
+    expect lead.set_mentor(offer, omar.id).status() == 200 and lead.risks().is_empty()
 
+    _ = lead.appoint(omar, 1, `{"sql":1099}`)
     wait(6 * 24h)
     expect lead.risks() == ["{task} stretch_close {offer}"]
   })
@@ -1014,6 +1017,74 @@ test "whatever fails, a removal is all or nothing" {
     if reply.end is :status(200) { expect has_left }
     status = if has_left { "withdrawn" } else { "active" }
     expect lead.statuses_of(maha) == [status, status]
+  })
+}
+
+// ## Replacing a stretch's mentor
+
+fn User.set_mentor(self, offer: Str, person: Str) -> Reply {
+  @client.put("/offers/{offer}/mentor", json.object().put("person", person).finish())
+}
+
+// Omar can mentor one junior in sql, up to 1100.
+fn User.enroll_omar(self) -> User {
+  omar = @enroll("omar", "mentor")
+  expect @appoint(omar, 1, `{"sql":1100}`).status() == 200
+  omar
+}
+
+test "a junior carries on with a new mentor, though their stretch is close or overdue" {
+  (days, risk) = each((6, "stretch_close"), (10, "overdue"))
+  with_server(() => {
+    Team { lead, maha, ali, .. } = team()
+    task = lead.post_task(1100, due_in(9))
+    offer = ali.ask().text_at("id")
+    wait(days * 24h)
+    (omar, was) = (lead.enroll_omar(), ali.ask())
+    changed = lead.set_mentor(offer, omar.id)
+    expect changed.status() == 200
+    expect changed.body == was.body.replace(maha.id, omar.id).replace("and maha", "and omar")
+
+    kill()
+    start([])
+    expect ali.ask().body == changed.body and lead.risks() == ["{task} {risk} {offer}"]
+    expect lead.list_all("/mentors", 50, it => "{it.at("id").text()} {it.at("places_taken").int()}")
+      == ["{maha.id} 0", "{omar.id} 1"]
+    expect omar.latest_offer().text_at("items.0.id") == offer and lead.statuses_of(maha).is_empty()
+    expect lead.set_role(maha.id, "former").status() == 200
+    _ = lead.judge(offer, "succeeded")
+    expect ali.ratings() == "sql 1026"
+  })
+}
+
+test "a new mentor has to be qualified and free, and a refusal changes nothing" {
+  with_server(() => {
+    Team { lead, maha, ali, bilal } = team()
+    _ = lead.post_task(1101, due_in(9))
+    _ = lead.post_task(900)
+    (stretch, routine) = (ali.ask().text_at("id"), bilal.ask().text_at("id"))
+    cover = lead.hand(lead.post_task(900), maha.id).text_at("id")
+    (omar, lubna, was) = (lead.enroll_omar(), lead.enroll("lubna", "lead"), ali.ask())
+    for user in [ali, maha] { expect user.set_mentor(stretch, omar.id).status() == 403 }
+    expect lead.set_mentor("nothing", omar.id).status() == 404
+    for person in ["nobody", lead.enroll("hamza", "former").id, signed_in("/join", "zara").id] {
+      for offer in [stretch, routine] { expect lead.set_mentor(offer, person).status() == 404 }
+    }
+
+    expect refusal_of(lead.set_mentor(stretch, maha.id)) == "busy"
+    for user in [omar, lubna, bilal, ali] {
+      expect refusal_of(lead.set_mentor(stretch, user.id)) == "no_mentor"
+    }
+
+    _ = lead.appoint(omar, 0)
+    expect refusal_of(lead.set_mentor(stretch, omar.id)) == "no_mentor"
+    for offer in [routine, cover] {
+      expect refusal_of(lead.set_mentor(offer, omar.id)) == "not_a_stretch"
+      _ = lead.end_offer(offer, "withdraw")
+      expect refusal_of(lead.set_mentor(offer, omar.id)) == "ended"
+    }
+
+    expect ali.ask().body == was.body
   })
 }
 
