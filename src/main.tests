@@ -1513,6 +1513,22 @@ fn appoint_in_both(edit board: model.Board, edit rng: random.Rng, lead: User, me
   board.mentors[at] = model.Mentor { id: mentors[at].id, ratings, places }
 }
 
+// Tries someone as the mentor of each junior's offer, and returns how many it changed.
+fn set_mentors_in_both(edit board: model.Board, lead: User, person: Str) -> Int {
+  var changed = 0
+  for junior, offer in copy board.offers {
+    (refusal, reply) = (board.set_mentor(junior, person), lead.set_mentor(offer.id, person))
+    if refusal == "" {
+      expect reply.text_at("mentor") == person
+      changed += 1
+    } else {
+      expect refusal_of(reply) == refusal
+    }
+  }
+
+  changed
+}
+
 // The junior comes back at once, so that the run keeps its four.
 fn remove_in_both(edit board: model.Board, admin: User, junior: Int, user: User) {
   for role in ["former", "junior"] { expect admin.set_role(user.id, role).status() == 200 }
@@ -1543,7 +1559,7 @@ test "the server agrees with a plain model over weeks of work" {
       ],
     }
 
-    var offered_on = [0; 4]
+    var offered_on = [0; 4], new_mentors = 0
     for step in 1..=300 {
       if hands_over and step % 3 == 0 {
         hand_in_both(edit board, edit rng, lead, juniors)
@@ -1554,7 +1570,12 @@ test "the server agrees with a plain model over weeks of work" {
         rate_in_both(edit board, edit rng, leads[step % 2], juniors)
       }
 
-      if changes_team and step % 5 == 0 { appoint_in_both(edit board, edit rng, lead, mentors) }
+      if changes_team and step % 5 == 0 {
+        appoint_in_both(edit board, edit rng, lead, mentors)
+        for user in [ali, mentors[step % 2], mentors[1 - step % 2]] {
+          new_mentors += set_mentors_in_both(edit board, lead, user.id)
+        }
+      }
 
       junior = rng.below(4)
       if changes_team and step % 13 == 0 {
@@ -1587,6 +1608,7 @@ test "the server agrees with a plain model over weeks of work" {
       }
     }
 
+    if changes_team { expect new_mentors > 0 }
     replay = lead.client.get("/replay")
     expect replay.json_at("matches") == "true" and replay.int_at("outcomes") >= 20
     for (junior, topic), rating in board.ratings {

@@ -153,6 +153,17 @@ pub fn Board.remove_mentor(edit self, id: Str) -> Bool {
   true
 }
 
+// Gives the junior's offer this mentor and returns "", or else returns the code of the refusal.
+pub fn Board.set_mentor(edit self, junior: Int, id: Str) -> Text {
+  offer = @offers.get(junior) else panic("they have an offer")
+  if offer.mentor is none { return "not_a_stretch" }
+  if offer.mentor == id { return "busy" }
+  is_free = @mentors.any(mentor => mentor.id == id and @free_places(mentor) > 0)
+  if not is_free or not @is_rated(id, @tasks[offer.task], offer.difficulty) { return "no_mentor" }
+  @offers[junior] = Offer { ..offer, mentor: id }
+  ""
+}
+
 // These two return the kind of offer that a handover would make, or the code of its refusal.
 pub fn Board.hand_to_junior(self, at: Int, junior: Int) -> Text {
   if @is_finished(at) { return "finished" }
