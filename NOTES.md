@@ -21,6 +21,7 @@
 15. `gained` shows only what a junior's own work has won or lost.
 16. Raising a guess never makes a task easier. A revision never changes a task's `lead`.
 17. Nothing that someone holds can keep them from being made `former`, which withdraws it all in the same step. Only a stretch that they mentor can.
+18. Nobody becomes a stretch's mentor without being qualified and having a free place. Replacing a mentor changes only the offer's `mentor` and `reason`, and a refusal changes nothing.
 
 ## Other rules
 - A task is close to its deadline when it's due in three calendar days or fewer, by the date in Lahore, or is overdue. So one that's due on Monday is close from Friday on.
@@ -31,6 +32,7 @@
 - A task is in reach if it suits some junior, even one who would be given other work first. With no juniors, none is.
 - A lead may hand a task to themself, if they're rated for it as a mentor, and may record that cover's verdict.
 - The rules on mentors and deadlines are applied when a task is given out. A junior keeps a stretch when its deadline comes close or passes, or its mentor's places or ratings are lowered, unless a lead withdraws it or hands it over. It holds its mentor's place all that time. Any offer likewise outlasts a cut in its holder's ratings. `/risks` shows those that a cut in ratings has left unsupported, but not a mentor who has more stretches than places.
+- When a mentor is replaced, the new one's name takes the old one's place in the reason, whose other words stay as they were when the offer was made. The old mentor no longer sees the offer, and nothing lists who mentored it before.
 - Juniors see a task's difficulty and status, with the limits that README.md gives, but not a mentor's count of taken places.
 - An offer assigns its task at once. There's no step to accept it, and it never expires, even once it's overdue.
 - The lead decides whether late or heavily helped work succeeded. A wrong verdict can't be corrected afterward.

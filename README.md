@@ -49,6 +49,7 @@ call $(get token "$ali") GET /people/$(get id "$ali")/progress    # sql is now 1
 | `POST /offers/:id/decline` | its holder | Gives the task back, within an hour. One that was handed to them is 409 `handed_over` |
 | `POST /offers/:id/withdraw` | leads | Takes the task back. Neither of these changes a rating |
 | `POST /offers/:id/outcome` | leads | Takes a `verdict`, `succeeded` or `failed`. A failed task is open again |
+| `PUT /offers/:id/mentor` | leads | Makes `person`, an id, the mentor of a stretch, and returns the offer |
 | `GET /risks` | leads | The open and assigned tasks at risk, by deadline and then by age. Each has its `task`, its active `offer`'s id or null, and its `risk` |
 | `POST /tasks/:id/handover` | leads | Gives the task to `person`, an id, and returns the new offer (201). Whoever held it has their offer withdrawn |
 | `GET /tasks/:id/takers` | leads | Everyone to whom a handover would succeed now, in the order of `/people`, with their `id`, `name` and the `kind` that they'd get |
@@ -104,6 +105,18 @@ A handover of an unknown task, or to someone who isn't on the team, is 404. Any 
 - `too_hard`: a mentor or a lead isn't rated for it. Or it's above the junior's level, and is either close or more than 150 above.
 - `no_mentor`: it would be a stretch, but no qualified mentor has a free place.
 
+## Replacing a mentor
+
+A lead may give an active stretch another mentor, even when its task is close or overdue. The offer moves from the old mentor's places and list of offers to the new one's, and its `reason` names the new one. Nothing else about it changes.
+
+An unknown offer, or someone who isn't on the team, is 404. Any other refusal is 409, with the first of these:
+- `ended`: the offer isn't active.
+- `not_a_stretch`: it's of another kind.
+- `busy`: they mentor it already.
+- `no_mentor`: they have no free place, or aren't rated as a mentor at or above the offer's `difficulty` in every topic.
+
+Before removing a mentor, rate them with `{"places": 0, "ratings": {}}`, so that no junior gets the places that you free. If they're a lead, make them a `mentor` first, or they could undo that. Then replace them on each stretch, and make them `former`.
+
 ## What one junior can tell of another
 
 A junior is never sent another's ratings or offers. But they share a board, so three things show through. None of them names anyone, though on a small team it's easy to guess who.
@@ -121,6 +134,7 @@ The first three hold at the moment that a task is given out. An offer stays as i
 - A task above a junior's rating is only assigned with a mentor or a lead who is rated for it and has a free place. A place that the same handover frees counts as free.
 - A task that's close to its deadline is only assigned to someone rated at or above it in every topic.
 - A cover only goes to a mentor or a lead who is rated for it as a mentor, and any other offer to a junior.
+- Only a lead replaces a mentor, and only on an active stretch. The new one has a free place, and is rated at or above the offer's `difficulty` in every topic.
 - Only an open task is revised or canceled. Only an open one is offered, unless a handover takes it from somebody else.
 - A task's `lead` never changes, and raising its guess raises its difficulty.
 - An assigned task has exactly one active offer, a done one has exactly one that succeeded, and no other task has either. No junior has two active offers.
@@ -139,6 +153,7 @@ The first three hold at the moment that a task is given out. An offer stays as i
 It's only tested that the route calls it for the real caller with what they sent, and sends back what it returns. So are which code a refusal has, that a bad body is refused, and which qualified mentor a stretch gets.
 - A junior who has no task and asks for one gets urgent work if there's any, or else a stretch if time and mentoring allow one. They're only refused if no task on the board suits them. The task is at most 150 above their level, and isn't one that they declined or failed. The order within a kind is only tested.
 - A handover succeeds exactly when the conditions above allow it, and then saves an offer of that task to that person. A refusal changes nothing.
+- Replacing a mentor succeeds exactly when the conditions above allow it. It saves that person as the offer's `mentor`, and changes nothing else but its `reason`. A refusal changes nothing.
 - Once the admin may give it, making someone `former` succeeds exactly when they mentor no stretch. It withdraws all the active offers that they hold, and changes no other offer, and no rating, bias or outcome. Other changes of role change no offer. A refusal changes nothing.
 - Setting ratings succeeds exactly when a lead does it for a junior. It gives the named topics those ratings and that lead as `set_by`, and changes no other rating, no `gained`, and no bias, outcome or offer. A refusal changes nothing.
 - `gained` starts at 0, and an outcome moves it by just as much as it moves the rating. Each topic that progress lists has its true `rating`, `gained` and `set_by`. Which topics it lists, and its counts of successes and failures, are only tested.
@@ -160,7 +175,7 @@ It's only tested that these lists go by the board and the date as they are now, 
 Checked on every change: that whoever gives out a role has an admin's account, that there are at most 200 mentors, and that no task is posted while 10,000 are open.
 
 Only tested:
-- That a valid request goes through, other than asking for work, a handover, a removal or a setting. The proofs would allow refusing every verdict, for example.
+- That a valid request goes through, other than asking for work, a handover, a change of mentor, a removal or a setting. The proofs would allow refusing every verdict, for example.
 - What mentors and leads may see, and that someone who has left or has no role sees nothing.
 - That the replies to a junior's writes show them nothing more of the others.
 - That a new task's `lead` is the one who posted it.

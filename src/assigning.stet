@@ -1,7 +1,9 @@
-// Making offers and ending them. An active offer holds its task, and its mentor's place.
+// Making, changing and ending offers. An active offer holds its task, and its mentor's place.
 import error
 import ./deadlines
-import ./eligibility { has_a_stretch, has_given_up, has_urgent_work, has_work_in_reach, is_open_to }
+import ./eligibility {
+  can_become_mentor, has_a_stretch, has_given_up, has_urgent_work, has_work_in_reach, is_open_to,
+}
 import ./ledger { Outcome }
 import ./matching { Candidate, Choice }
 import ./ratings { Levels, Topic, Verdict }
@@ -143,15 +145,53 @@ pub inline fn assign(
   offer
 }
 
-// Unless the junior succeeded, the client still needs the task, so it goes back on the board.
-pub fn end_offer(edit state: State, id: Str, status: OfferStatus) -> Offer {
-  require status is not :active
-
-  var offer = error.found(state.offers.get(id))
+fn active_offer(state: State, id: Str) -> Offer {
+  offer = error.found(state.offers.get(id))
   if offer.status is not :active {
     fail error.conflict("that offer has already ended", code: "ended")
   }
 
+  offer
+}
+
+// The deadline doesn't matter here, since the junior has the task already.
+pub fn replace_mentor(edit state: State, id: Str, person: Str) -> Offer {
+  claim succeeds == can_become_mentor(old state, person, id)
+  claim if fails { identical(state, old state) }
+  claim if succeeds {
+    (old state).offers.row(id) is some(was)
+      and result == Offer { ..was, mentor: person, reason: result.reason }
+      and state.offers.row(id) == result
+  }
+
+  claim state.offers.differs_only_at(old state.offers, id)
+  claim identical(state, State { ..old state, offers: state.offers })
+
+  if state.role_of(person) is none | some(:former) { fail error.not_found() }
+  var offer = active_offer(state, id)
+  if offer.kind is not :stretch {
+    fail error.conflict("only a stretch has a mentor", code: "not_a_stretch")
+  }
+
+  current = offer.mentor else panic("a stretch has a mentor")
+  if current == person { fail error.conflict("they mentor it already", code: "busy") }
+  has_place = state.places_taken(person) < (state.mentors.get(person)?.places else 0)
+  if not has_place
+      or not state.is_qualified(person, state.task_of(offer).topics, offer.difficulty) {
+    fail error.conflict("they have no free place, or aren't rated for it", code: "no_mentor")
+  }
+
+  offer.reason = reasons.with_mentor(offer.reason, state.name_of(current), state.name_of(person))
+  offer.mentor = person
+  state.offers.put(id, offer)
+  offer
+}
+
+// Unless the junior succeeded, the client still needs the task, so it goes back on the board.
+pub fn end_offer(edit state: State, id: Str, status: OfferStatus) -> Offer {
+  require status is not :active
+
+  var offer = active_offer(state, id)
   if state.task_of(offer).status is not :assigned { panic("an active offer holds its task") }
   offer.status = status
   state.offers.put(id, offer)

@@ -69,6 +69,20 @@ pub spec fn can_take(state: State, person: Str, task_id: Str, now: Moment) -> Bo
   }
 }
 
+// Making this person the offer's mentor should succeed.
+pub spec fn can_become_mentor(state: State, person: Str, offer_id: Str) -> Bool {
+  offer = state.offers.row(offer_id) else return false
+  task = state.tasks.row(offer.task) else return false
+  mentor = state.mentors.row(person) else return false
+  state.people.row(person)?.role is some(role)
+    and role is not :former
+    and offer.status is :active
+    and offer.kind is :stretch
+    and offer.mentor != person
+    and state.places_taken(person) < mentor.places
+    and is_rated_as_mentor(state, person, task, offer.difficulty)
+}
+
 // Some junior could get the task by asking, if time allowed, nobody were busy and no place taken.
 pub spec fn suits_a_junior(state: State, task_id: Str, task: Task) -> Bool {
   has_idle_mentor = any id: Text {

@@ -1088,6 +1088,38 @@ test "a new mentor has to be qualified and free, and a refusal changes nothing" 
   })
 }
 
+test "a handed stretch keeps its reason through changes of mentor, though they handed it over" {
+  with_server(() => {
+    lead = log_in_admin()
+    (ali, omar) = (lead.enroll("ali", "junior"), lead.enroll("omar", "mentor"))
+    _ = lead.appoint(lead, 1, `{"admin":1100}`)
+    handed = lead.hand(lead.post_task(1100, topics: ["admin"]), ali.id)
+    _ = lead.appoint(omar, 1, `{"admin":1100}`)
+    expect lead.set_mentor(handed.text_at("id"), omar.id).text_at("reason")
+      == "admin handed you this task. It's rated 1100 and you're rated 1000 in admin, so your predicted chance is 36%. It's a stretch, and omar will mentor you."
+    expect lead.set_mentor(handed.text_at("id"), lead.id).body == handed.body
+  })
+}
+
+test "when a mentor's last place is given, asked for and taken away at once, one of them wins" {
+  with_server(() => {
+    Team { lead, ali, bilal, .. } = team()
+    for _ in 0..2 { _ = lead.post_task(1100) }
+    offer = ali.ask().text_at("id")
+    omar = lead.enroll_omar()
+    replies = simulate(only: [], () => tasks.map_index(3, i => match i {
+      0 => lead.set_mentor(offer, omar.id)
+      1 => lead.set_role(omar.id, "former")
+      else => bilal.ask()
+    }))
+
+    went_to_bilal = replies[2].status() == 201 and replies[2].text_at("mentor") == omar.id
+    wins = [replies[0].status() == 200, replies[1].status() == 200, went_to_bilal]
+    expect wins.count(it => it) == 1
+    expect (ali.ask().text_at("mentor") == omar.id) == wins[0]
+  })
+}
+
 // ## Setting a junior's rating
 
 fn User.rate(self, id: Str, ratings: Str) -> Reply {
@@ -1271,6 +1303,7 @@ fn User.pry_at(self, offer: Reply) {
   for verb in ["decline", "withdraw"] { _ = @end_offer(offer.text_at("id"), verb) }
   _ = @client.post("/tasks/{offer.text_at("task.id")}/cancel", "")
   _ = @rate(offer.text_at("junior"), `{"sql":1400}`)
+  _ = @set_mentor(offer.text_at("id"), @id)
 }
 
 test "a junior can't tell that another declined a task, or had it withdrawn" {
@@ -1635,7 +1668,10 @@ fn set_up_team(name: Str) -> Customer {
   _ = lead.appoint(mentor, 1)
   for guess in [1100, 1100, 1100, 1000] { _ = lead.post_task(guess) }
   _ = junior.end_offer(junior.ask().text_at("id"), "decline")
-  _ = lead.end_offer(junior.ask().text_at("id"), "withdraw")
+  stretch = junior.ask().text_at("id")
+  _ = lead.appoint(lead, 1)
+  _ = lead.set_mentor(stretch, lead.id)
+  _ = lead.end_offer(stretch, "withdraw")
   _ = lead.judge(junior.ask().text_at("id"), "failed")
   _ = lead.end_offer(lead.hand(lead.post_task(900), junior.id).text_at("id"), "withdraw")
   _ = lead.hand(lead.post_task(1500, due_in(-1)), mentor.id)
@@ -1643,8 +1679,7 @@ fn set_up_team(name: Str) -> Customer {
   _ = lead.rate(junior.id, `{"go":1200}`)
   reads_for_leads = "GET /offers /outcomes /replay /risks /tasks/:id/takers"
   for_juniors = "POST /offers /offers/:id/decline"
-  for_leads =
-    "POST PUT /tasks/* /mentors/:id /people/:id/ratings /offers/:id/withdraw /offers/:id/outcome"
+  for_leads = "POST PUT /tasks/* /mentors/:id /people/:id/ratings /offers/:id/withdraw /offers/:id/outcome /offers/:id/mentor"
   Customer {
     people: [lead.client, mentor.client, junior.client, former.client, newcomer],
     refused: [

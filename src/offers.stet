@@ -20,6 +20,7 @@ pub fn add_routes(edit router: http.Router<Text>) {
   router.write("POST /offers/:id/decline", decline)
   router.write("POST /offers/:id/withdraw", withdraw)
   router.write("POST /offers/:id/outcome", record_outcome)
+  router.write("PUT /offers/:id/mentor", set_mentor)
 }
 
 pub data OfferView {
@@ -162,6 +163,16 @@ fn withdraw(caller: SignedIn<Text>, request: Request, id: Str) -> Response {
     access.permit(state, tx.user_id, :manage_tasks)
     withdrawn = assigning.end_offer(edit state, id, :withdrawn)
     http.json_of(200, view_of(state, id, withdrawn, tx.now))
+  })
+}
+
+data NewMentor is Json { person: Text }
+
+fn set_mentor(caller: SignedIn<Text>, request: Request, id: Str, new: NewMentor) -> Response {
+  database.write(request, caller, (state, tx) => {
+    access.permit(state, tx.user_id, :manage_tasks)
+    changed = assigning.replace_mentor(edit state, id, new.person)
+    http.json_of(200, view_of(state, id, changed, tx.now))
   })
 }
 

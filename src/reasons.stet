@@ -3,6 +3,11 @@ import time { Date }
 import ./matching { Choice, Obstacle }
 import ./ratings { Levels }
 
+// A stretch's reason ends with its mentor's name and one of these. Saved offers have them too, so
+// `with_mentor` has to go on knowing any that's reworded.
+const has_a_place = "has a place to mentor you."
+const will_mentor = "will mentor you."
+
 pub table no_stretch(obstacle: Obstacle?) -> Literal {
   some(:no_mentor) => "No qualified mentor has a free place for the tasks just above your level."
   some(:no_time)   => "The tasks just above your level are too close to their deadlines."
@@ -27,7 +32,7 @@ pub fn for_urgent(choice: Choice, levels: Levels) -> Text {
 
 pub fn for_stretch(choice: Choice, levels: Levels, mentor_name: Str, today: Date) -> Text {
   days_left = time.days_between(today, choice.task.due)
-  "This is a stretch. {comparison(choice, levels)} There are {days_left} days left, and {mentor_name} has a place to mentor you."
+  "This is a stretch. {comparison(choice, levels)} There are {days_left} days left, and {mentor_name} {has_a_place}"
 }
 
 pub fn for_routine(choice: Choice, levels: Levels, obstacle: Obstacle?) -> Text {
@@ -35,6 +40,18 @@ pub fn for_routine(choice: Choice, levels: Levels, obstacle: Obstacle?) -> Text 
 }
 
 pub fn for_handover(choice: Choice, levels: Levels, lead_name: Str, mentor_name: Text?) -> Text {
-  help = if mentor_name is some(name) { " It's a stretch, and {name} will mentor you." } else { "" }
+  help = if mentor_name is some(name) { " It's a stretch, and {name} {will_mentor}" } else { "" }
   "{lead_name} handed you this task. {comparison(choice, levels)}{help}"
+}
+
+// A stretch's reason, with another mentor. Only its end changes, since the old mentor's name may
+// also be a topic's, or that of the lead who handed it over.
+pub fn with_mentor(reason: Str, old_name: Str, new_name: Str) -> Text {
+  for ending in [has_a_place, will_mentor] {
+    if reason.strip_suffix("{old_name} {ending}") is some(start) {
+      return "{start}{new_name} {ending}"
+    }
+  }
+
+  panic("a stretch's reason ends by naming its mentor")
 }

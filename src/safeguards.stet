@@ -93,13 +93,30 @@ fn State.can_carry_on(self, id: Str) -> Bool {
       or (@places_taken(id) == 0 and @covers_held(id) == 0))
 }
 
-// An offer can end, once, and nothing else about it changes. So it can't dodge the rules on new
-// ones.
+// An offer can end, once, or get another mentor, and nothing else about it changes. So it can't
+// dodge the rules on new ones.
 fn only_ends(was: Offer, new_offer: Offer?) -> Bool {
   offer = new_offer else return false
   offer == was
     or (was.status is :active
       and offer == Offer { ..was, status: offer.status, changes: offer.changes })
+}
+
+fn only_changes_mentor(was: Offer, new_offer: Offer?) -> Bool {
+  offer = new_offer else return false
+  was.status is :active
+    and was.kind is :stretch
+    and offer.mentor != was.mentor
+    and offer == Offer { ..was, mentor: offer.mentor, reason: offer.reason }
+}
+
+// `self` is the state from before they became its mentor.
+fn State.suits_new_mentor(self, offer: Offer) -> Bool {
+  task = @tasks.get(offer.task) else return false
+  id = offer.mentor else return false
+  mentor = @mentors.get(id) else return false
+  @places_taken(id) < mentor.places
+    and task.topics.all(topic => (mentor.levels.get(topic) else -1) >= offer.difficulty)
 }
 
 // A task's terms only change while it stays open, so it can't be made harder or sooner once it has

@@ -222,11 +222,29 @@ pub State is saved_state.Stored {
     proved require kept_in_time
 
     terms_fixed = offers.all_changes(before.offers, (_, old_offer, new_offer) => {
-      if old_offer is some(was) { only_ends(was, new_offer) } else { true }
+      if old_offer is some(was) {
+        only_ends(was, new_offer) or only_changes_mentor(was, new_offer)
+      } else {
+        true
+      }
     })
 
     kept_terms_fixed = tx.keeps_rule("an offer's terms never change", terms_fixed)
     proved require kept_terms_fixed
+
+    still_mentored = offers.all_changes(before.offers, (_, old_offer, new_offer) => {
+      if old_offer is some(was) and new_offer is some(offer) and offer.mentor != was.mentor {
+        is_lead and before.suits_new_mentor(offer) and not after.overbooks_mentor(offer)
+      } else {
+        true
+      }
+    })
+
+    kept_still_mentored = tx.keeps_rule(
+      "only a lead replaces a mentor, by one who is qualified and free",
+      still_mentored,
+    )
+    proved require kept_still_mentored
 
     outcomes = after.ledger.outcomes
     only_added = outcomes.all_changes(

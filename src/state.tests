@@ -266,6 +266,57 @@ test "an offer's terms never change" {
   expect broken_by_offer(board_with_offer(:declined), "maha") == rule
 }
 
+// Lubna has one place, and is rated for Ali's stretch.
+fn board_with_second_mentor(status: OfferStatus = :active) -> State {
+  var board = board_with_offer(status)
+  board.mentors.put("lubna", mentor(1100, 1))
+  board
+}
+
+fn broken_by_changing(board: State, changed: Offer, caller: Str = "admin") -> Text {
+  broken_rule(board, caller, state => state.offers.put("o", changed))
+}
+
+test "only an active stretch gets another mentor, and only its reason changes too" {
+  rule = "an offer's terms never change"
+  (board, moved) =
+    (board_with_second_mentor(), Offer { ..offer("t", "ali", "lubna"), reason: "new" })
+  expect broken_by_changing(board, moved) == ""
+  for wrong in [
+    Offer { ..moved, mentor: "maha" },
+    Offer { ..moved, difficulty: 1000 },
+    Offer { ..moved, holder: "bilal" },
+    Offer { ..moved, status: :withdrawn },
+  ] {
+    expect broken_by_changing(board, wrong) == rule
+  }
+
+  ended = board_with_second_mentor(:withdrawn)
+  expect broken_by_changing(ended, Offer { ..moved, status: :withdrawn }) == rule
+  var routine = copy board
+  routine.offers.put("o", offer("t", "ali"))
+  expect broken_by_changing(routine, Offer { ..offer("t", "ali"), mentor: "lubna" }) == rule
+}
+
+test "only a lead replaces a mentor, by one who is qualified and free" {
+  rule = "only a lead replaces a mentor, by one who is qualified and free"
+  var board = board_with_second_mentor()
+  moved = offer("t", "ali", "lubna")
+  for caller in ["ali", "maha", ""] { expect broken_by_changing(board, moved, caller) == rule }
+  expect broken_by_changing(board, Offer { ..moved, mentor: none }) == rule
+  expect broken_by_changing(board, Offer { ..moved, mentor: "admin" }) == rule
+
+  board.offers.put("p", offer("u", "bilal", "maha"))
+  board.tasks.put("u", Task { ..task(1100), status: :assigned })
+  expect broken_rule(board, "admin", state => {
+    state.offers.put("o", moved)
+    state.offers.put("p", offer("u", "bilal", "lubna"))
+  }) == rule
+
+  board.mentors.put("lubna", each(mentor(1099, 1), mentor(1100, 0)))
+  expect broken_by_changing(board, moved) == rule
+}
+
 test "a task has one junior at a time, and a junior one task" {
   offers = board_with_offer().offers
   expect offers.has_conflict("new", offer("t", "bilal"))

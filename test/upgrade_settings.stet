@@ -32,5 +32,12 @@ fn main() {
     panic("the offer has changed")
   }
 
+  lubna.put("/mentors/{lubna.id}", `{"places":1,"ratings":{"sql":1300}}`)
+  lubna.put("/offers/{stretch.id}/mentor", json.object().put("person", lubna.id).finish())
+  moved = Offer { ..stretch, mentor: lubna.id, reason: stretch.reason.replace("maha", "lubna") }
+  if ali.api.post_json<Offer>("/offers", json.object().finish()) != moved {
+    panic("the mentor wasn't replaced")
+  }
+
   if exec.stop(server, :term, 10s) is not :exited(0) { panic("the server didn't stop cleanly") }
 }

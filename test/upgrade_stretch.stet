@@ -56,6 +56,12 @@ fn main() {
     panic("the offer has changed")
   }
 
+  // Its reason can name another mentor, and then Maha again.
+  lead.put("/mentors/{lead.id}", `{"places":1,"ratings":{"sql":1800}}`)
+  for id in [lead.id, maha.id] {
+    lead.put("/offers/{stretch.id}/mentor", json.object().put("person", id).finish())
+  }
+
   cover = lead.api.post_json<Offer>(
     "/tasks/{stretch.task.id}/handover",
     json.object().put("person", maha.id).finish(),
