@@ -1217,6 +1217,28 @@ test "a setting keeps what was gained, the other topics, the past offers and the
   })
 }
 
+test "leads can list every setting, with its place among the outcomes" {
+  with_server(() => {
+    Team { lead, maha, ali, .. } = team()
+    lubna = lead.enroll("lubna", "lead")
+    _ = lead.rate(ali.id, `{"sql":1400}`)
+    _ = lead.post_task(1300)
+    _ = ali.attempt(lead, "succeeded")
+    _ = lubna.rate(ali.id, `{"sql":1200,"go":900}`)
+
+    expect lubna.client.get("/settings").status() == 200
+    for limit in [1, 50] {
+      expect lubna.list_all("/settings", limit, it => it.json()) == [
+        "\{\"junior\":\"{ali.id}\",\"lead\":\"{lead.id}\",\"ratings\":\{\"sql\":1400},\"outcomes_before\":0}",
+        "\{\"junior\":\"{ali.id}\",\"lead\":\"{lubna.id}\",\"ratings\":\{\"sql\":1200,\"go\":900},\"outcomes_before\":1}",
+      ]
+    }
+
+    expect lead.client.get("/settings?limit=1").int_at("items.size") == 1
+    for user in [ali, maha] { expect user.client.get("/settings").status() == 403 }
+  })
+}
+
 fn many_ratings(count: Int) -> Text {
   json.encode(Map.of_pairs(List.filled_by(count, i => ("topic{i}", 1400))))
 }

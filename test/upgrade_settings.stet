@@ -12,6 +12,8 @@ const old_board = embed "old_settings/"
 
 data Task is Json { id: Text, lead: Text, difficulty: Int }
 data Offer is Json { id: Text, mentor: Text, reason: Text, task: Task }
+data Setting is Json { junior: Text, lead: Text, ratings: Map<Text, Int>, outcomes_before: Int }
+data Settings is Json { items: List<Setting> }
 
 fn main() {
   io.make_folders("data")
@@ -30,6 +32,19 @@ fn main() {
 
   if ali.api.post_json<Offer>("/offers", json.object().finish()) != stretch {
     panic("the offer has changed")
+  }
+
+  first = Setting {
+    junior: ali.id,
+    lead: sign_in("/login", "admin").id,
+    ratings: Map.of_pairs([("sql", 1400)]),
+    outcomes_before: 0,
+  }
+
+  ratings = Map.of_pairs([("sql", 1200), ("go", 900)])
+  second = Setting { junior: ali.id, lead: lubna.id, ratings, outcomes_before: 1 }
+  if lubna.api.get_json<Settings>("/settings").items != [first, second] {
+    panic("the old settings aren't listed")
   }
 
   lubna.put("/mentors/{lubna.id}", `{"places":1,"ratings":{"sql":1300}}`)
