@@ -1672,6 +1672,15 @@ test "the server agrees with a plain model over weeks of work" {
 
     for at, junior in juniors { expect topics_in(junior.progress()) == board.progress(at) }
     for at, bias in board.biases { expect replay.int_at("biases.{leads[at].id}") == bias }
+
+    by_hand = model.work_through(
+      lead.list_all("/outcomes", 7, it => it.json()).map(it => json.decode<model.Outcome>(it)),
+      lead.list_all("/settings", 7, it => it.json()).map(it => json.decode<model.Setting>(it)),
+      juniors.map(junior => junior.id),
+      leads.map(each => each.id),
+    )
+    for at, junior in juniors { expect topics_in(junior.progress()) == by_hand.progress(at) }
+    expect by_hand.biases == board.biases
   })
 }
 

@@ -1,5 +1,6 @@
 // A plain model of the board, for main.tests to compare the server with. It's written from the
 // rules in README.md, and calls none of the server's code. Days count from the start of the test.
+import json { Json }
 
 pub data Task {
   id: Text,
@@ -90,14 +91,15 @@ pub fn Board.end(edit self, junior: Int, ending: Str) {
   at = (@offers.swap_remove(junior) else panic("they have an offer")).task
   @tasks[at].is_open = ending != "succeeded"
   if ending == "declined" or ending == "failed" { @tasks[at].given_up_by.push(junior) }
-  if ending == "declined" or ending == "withdrawn" { return }
+  if ending == "succeeded" or ending == "failed" { @judge(junior, @tasks[at], ending) }
+}
 
-  task = @tasks[at]
+fn Board.judge(edit self, junior: Int, task: Task, verdict: Str) {
   difficulty = @difficulty(task)
   predicted = chance(@level(junior, task) - difficulty)
   for topic in task.topics {
     rating = @rating(junior, topic)
-    moved = if ending == "succeeded" {
+    moved = if verdict == "succeeded" {
       rating + (40 * (100 - chance(rating - difficulty)) + 50) / 100
     } else {
       loss =
@@ -109,7 +111,7 @@ pub fn Board.end(edit self, junior: Int, ending: Str) {
     @gains.get_or_insert((junior, topic), 0) += moved.clamp(0, 3000) - rating
   }
 
-  @biases.get_or_insert(task.lead, 0) += if ending == "succeeded" {
+  @biases.get_or_insert(task.lead, 0) += if verdict == "succeeded" {
     -((16 * (100 - predicted) + 50) / 100)
   } else {
     (16 * predicted + 50) / 100
@@ -128,6 +130,37 @@ pub fn Board.progress(self, junior: Int) -> List<Text> {
   @ratings.keys().filter(key => key.0 == junior).sorted().map(key => {
     "{key.1} {@rating(junior, key.1)} {@gains.get(key) else 0} {@setters.get(key) else "null"}"
   })
+}
+
+// ## Checking the ratings by hand
+
+pub data Outcome is Json { junior: Text, lead: Text, topics: List<Text>, guess: Int, verdict: Text }
+
+pub data Setting is Json {
+  junior: Text,
+  lead: Text,
+  ratings: Map<Text, Int>,
+  outcomes_before: Int,
+}
+
+// The ratings and biases that a lead would work out from the two lists alone. `juniors` and `leads`
+// are their ids, by number.
+pub fn work_through(outcomes: [Outcome], settings: [Setting], juniors: [Text], leads: [Text]) -> Board {
+  var board = Board {}
+  for done in 0..=outcomes.size {
+    for setting in settings.filter(it => it.outcomes_before == done) {
+      junior = juniors.find(setting.junior) else panic("they're a junior")
+      for topic, rating in setting.ratings { board.set(junior, topic, rating, setting.lead) }
+    }
+
+    outcome = outcomes.get(done) else break
+    junior = juniors.find(outcome.junior) else panic("they're a junior")
+    lead = leads.find(outcome.lead) else panic("they're a lead")
+    task = Task { id: "", lead, topics: outcome.topics, guess: outcome.guess, due: 0 }
+    board.judge(junior, task, outcome.verdict)
+  }
+
+  board
 }
 
 // ## Handovers and risks
