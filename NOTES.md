@@ -1,7 +1,7 @@
 # Notes
 
 ## Open questions about the spec
-- Should leads be able to list the ratings that were set? The brief says that replaying the outcomes gives the same ratings, which a set rating would break. So each setting is recorded in its place among the outcomes, and `/replay` goes through both. For now no route lists them, so `/outcomes` alone isn't enough to work out the ratings by hand once one has been set.
+None.
 
 ## Rules that must always hold
 1. No junior is given a task above their rating without a qualified mentor who has a free place.
@@ -22,6 +22,7 @@
 16. Raising a guess never makes a task easier. A revision never changes a task's `lead`.
 17. Nothing that someone holds can keep them from being made `former`, which withdraws it all in the same step. Only a stretch that they mentor can.
 18. Nobody becomes a stretch's mentor without being qualified and having a free place. Replacing a mentor changes only the offer's `mentor` and `reason`, and a refusal changes nothing.
+19. `/outcomes` and `/settings` together give every rating and bias.
 
 ## Other rules
 - A task is close to its deadline when it's due in three calendar days or fewer, by the date in Lahore, or is overdue. So one that's due on Monday is close from Friday on.

@@ -57,6 +57,7 @@ call $(get token "$ali") GET /people/$(get id "$ali")/progress    # sql is now 1
 | `GET /people/:id/progress`, `/people/:id/offers` | that person, leads | Their ratings, and the offers that they had or mentored, with reasons and rating changes |
 | `PUT /people/:id/ratings` | leads | Sets a junior's `ratings` in 1 to 100 topics, and returns their progress |
 | `GET /outcomes`, `/replay` | leads | The outcomes in order, each with its `formula`, and the ratings and biases that they give along with the ratings that leads set, with whether those match the saved ones |
+| `GET /settings` | leads | Every setting of a junior's ratings, oldest first |
 | `GET /healthz` | anyone | Whether the server is ready |
 
 A list has `items` and `next`. Pass `next` as `?from=` for the following page, and `?limit=` for up to 200 at once.
@@ -79,7 +80,7 @@ A lead may set a junior's ratings, up or down, at any time, as in `{"ratings": {
 
 Progress lists each topic that they've tried or that was set. Beside its `rating`, `gained` is the total of what outcomes have moved it, and `set_by` is the id of the lead who last set it, or null.
 
-Each *setting* is recorded in its place among the outcomes, and `/replay` applies it there. It isn't an outcome, so `/outcomes` doesn't list it and `/replay` doesn't count it.
+Each *setting* is recorded in its place among the outcomes, and `/replay` applies it there. It isn't an outcome, so `/outcomes` doesn't list it and `/replay` doesn't count it. `/settings` lists each with its `junior`, its `lead`, the `ratings` that were given, and `outcomes_before`, the number of outcomes recorded before it. To check a rating or a bias by hand, work through `/outcomes`, and apply each setting after that many of them.
 
 ## Risks and handovers
 
@@ -180,7 +181,8 @@ Only tested:
 - That the replies to a junior's writes show them nothing more of the others.
 - That a new task's `lead` is the one who posted it.
 - The wording of reasons, the hour to decline, the `matches` that `/replay` reports, and that covers stay out of progress.
-- That a board from before formula 2 or handovers opens with its ratings, gains, biases and history unchanged.
+- That `/outcomes` and `/settings` list all that was recorded, in order, so that every rating and bias can be worked out from them.
+- That a board from an earlier release opens with its ratings, gains, biases, settings, history and tasks' leads unchanged.
 - That nothing is lost or doubled by a race, a crash or a full disk.
 
 The tests also compare the server with a plain model, and run the built program on the fullest board, with 100 juniors.

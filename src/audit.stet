@@ -10,6 +10,7 @@ import ./state { State, database }
 
 pub fn add_routes(edit router: http.Router<Text>) {
   router.read("GET /outcomes", list_outcomes)
+  router.read("GET /settings", list_settings)
   router.read("GET /replay", replay)
 }
 
@@ -21,6 +22,25 @@ fn list_outcomes(caller: SignedIn<Text>, request: Request, wanted: Wanted) -> Pa
 pub fn outcomes_page(state: State, viewer: Str, wanted: Wanted) -> Page<Outcome> {
   access.permit(state, viewer, :oversee)
   paging.reply(state.ledger.outcomes.all().page(wanted.from, wanted.limit, (_, outcome) => outcome))
+}
+
+pub data SettingView is Json { junior: Text, lead: Text, ratings: Levels, outcomes_before: Int }
+
+// The oldest comes first. Each is replayed once `outcomes_before` outcomes have been.
+fn list_settings(caller: SignedIn<Text>, request: Request, wanted: Wanted) -> Page<SettingView> {
+  database.read(request, state => settings_page(state, caller.id, wanted))
+}
+
+pub fn settings_page(state: State, viewer: Str, wanted: Wanted) -> Page<SettingView> {
+  access.permit(state, viewer, :oversee)
+  paging.reply(state.ledger.settings.all().page(wanted.from, wanted.limit, (_, it) => {
+    SettingView {
+      junior: it.junior,
+      lead: it.lead,
+      ratings: it.levels,
+      outcomes_before: it.outcomes_before,
+    }
+  }))
 }
 
 pub data Replay is Json {

@@ -1708,7 +1708,7 @@ fn set_up_team(name: Str) -> Customer {
   _ = lead.hand(lead.post_task(1500, due_in(-1)), mentor.id)
   _ = junior.ask()
   _ = lead.rate(junior.id, `{"go":1200}`)
-  reads_for_leads = "GET /offers /outcomes /replay /risks /tasks/:id/takers"
+  reads_for_leads = "GET /offers /outcomes /settings /replay /risks /tasks/:id/takers"
   for_juniors = "POST /offers /offers/:id/decline"
   for_leads = "POST PUT /tasks/* /mentors/:id /people/:id/ratings /offers/:id/withdraw /offers/:id/outcome /offers/:id/mentor"
   Customer {

@@ -136,16 +136,16 @@ pub fn Board.progress(self, junior: Int) -> List<Text> {
 
 pub data Outcome is Json { junior: Text, lead: Text, topics: List<Text>, guess: Int, verdict: Text }
 
-pub data Setting is Json {
-  junior: Text,
-  lead: Text,
-  ratings: Map<Text, Int>,
-  outcomes_before: Int,
-}
+pub data Setting is Json { junior: Text, lead: Text, ratings: Map<Text, Int>, outcomes_before: Int }
 
 // The ratings and biases that a lead would work out from the two lists alone. `juniors` and `leads`
 // are their ids, by number.
-pub fn work_through(outcomes: [Outcome], settings: [Setting], juniors: [Text], leads: [Text]) -> Board {
+pub fn work_through(
+  outcomes: [Outcome],
+  settings: [Setting],
+  juniors: [Text],
+  leads: [Text],
+) -> Board {
   var board = Board {}
   for done in 0..=outcomes.size {
     for setting in settings.filter(it => it.outcomes_before == done) {

@@ -2,7 +2,7 @@
 // this code. Both proofs keep the tasks and the leads' biases as they are, since everyone sees a
 // task's status and difficulty.
 import error
-import ./audit { Replay }
+import ./audit { Replay, SettingView }
 import ./board { Search, TaskView }
 import ./handover { Taker }
 import ./ledger { Ledger, Outcome }
@@ -26,6 +26,7 @@ pub type Read =
   | history(id: Text, wanted: Wanted)
   | progress(id: Text)
   | outcomes(Wanted)
+  | settings(Wanted)
   | replay
 
 type Answer =
@@ -38,6 +39,7 @@ type Answer =
   | offers(Page<OfferView>)
   | progress(Progress)
   | outcomes(Page<Outcome>)
+  | settings(Page<SettingView>)
   | replay(Replay)
   | refused(error.Error)
 
@@ -53,6 +55,7 @@ fn reply_to(state: State, viewer: Str, asked: Read, now: Moment) -> Answer {
     :history(id, wanted) => :offers(offers.history_page(state, viewer, id, wanted, now))
     :progress(id) => :progress(progress.report(state, viewer, id))
     :outcomes(wanted) => :outcomes(audit.outcomes_page(state, viewer, wanted))
+    :settings(wanted) => :settings(audit.settings_page(state, viewer, wanted))
     :replay => :replay(audit.replay_report(state, viewer))
   }
 }

@@ -41,7 +41,7 @@ fn main() {
     outcomes_before: 0,
   }
 
-  ratings = Map.of_pairs([("sql", 1200), ("go", 900)])
+  ratings: Map<Text, Int> = Map.of_pairs([("sql", 1200), ("go", 900)])
   second = Setting { junior: ali.id, lead: lubna.id, ratings, outcomes_before: 1 }
   if lubna.api.get_json<Settings>("/settings").items != [first, second] {
     panic("the old settings aren't listed")
