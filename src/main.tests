@@ -1454,6 +1454,16 @@ fn post_in_both(edit board: model.Board, edit rng: random.Rng, leads: [User]) {
   board.tasks.push(model.Task { id, lead, topics, guess, due })
 }
 
+// Either lead may revise the guess, and only the guess changes in the model.
+fn revise_in_both(edit board: model.Board, edit rng: random.Rng, leads: [User]) {
+  at = board.tasks.find_last_where(task => task.is_open) else return
+  board.tasks[at].guess += rng.below(61) - 30
+  task = board.tasks[at]
+  body = task_body(task.guess, due_in(task.due), task.topics)
+  revised = leads[rng.below(2)].client.put("/tasks/{task.id}", body)
+  expect revised.int_at("difficulty") == board.difficulty(task)
+}
+
 fn ask_in_both(edit board: model.Board, junior: Int, user: User) {
   reply = user.ask()
   (kind, at) = board.next(junior) else {
@@ -1595,7 +1605,7 @@ fn remove_in_both(edit board: model.Board, admin: User, junior: Int, user: User)
 test "the server agrees with a plain model over weeks of work" {
   set_time_limit(5m)
   var rng = random.new(each(0..8))
-  (hands_over, sets_ratings, changes_team) =
+  (hands_over, sets_ratings, intervenes) =
     each((false, false, false), (true, false, false), (true, true, false), (true, true, true))
   with_server(() => {
     Team { lead, maha, ali, bilal } = team()
@@ -1625,7 +1635,8 @@ test "the server agrees with a plain model over weeks of work" {
         rate_in_both(edit board, edit rng, leads[step % 2], juniors)
       }
 
-      if changes_team and step % 5 == 0 {
+      if intervenes and step % 7 == 0 { revise_in_both(edit board, edit rng, leads) }
+      if intervenes and step % 5 == 0 {
         appoint_in_both(edit board, edit rng, lead, mentors)
         for user in [ali, mentors[step % 2], mentors[1 - step % 2]] {
           new_mentors += set_mentors_in_both(edit board, lead, user.id)
@@ -1633,9 +1644,7 @@ test "the server agrees with a plain model over weeks of work" {
       }
 
       junior = rng.below(4)
-      if changes_team and step % 13 == 0 {
-        remove_in_both(edit board, lead, junior, juniors[junior])
-      }
+      if intervenes and step % 13 == 0 { remove_in_both(edit board, lead, junior, juniors[junior]) }
 
       if step % 15 == 0 {
         wait(24h)
@@ -1663,7 +1672,7 @@ test "the server agrees with a plain model over weeks of work" {
       }
     }
 
-    if changes_team { expect new_mentors > 0 }
+    if intervenes { expect new_mentors > 0 }
     replay = lead.client.get("/replay")
     expect replay.json_at("matches") == "true" and replay.int_at("outcomes") >= 20
     for (junior, topic), rating in board.ratings {
