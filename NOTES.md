@@ -20,7 +20,7 @@ None.
 14. Only a lead sets a rating, and it changes only that junior's named topics. A refusal changes nothing.
 15. `gained` shows only what a junior's own work has won or lost.
 16. Raising a guess never makes a task easier. A revision never changes a task's `lead`.
-17. Nothing that someone holds can keep them from being made `former`, which withdraws it all in the same step. Only a stretch that they mentor can.
+17. Making someone `former` withdraws all that they hold in the same step, within the limits that README.md gives. It's only `busy` while they mentor a stretch, so no junior can hold off their own removal.
 18. Nobody becomes a stretch's mentor without being qualified and having a free place. Replacing a mentor changes only the offer's `mentor` and `reason`, and a refusal changes nothing.
 19. `/outcomes` and `/settings` together give every rating and bias.
 

@@ -39,7 +39,7 @@ call $(get token "$ali") GET /people/$(get id "$ali")/progress    # sql is now 1
 |-|-|-|
 | `POST /join`, `/login` | anyone | Takes `name` and `password`, and returns `id` and `token` |
 | `POST /logout`, `/password` | signed in | The second takes `old_password` and `new_password` |
-| `PUT /people/:id` | an admin who is a lead | Sets `role` to `junior`, `mentor`, `lead` or `former`. They can't change their own. `former` withdraws every active offer that the person holds, but is 409 `busy` while they mentor a stretch |
+| `PUT /people/:id` | an admin who is a lead | Sets `role` to `junior`, `mentor`, `lead` or `former`. They can't change their own. `former` withdraws the offers that they hold |
 | `GET /people`, `/mentors`, `/tasks`, `/tasks/:id` | the team | Tasks come by deadline. `?status=` is `open` (the default), `assigned`, `done` or `canceled`. Juniors aren't sent a mentor's `places_taken` |
 | `PUT /mentors/:id` | leads | Sets the `ratings` by topic and the `places` of a mentor or a lead |
 | `PUT /mentors/:id/places` | that mentor, leads | Sets `places` |
@@ -116,7 +116,13 @@ An unknown offer, or someone who isn't on the team, is 404. Any other refusal is
 - `busy`: they mentor it already.
 - `no_mentor`: they have no free place, or aren't rated as a mentor at or above the offer's `difficulty` in every topic.
 
-Before removing a mentor, rate them with `{"places": 0, "ratings": {}}`, so that no junior gets the places that you free. If they're a lead, make them a `mentor` first, or they could undo that. Then replace them on each stretch, and make them `former`.
+## Removing someone
+
+Making someone `former` withdraws every active offer that they hold, covers included, in the same step. It's 409 `busy` while they mentor a stretch, so that no junior loses their work by accident.
+
+So before removing a mentor, rate them with `{"places": 0, "ratings": {}}`, so that no junior gets the places that you free. If they're a lead, make them a `mentor` first, or they could undo that. Then replace them on each stretch, and make them `former`.
+
+A removal is one change, so it has the store's limits on size and time. Those allow about 3,000 covers of the longest tasks, or 10,000 of short ones. Beyond that it may be 413 or 422 and change nothing, and some have to be withdrawn first.
 
 ## What one junior can tell of another
 

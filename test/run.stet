@@ -10,16 +10,18 @@ const max_mentors = 200
 const max_mentor_topics = 100
 const max_set_topics = 100
 const weak_juniors = 99
+const covers = 1_000  // They have no limit, but README.md says how many a removal can withdraw.
 const topics = List.filled_by(10, i => "{"t".repeat(39)}{i}")
 
 data Offer is Json { id: Text, kind: Text }
 data Replay is Json { matches: Bool, outcomes: Int }
 data Named is Json { id: Text }
-data Page<T> { items: List<T> }
+data Risk is Json { risk: Text }
+data Page<T> { items: List<T>, next: Text? }
 Page<T: Json> is Json
 
-fn hand(lead: User, task: Named, person: User) -> Offer {
-  body = json.object().put("person", person.id).finish()
+fn hand(lead: User, task: Named, person: Str) -> Offer {
+  body = json.object().put("person", person).finish()
   lead.api.post_json<Offer>("/tasks/{task.id}/handover", body)
 }
 
@@ -46,9 +48,9 @@ fn add_weak_juniors(admin: User) {
   _ = tasks.map_index(weak_juniors, 4, i => {
     junior = admin.enroll("junior{i}", "junior")
     set_ratings(lead, junior, "junior{i}")
-    judge(lead, hand(lead, post_easy_task(lead, topics[..9]), junior), "succeeded")
+    judge(lead, hand(lead, post_easy_task(lead, topics[..9]), junior.id), "succeeded")
     task = post_easy_task(lead, topics[9..])
-    for _ in 0..3 { judge(lead, hand(lead, task, junior), "failed") }
+    for _ in 0..3 { judge(lead, hand(lead, task, junior.id), "failed") }
     _ = lead.api.post_json<Named>("/tasks/{task.id}/cancel", json.object().finish())
   })
 }
@@ -64,13 +66,27 @@ fn count_risks(lead: User) -> Int {
   lead.api.get_json<Page<json.RawJson>>("/risks?limit=200").items.size
 }
 
+// A page of large items ends before its limit.
+fn count_settings(lead: User) -> Int {
+  var count = 0, from = ""
+  loop {
+    page = lead.api.get_json<Page<json.RawJson>>("/settings?limit=200&from={from}")
+    count += page.items.size
+    from = page.next else return count
+  }
+}
+
+fn rate_mentor(lead: User, mentor: Named, rating: Int) {
+  ratings = Map.of(topics, topic => (topic, rating))
+  lead.put("/mentors/{mentor.id}", json.object().put("places", 1).put("ratings", ratings).finish())
+}
+
 // One more mentor makes every task a stretch for the last junior alone. So finding no risks means
 // trying each task against every mentor and junior.
 fn oversee(lead: User, last_junior: User) {
   if timed("a page of risks", () => count_risks(lead)) == 0 { panic("the tasks are out of reach") }
   mentor = lead.api.get_json<Page<Named>>("/mentors?limit=1").items[0]
-  ratings = Map.of(topics, topic => (topic, 2000))
-  lead.put("/mentors/{mentor.id}", json.object().put("places", 1).put("ratings", ratings).finish())
+  rate_mentor(lead, mentor, 2000)
   if timed("finding no risks", () => count_risks(lead)) != 0 { panic("every task is in reach") }
 
   task = lead.api.get_json<Page<Named>>("/tasks?limit=1").items[0]
@@ -79,8 +95,30 @@ fn oversee(lead: User, last_junior: User) {
     panic("the takers are wrong")
   }
 
-  if timed("a handover", () => hand(lead, task, last_junior)).kind != "stretch" {
-    panic("the task is a stretch")
+  stretch = timed("a handover", () => hand(lead, task, last_junior.id))
+  if stretch.kind != "stretch" { panic("the task is a stretch") }
+  see_off(lead, mentor, stretch)
+}
+
+// The mentor leaves in the middle of a stretch, and with many of the longest tasks to cover.
+fn see_off(lead: User, mentor: Named, stretch: Offer) {
+  for _ in 0..covers / 50 {
+    open = lead.api.get_json<Page<Named>>("/tasks?limit=50").items
+    if open.size != 50 { panic("a page has room for 50 of these") }
+    _ = tasks.map_index(open.size, 32, i => hand(lead, open[i], mentor.id))
+  }
+
+  successor = lead.api.get_json<Page<Named>>("/mentors?limit=2").items[1]
+  rate_mentor(lead, successor, 2000)
+  rate_mentor(lead, mentor, 1000)
+  risks = timed("unsupported tasks", () => lead.api.get_json<Page<Risk>>("/risks?limit=50")).items
+  if risks != List.filled(50, Risk { risk: "unsupported" }) { panic("the covers are unsupported") }
+
+  body = json.object().put("person", successor.id).finish()
+  timed("replacing a mentor", () => lead.put("/offers/{stretch.id}/mentor", body))
+  timed("a removal", () => lead.put("/people/{mentor.id}", `{"role":"former"}`))
+  if lead.api.get_json<Page<Offer>>("/offers").items != [stretch] or count_risks(lead) != 0 {
+    panic("only the stretch is left, and it's supported")
   }
 }
 
@@ -127,6 +165,10 @@ fn main() {
   if timed("a replay", () => lead.api.get_json<Replay>("/replay"))
       != Replay { matches: true, outcomes: 4 * weak_juniors + 1 } {
     panic("the outcome is lost")
+  }
+
+  if timed("the settings", () => count_settings(lead)) != weak_juniors + 1 {
+    panic("a setting is lost")
   }
 
   if exec.stop(server, :term, 10s) is not :exited(0) { panic("the server didn't stop cleanly") }
