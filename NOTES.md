@@ -26,7 +26,7 @@ None.
 
 ## Other rules
 - A task is close to its deadline when it's due in three calendar days or fewer, by the date in Lahore, or is overdue. So one that's due on Monday is close from Friday on.
-- A task is rated at its lead's guess plus that lead's bias as it is now. A junior is compared with it by their weakest of its topics.
+- A task is rated at its guess plus its lead's bias as it is now. A junior is compared with it by their weakest of its topics.
 - A qualified mentor is someone whom a lead has rated at or above the task in each of its topics. Outcomes don't move those ratings.
 - Urgent work comes before a stretch. A junior may decline it at no cost, and then get a stretch by asking again.
 - A task that no junior can get stays open, and shows in `/risks`, where a lead has to look for it. They can hand it over, revise it or cancel it.
@@ -43,7 +43,7 @@ None.
 - A withdrawn task may be offered to the same junior again. A declined or failed one never is, even after it's revised, unless a lead hands it to them. That includes a cover that they failed before they were made a junior.
 - Declining a handed offer that has ended is 409 `ended`, as for any other.
 - Setting a topic to the rating that it already has still makes that lead its `set_by`. They stay so after they leave.
-- Apart from `former`, nobody can be given a role that can't carry on an active offer of theirs, as its junior, its mentor or a cover's holder. Someone who is made a junior still sees their own past covers.
+- Nobody can be made a junior, a mentor or a lead if that role can't carry on an active offer of theirs, as its junior, its mentor or a cover's holder. Someone who is made a junior still sees their own past covers.
 - An admin can't step down by themself. A replaced admin who is made a lead again can give out roles again.
 - Someone who becomes a junior or `former` loses their ratings as a mentor. Accounts, tasks and offers are never deleted.
 - A topic is 1 to 40 lower-case letters, digits or any of `+#.-_`. A task has 1 to 10 topics, a title of up to 200 characters and details of up to 4,000.

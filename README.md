@@ -65,7 +65,7 @@ A list has `items` and `next`. Pass `next` as `?from=` for the following page, a
 ## How it decides
 
 - **Ratings** go from 0 to 3000, and a junior starts at 1000 in every topic. Their *level* for a task is their weakest of its topics.
-- **A task's difficulty** is its lead's guess plus that lead's *bias*, which starts at 0 and stays within ±400. A task keeps its `lead` whoever revises it.
+- **A task's difficulty** is its guess plus its lead's *bias*, which starts at 0 and stays within ±400. A task keeps its `lead` whoever revises it.
 - **The chance of success** is Elo's curve in whole percents, taken every 50 points and joined by straight lines, which are rounded toward 50%. It's 50% at the junior's level, 36% at 100 above it, and never beyond 1% or 99%.
 - **The next task** is *urgent* work if there's any: at or below their level, and due within three days. Otherwise it's a *stretch*: 1 to 150 above their level, due later than that, and with a mentor who has a free place and is rated at or above it in every topic. Otherwise it's *routine* work, at or below their level. Within a kind, the earliest deadline wins, then the hardest task, then the oldest. The mentor with the most free places gets the stretch. Nobody is offered a task that they've declined or failed.
 - **An outcome** goes by the ratings and the bias as they are when it's recorded. Below, C is the chance of success at the junior's level, and T the chance at one topic's own rating, both in whole percents. Each step is rounded once, to the nearest whole number, with halves going up, and stops at the end of its scale.
@@ -120,7 +120,7 @@ An unknown offer, or someone who isn't on the team, is 404. Any other refusal is
 
 Making someone `former` withdraws every active offer that they hold, covers included, in the same step. It's 409 `busy` while they mentor a stretch, so that no junior loses their work by accident.
 
-So before removing a mentor, rate them with `{"places": 0, "ratings": {}}`, so that no junior gets the places that you free. If they're a lead, make them a `mentor` first, or they could undo that. Then replace them on each stretch, and make them `former`.
+To remove a mentor, first rate them with `{"places": 0, "ratings": {}}`, so that no junior gets the places that you free. If they're a lead, make them a `mentor` before that, or they could undo it. Then replace them on each stretch, and make them `former`.
 
 A removal is one change, so it has the store's limits on size and time. Those allow about 3,000 covers of the longest tasks, or 10,000 of short ones. Beyond that it may be 413 or 422 and change nothing, and some have to be withdrawn first.
 

@@ -1,5 +1,7 @@
 # Reviews
 
+Of the gaps below, 1, 4, 8, 9 and 10 have since been closed.
+
 ## 2027-01-07, at e8a4a2d
 **No bug found.**
 

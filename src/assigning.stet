@@ -204,6 +204,8 @@ pub fn withdraw_all(edit state: State, holder: Str) {
   tasks = state.offers.all_with_key(it => it.active_junior, holder).keys()
   covers = state.offers.all_with_key(it => it.active_senior, holder).keys()
   held = tasks + covers
+
+  // Each of their active offers comes just once, so none has ended when the loop reaches it.
   prove every id: Text {
     held.has(id) == (state.offers.row(id) is some(offer) and offer.is_held_by(holder))
   }
