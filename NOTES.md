@@ -4,25 +4,21 @@
 None.
 
 ## Rules that must always hold
-1. No junior is given a task above their rating without a qualified mentor who has a free place.
-2. A task that's close to its deadline only goes to someone who is rated at or above it.
-3. Replaying the recorded outcomes, with the ratings that leads set in their places among them, gives exactly the same whole-number ratings and biases. Each outcome keeps the formula that it was recorded under, so opening an existing board changes no rating, bias or history. No outcome or setting is lost, rewritten or counted twice.
+1. No junior is given a task above their rating without a qualified mentor who has a free place, whether they ask for it or are handed it. A mentor who replaces another has to be qualified and free too.
+2. A task that's close to its deadline only goes to someone who is rated at or above it, whether they ask for it or are handed it.
+3. Replaying what `/outcomes` and `/settings` list, each in its place, gives exactly the saved whole-number ratings and biases. No outcome or setting is lost, rewritten or counted twice. Each outcome keeps the formula that it was recorded under, so opening an existing board changes no rating, bias or history.
 4. No task is with two people at once, and no junior has two tasks at once.
-5. A junior who asks is offered a stretch whenever time and mentoring allow one. They're told why they got each offer, even one that a lead handed them.
-6. Succeeding never lowers my rating, and failing never raises it.
-7. Only leads post tasks, hand them over and record outcomes, and no junior sees another's ratings or offers.
-8. Someone who has left can't see or change the board, even if they were an admin. There's always an admin who can give out roles.
-9. Doing as predicted neither wears a topic down nor pumps it up. In every topic of a task, away from the ends of the scale, the gain from a success and the loss from a failure, each weighted by its predicted chance, differ by at most half a point.
-10. A failure never costs a stronger topic more than a weaker one, unless the weaker one stops at 0.
-11. A handover is all or nothing, and keeps rules 1, 2 and 4. A refusal changes nothing.
+5. A junior who asks is offered a stretch whenever time and mentoring allow one, unless there's urgent work for them. They're told why they got each offer, even one that a lead handed them.
+6. Succeeding never lowers a rating, and failing never raises one. A failure never costs a stronger topic more than a weaker one, unless the weaker one stops at 0.
+7. Doing as predicted moves a topic by at most half a point a task on average. That is, away from the ends of the scale, the gain from a success and the loss from a failure, each weighted by its predicted chance, differ by at most half a point.
+8. A cover never moves a rating or a bias. A setting changes only that junior's named topics, and `gained` shows only what their own work has won or lost.
+9. Only leads post tasks, hand them over, record outcomes and set ratings. No junior sees another's ratings or offers.
+10. Someone who has left can't see or change the board, even if they were an admin. There's always an admin who can give out roles.
+11. Making someone `former` withdraws all that they hold in the same step, within the limits that README.md gives. It's only `busy` while they mentor a stretch, so no junior can hold off their own removal.
 12. `/risks` has each task that's at risk once, and no other. Someone is a taker exactly when handing them the task would succeed.
-13. A cover never moves a rating or a bias.
-14. Only a lead sets a rating, and it changes only that junior's named topics. A refusal changes nothing.
-15. `gained` shows only what a junior's own work has won or lost.
-16. Raising a guess never makes a task easier. A revision never changes a task's `lead`.
-17. Making someone `former` withdraws all that they hold in the same step, within the limits that README.md gives. It's only `busy` while they mentor a stretch, so no junior can hold off their own removal.
-18. Nobody becomes a stretch's mentor without being qualified and having a free place. Replacing a mentor changes only the offer's `mentor` and `reason`, and a refusal changes nothing.
-19. `/outcomes` and `/settings` together give every rating and bias.
+13. Raising a guess never makes a task easier. A revision never changes a task's `lead`.
+14. Replacing a mentor changes only the offer's `mentor` and `reason`.
+15. Every change is all or nothing, and a refusal changes nothing.
 
 ## Other rules
 - A task is close to its deadline when it's due in three calendar days or fewer, by the date in Lahore, or is overdue. So one that's due on Monday is close from Friday on.
