@@ -59,6 +59,24 @@ test "the team can see who is on it, until they leave" {
   })
 }
 
+test "someone who joins sees nothing yet, and nobody else can take their name" {
+  with_server(() => {
+    listed = signed_in("/join", "zara").client.get("/tasks")
+    expect listed.status() == 403 and listed.text_at("error") == "no_role"
+    again = anonymous().post("/join", "name=zara&password=another+password", :form)
+    expect refusal_of(again) == "taken"
+  })
+}
+
+test "logging out ends the session" {
+  with_server(() => {
+    ali = team().ali
+    expect ali.client.get("/tasks").status() == 200
+    _ = ali.client.post("/logout", "")
+    expect ali.client.get("/tasks").status() == 401
+  })
+}
+
 test "the admin can replace the password that came from the settings" {
   with_server(() => {
     admin = log_in_admin()
@@ -134,6 +152,20 @@ test "a lead rates a mentor, who then sets their own places" {
   })
 }
 
+test "rating a mentor replaces all their ratings, within 100 topics and 100 places" {
+  with_server(() => {
+    Team { lead, maha, .. } = team()
+    expect lead.appoint(maha, 100, `{"go":1500}`).json_at("ratings") == `{"go":1500}`
+    listed = lead.client.get("/mentors")
+    expect listed.json_at("items.0.ratings") == `{"go":1500}`
+      and listed.int_at("items.0.places") == 100
+
+    expect lead.appoint(maha, 101).status() == 400
+    expect lead.appoint(maha, 1, many_ratings(101)).status() == 400
+    expect lead.client.get("/mentors").body == listed.body
+  })
+}
+
 test "juniors and people who have left aren't mentors" {
   with_server(() => {
     admin = log_in_admin()
@@ -162,6 +194,16 @@ fn task_body(guess: Int, due: Str, topics: List<Text> = ["sql"]) -> Text {
     .finish()
 }
 
+fn worded_task_body(title: Str, details: Str) -> Text {
+  json.object()
+    .put("title", title)
+    .put("details", details)
+    .put("topics", ["sql"])
+    .put("guess", 1000)
+    .put("due", due_in(9))
+    .finish()
+}
+
 fn User.post_task(self, guess: Int, due: Str = next_month, topics: List<Text> = ["sql"]) -> Text {
   @client.post("/tasks", task_body(guess, due, topics)).text_at("id")
 }
@@ -184,6 +226,19 @@ test "the board lists open tasks by deadline, a page at a time" {
   })
 }
 
+test "a page has 50 tasks, unless up to 200 are asked for" {
+  with_server(() => {
+    lead = log_in_admin()
+    for _ in 0..51 { _ = lead.post_task(1000, due_in(9)) }
+    (usual, largest) = (lead.client.get("/tasks"), lead.client.get("/tasks?limit=200"))
+    expect usual.int_at("items.size") == 50 and usual.json_at("next") != "null"
+    expect largest.int_at("items.size") == 51 and largest.json_at("next") == "null"
+    for query in ["limit=0", "limit=201", "status=late"] {
+      expect lead.client.get("/tasks?{query}").status() == 400
+    }
+  })
+}
+
 test "a task needs topics, a guess on the scale and a real date" {
   with_server(() => {
     lead = log_in_admin()
@@ -197,6 +252,29 @@ test "a task needs topics, a guess on the scale and a real date" {
     ] {
       expect lead.client.post("/tasks", body).status() == 400
     }
+  })
+}
+
+test "a title has up to 200 characters and details up to 4,000, which a revision can erase" {
+  with_server(() => {
+    lead = log_in_admin()
+    (title, details) = ("é".repeat(200), "é".repeat(4000))
+    for body in [
+      worded_task_body("{title}é", ""),
+      worded_task_body("   ", ""),
+      worded_task_body(title, "{details}é"),
+    ] {
+      expect lead.client.post("/tasks", body).status() == 400
+    }
+
+    posted = lead.client.post("/tasks", worded_task_body(title, details))
+    expect posted.status() == 201
+    path = "/tasks/{posted.text_at("id")}"
+    saved = lead.client.get(path)
+    expect saved.text_at("title") == title and saved.text_at("details") == details
+
+    expect lead.client.put(path, task_body(1000, due_in(9))).status() == 200
+    expect lead.client.get(path).text_at("details") == ""
   })
 }
 
@@ -247,6 +325,22 @@ test "one junior gets the mentor's place, and the next is told why they didn't" 
     expect routine.text_at("task.id") == easy and routine.json_at("mentor") == "null"
     expect routine.text_at("reason")
       == "This is within your level. It's rated 900 and you're rated 1000 in sql, your weakest of its topics, so your predicted chance is 64%. No qualified mentor has a free place for the tasks just above your level."
+  })
+}
+
+test "a junior is told whether the harder tasks are missing or too far above them" {
+  with_server(() => {
+    Team { lead, ali, .. } = team()
+    empty = ali.ask()
+    expect refusal_of(empty) == "nothing_suits"
+    expect empty.text_at("message")
+      == "No open task suits you right now. There's no open task above your level for you."
+
+    _ = lead.post_task(1151, due_in(9))
+    too_hard = ali.ask()
+    expect refusal_of(too_hard) == "nothing_suits"
+    expect too_hard.text_at("message")
+      == "No open task suits you right now. The harder tasks are too far above your level."
   })
 }
 
@@ -304,6 +398,21 @@ test "declining frees the task and the mentor, and it isn't offered to that juni
     // The old offer can't be used to take the task from Bilal.
     expect ali.end_offer(offer, "decline").text_at("error") == "ended"
     expect lead.end_offer(offer, "withdraw").text_at("error") == "ended"
+  })
+}
+
+test "a declined task isn't offered to that junior again, even once it's revised" {
+  with_server(() => {
+    Team { lead, ali, bilal, .. } = team()
+    task = lead.post_task(1000, due_in(9))
+    expect ali.end_offer(ali.ask().text_at("id"), "decline").status() == 200
+    revision = task_body(900, due_in(2))
+    expect lead.client.put("/tasks/{task}", revision).status() == 200
+    expect refusal_of(ali.ask()) == "nothing_suits"
+
+    offer = bilal.ask()
+    expect offer.text_at("task.id") == task and offer.text_at("kind") == "urgent"
+    expect refusal_of(lead.client.put("/tasks/{task}", revision)) == "not_open"
   })
 }
 
@@ -373,6 +482,20 @@ test "a failure puts the task back for someone else, and moves the bias of the l
     expect retry.text_at("task.id") == task and retry.int_at("difficulty") == 1106
     expect lead.client.get("/tasks/{others}").int_at("difficulty") == 2000
     expect lead.judge(offer, "failed").text_at("error") == "ended"
+  })
+}
+
+test "at a chance of 99%, a success earns nothing and a failure costs 40" {
+  with_server(() => {
+    Team { lead, ali, .. } = team()
+    _ = lead.rate(ali.id, `{"sql":1800}`)
+    _ = lead.post_task(900, due_in(9))
+    expect ali.attempt(lead, "succeeded").int_at("chance_percent") == 99
+    expect topics_in(ali.progress()) == ["sql 1800 0 {lead.id}"] and lead.bias() == 0
+
+    _ = lead.post_task(900, due_in(9))
+    _ = ali.attempt(lead, "failed")
+    expect topics_in(ali.progress()) == ["sql 1760 -40 {lead.id}"] and lead.bias() == 16
   })
 }
 
@@ -990,6 +1113,26 @@ test "making someone former withdraws all that they hold, unless they mentor a s
 // Those of the offers that someone has had or mentored, newest first.
 fn User.statuses_of(self, person: User) -> List<Text> {
   @list_all("/people/{person.id}/offers", 50, it => it.at("status").text())
+}
+
+test "a junior who comes back has their ratings, and can get their last task again" {
+  with_server(() => {
+    Team { lead, ali, .. } = team()
+    _ = lead.post_task(1000, due_in(9))
+    _ = ali.attempt(lead, "succeeded")
+    task = lead.post_task(1000, due_in(9))
+    held = ali.ask().text_at("id")
+    expect lead.set_role(ali.id, "former").status() == 200
+    refused = ali.ask()
+    expect refused.status() == 403 and refused.text_at("error") == "not_allowed"
+
+    expect lead.set_role(ali.id, "junior").status() == 200
+    expect topics_in(ali.progress()) == ["sql 1020 20 null"]
+    again = ali.ask()
+    expect again.status() == 201 and again.text_at("task.id") == task
+    expect again.text_at("id") != held
+    expect ali.statuses_of(ali) == ["active", "withdrawn", "succeeded"]
+  })
 }
 
 test "a junior who keeps asking for work is removed the first time" {
