@@ -1,5 +1,5 @@
-// The stored data, and the rules that every change to it has to follow.
-part safeguards
+// The stored data. The rules that every change to it has to follow are in rules/, by subject.
+part rules/ledger, rules/team, rules/tasks, rules/offers
 
 import json { Json }
 import time { Date }
@@ -201,269 +201,24 @@ pub State is saved_state.Stored {
   keeps_members = true
 
   // This runs after every change, whichever route made it. If a rule is broken, nothing is saved.
+  // The rules go by the saved rows and their own numbers, and call nothing that chooses a task, so
+  // that a slip there can't excuse itself.
   fn rules(before: State, after: State, edit tx: Tx) {
-    // A new table won't compile until it's listed here.
-    State { people, mentors, tasks, offers, ledger: _ } = after
+    // A new table won't compile until it's listed here. Give it rules too.
+    State { ledger: _, people: _, mentors: _, tasks: _, offers: _ } = after
     is_lead = before.role_of(tx.user_id) == :lead
+    check_ledger(before, after, is_lead, edit tx)
+    check_people(before, after, is_lead, edit tx)
+    check_mentors(before, after, is_lead, edit tx)
+    check_tasks(before, after, is_lead, edit tx)
+    check_new_offers(before, after, is_lead, edit tx)
+    check_changed_offers(before, after, is_lead, edit tx)
+    check_task_statuses(before, after, edit tx)
 
-    mentored = all_new_offers(
-      before,
-      after,
-      offer => before.has_mentor_if_needed(offer) and not after.overbooks_mentor(offer),
-    )
-
-    kept_mentored = tx.keeps_rule("a stretch has a qualified mentor with a free place", mentored)
-    proved require kept_mentored
-
-    in_time = all_new_offers(before, after, offer => before.respects_deadline(offer, tx.now))
-
-    kept_in_time =
-      tx.keeps_rule("a task close to its deadline goes to someone rated for it", in_time)
-    proved require kept_in_time
-
-    terms_fixed = offers.all_changes(before.offers, (_, old_offer, new_offer) => {
-      if old_offer is some(was) {
-        only_ends(was, new_offer) or only_changes_mentor(was, new_offer)
-      } else {
-        true
-      }
-    })
-
-    kept_terms_fixed = tx.keeps_rule("an offer's terms never change", terms_fixed)
-    proved require kept_terms_fixed
-
-    still_mentored = offers.all_changes(before.offers, (_, old_offer, new_offer) => {
-      if old_offer is some(was) and new_offer is some(offer) and offer.mentor != was.mentor {
-        is_lead and before.suits_new_mentor(offer) and not after.overbooks_mentor(offer)
-      } else {
-        true
-      }
-    })
-
-    kept_still_mentored = tx.keeps_rule(
-      "only a lead replaces a mentor, by one who is qualified and free",
-      still_mentored,
-    )
-    proved require kept_still_mentored
-
-    outcomes = after.ledger.outcomes
-    only_added = outcomes.all_changes(
-      before.ledger.outcomes,
-      (_, old_outcome, _) => old_outcome is none and is_lead,
-    )
-    kept_only_added =
-      tx.keeps_rule("only a lead adds an outcome, and none is ever changed", only_added)
-    proved require kept_only_added
-
-    none_lost = offers.all_changes(before.offers, (id, old_offer, new_offer) => {
-      new_offer?.verdict() == old_offer?.verdict()
-        or new_offer?.kind == :cover
-        or is_recorded(before, after, id)
-    })
-
-    none_extra = outcomes.all_new_values(
-      before.ledger.outcomes,
-      outcome => outcome.offer,
-      id => is_recorded(before, after, id),
-    )
-    kept_one_each =
-      tx.keeps_rule("each judged offer has exactly one outcome", none_lost and none_extra)
-    proved require kept_one_each
-
-    set_by_leads = after.ledger.settings.all_changes(before.ledger.settings, (_, was, setting) => {
-      was is none and is_lead and setting?.lead == tx.user_id
-    })
-
-    kept_set_by_leads =
-      tx.keeps_rule("only a lead adds a setting, as themself, and it never changes", set_by_leads)
-    proved require kept_set_by_leads
-
-    only_juniors = after.ledger.settings.all_new_values(
-      before.ledger.settings,
-      setting => setting.junior,
-      id => before.role_of(id) == :junior,
-    )
-    kept_only_juniors = tx.keeps_rule("only a junior's rating is set", only_juniors)
-    proved require kept_only_juniors
-
-    covers_unrated = offers.all_changes(before.offers, (_, old_offer, new_offer) => {
-      if new_offer is some(offer) and offer.kind is :cover {
-        offer.changes == (old_offer?.changes else []) and leaves_ledger_alone(before, after)
-      } else {
-        true
-      }
-    })
-
-    kept_covers_unrated = tx.keeps_rule("a cover never moves a rating or a bias", covers_unrated)
-    proved require kept_covers_unrated
-
+    // This one has to stay here. A function only leaves its helpers' `proved require` lines for the
+    // routes to prove if it has such a line itself.
     if not tx.skips_proof {
       proved require if before.ledger.matches_replay() { after.ledger.matches_replay() }
     }
-
-    by_admin = people.all_changes(before.people, (_, _, _) => tx.role >= admin_role)
-    tx.guard_rule("only the admin gives out roles", by_admin)
-
-    // An account stays an admin's for good, so it's their role on the board that ends their say. A
-    // new admin's own row is added as the server starts.
-    roles_by_leads = people.all_changes(
-      before.people,
-      (id, was, _) => is_lead or (id == tx.user_id and was is none),
-    )
-    kept_roles_by_leads = tx.keeps_rule("only a lead changes a role", roles_by_leads)
-    proved require kept_roles_by_leads
-
-    // So there's always an admin who can give out roles.
-    stays_lead = people.all_changes(before.people, (_, _, _) => after.role_of(tx.user_id) == :lead)
-    kept_stays_lead = tx.keeps_rule("whoever changes a role stays a lead", stays_lead)
-    proved require kept_stays_lead
-
-    rated_by_leads = mentors.all_new_values(before.mentors, mentor => mentor.levels, _ => is_lead)
-    kept_rated_by_leads = tx.keeps_rule("only a lead rates a mentor", rated_by_leads)
-    proved require kept_rated_by_leads
-
-    own_places = mentors.all_changes(before.mentors, (id, _, _) => is_lead or id == tx.user_id)
-    kept_own_places = tx.keeps_rule("only a lead changes another mentor's places", own_places)
-    proved require kept_own_places
-
-    tasks_by_leads = tasks.all_changes(before.tasks, (_, old_task, new_task) => {
-      is_lead or is_taken_or_given_back(old_task, new_task)
-    })
-
-    kept_tasks_by_leads = tx.keeps_rule("only a lead posts or changes a task", tasks_by_leads)
-    proved require kept_tasks_by_leads
-
-    frozen = tasks.all_changes(before.tasks, (_, old_task, new_task) => {
-      if old_task is some(was) { is_revised_or_moved_on(was, new_task) } else { true }
-    })
-
-    kept_frozen = tx.keeps_rule("only an open task is revised or canceled", frozen)
-    proved require kept_frozen
-
-    no_easier = tasks.all_changes(before.tasks, (_, old_task, new_task) => {
-      if old_task is some(was) and new_task is some(task) and task.guess > was.guess {
-        task.guess + after.ledger.bias_of(task.lead) > was.guess + before.ledger.bias_of(was.lead)
-      } else {
-        true
-      }
-    })
-
-    kept_no_easier = tx.keeps_rule("raising a guess makes a task harder", no_easier)
-    proved require kept_no_easier
-
-    same_lead = tasks.all_changes(
-      before.tasks,
-      (_, old_task, new_task) => old_task is none or new_task?.lead == old_task?.lead,
-    )
-    kept_same_lead = tx.keeps_rule("a task's lead never changes", same_lead)
-    proved require kept_same_lead
-
-    was_open = all_new_offers(
-      before,
-      after,
-      offer => before.tasks.get(offer.task)?.status == :open or takes_over(before, after, offer),
-    )
-    kept_was_open = tx.keeps_rule("only an open task is offered, or one that's handed on", was_open)
-    proved require kept_was_open
-
-    // An assigned task has one active offer, a done task has one that succeeded, and no other task
-    // has either.
-    in_step = counts_match(before, after, :active, :assigned)
-      and counts_match(before, after, :succeeded, :done)
-    kept_in_step = tx.keeps_rule("a task's status follows its offers", in_step)
-    proved require kept_in_step
-
-    one_task_each = all_new_offers(
-      before,
-      after,
-      offer => offer.kind is :cover or after.tasks_held(offer.holder) <= 1,
-    )
-
-    kept_one_task_each = tx.keeps_rule("a junior has one task at a time", one_task_each)
-    proved require kept_one_task_each
-
-    asked_for = all_new_offers(before, after, offer => {
-      offer.handed_by is not none
-        or (offer.holder == tx.user_id and before.role_of(tx.user_id) == :junior)
-    })
-
-    kept_asked_for =
-      tx.keeps_rule("an offer goes to the junior who asked, unless it's handed over", asked_for)
-    proved require kept_asked_for
-
-    handed_by_leads = all_new_offers(before, after, offer => {
-      offer.handed_by is none or (is_lead and offer.handed_by == tx.user_id)
-    })
-
-    kept_handed_by_leads =
-      tx.keeps_rule("only a lead hands a task over, in their own name", handed_by_leads)
-    proved require kept_handed_by_leads
-
-    suits_role = all_new_offers(before, after, offer => match before.role_of(offer.holder) {
-      some(:junior) => offer.kind is not :cover
-      some(:mentor | :lead) => offer.kind is :cover
-      some(:former) | none => false
-    })
-
-    kept_suits_role = tx.keeps_rule("an offer suits its holder's role", suits_role)
-    proved require kept_suits_role
-
-    truthful = all_new_offers(before, after, offer => before.bears_out(offer, tx.now))
-    kept_truthful = tx.keeps_rule("a new offer's terms are true", truthful)
-    proved require kept_truthful
-
-    // Otherwise a stretch could go to a mentor who has left, or who is now a junior.
-    on_team = mentors.all_changes(
-      before.mentors,
-      (id, was, _) => was is not none or after.may_keep_mentor_row(id),
-    ) and people.all_changes(before.people, (id, _, _) => after.may_keep_mentor_row(id))
-    kept_on_team = tx.keeps_rule("only mentors and leads are rated to mentor", on_team)
-    proved require kept_on_team
-
-    carries_on =
-      people.all_changes(before.people, (id, was, _) => was is none or after.can_carry_on(id))
-    kept_carries_on = tx.keeps_rule("nobody leaves in the middle of an offer", carries_on)
-    proved require kept_carries_on
-
-    ended_by_right = offers.all_changes(before.offers, (_, old_offer, new_offer) => {
-      old_offer is none
-        or is_lead
-        or (old_offer?.holder == tx.user_id and new_offer?.status == :declined)
-    })
-
-    kept_ended_by_right =
-      tx.keeps_rule("only a lead ends an offer, unless its junior declines it", ended_by_right)
-    proved require kept_ended_by_right
-
-    binding = offers.all_changes(before.offers, (_, _, new_offer) => {
-      new_offer?.handed_by is none or new_offer?.status != :declined
-    })
-
-    kept_binding = tx.keeps_rule("a handed offer is never declined", binding)
-    proved require kept_binding
-
-    // Each request for work looks through the mentors and the open tasks, while other writers wait.
-    tx.guard_rule(
-      "the mentors fit",
-      mentors.size() <= 200 or mentors.size() <= before.mentors.size(),
-      message: "There are 200 mentors already.",
-    )
-
-    open_count = tasks.count_by(it => it.status, "open")
-    within_limit = open_count <= 10_000 or tasks.size() <= before.tasks.size()
-    tx.guard_rule(
-      "the board has room",
-      within_limit,
-      message: "There are 10,000 open tasks already.",
-    )
   }
-}
-
-// A junior's request can move a task between open and assigned, but changes nothing else of it.
-fn is_taken_or_given_back(old_task: Task?, new_task: Task?) -> Bool {
-  old_task is some(was)
-    and new_task is some(task)
-    and was.status is :open | :assigned
-    and task.status is :open | :assigned
-    and task == Task { ..was, status: task.status }
 }
