@@ -31,7 +31,7 @@ test "only the admin gives out roles" {
   promoted = Person { name: "ali", role: :lead }
   expect broken_rule(team(), "admin", state => state.people.put("ali", promoted)) == ""
   expect broken_rule(team(), "lubna", state => state.people.put("ali", promoted))
-    == "only the admin gives out roles"
+    == "only an admin gives out roles"
 }
 
 fn broken_by_role(board: State, id: Str, role: Role) -> Text {
@@ -42,12 +42,14 @@ test "only a lead changes a role, though a new admin adds their own" {
   var board = team()
   board.people.put("admin", Person { name: "admin", role: each(:former, :junior, :mentor) })
   for id in ["admin", "ali", "stranger"] {
-    expect broken_by_role(board, id, :lead) == "only a lead changes a role"
+    expect broken_by_role(board, id, :lead)
+      == "only a lead changes a role, though a newcomer may add their own"
   }
 
   board.people.remove("admin")
   expect broken_by_role(board, "admin", :lead) == ""
-  expect broken_by_role(board, "ali", :lead) == "only a lead changes a role"
+  expect broken_by_role(board, "ali", :lead)
+    == "only a lead changes a role, though a newcomer may add their own"
 }
 
 test "whoever changes a role stays a lead" {
@@ -60,10 +62,10 @@ fn task(guess: Guess, days_left: Int = 30) -> Task {
   Task { title: "Fix it", details: "", topics: ["sql"], lead: "lubna", guess, due, status: :open }
 }
 
-test "only a lead posts or changes a task" {
+test "only a lead posts or changes a task, beyond taking it or giving it back" {
   expect broken_rule(team(), "lubna", state => state.tasks.put("t", task(1000))) == ""
   expect broken_rule(team(), each("ali", "maha", ""), state => state.tasks.put("t", task(1000)))
-    == "only a lead posts or changes a task"
+    == "only a lead posts or changes a task, beyond taking it or giving it back"
 }
 
 test "the board has room for 10,000 open tasks" {
@@ -149,8 +151,8 @@ fn broken_by_offer(board: State, mentor_id: Text?) -> Text {
   broken_by(board, Offer { ..made, difficulty: board.task_of(made).guess })
 }
 
-test "a stretch has a qualified mentor with a free place" {
-  rule = "a stretch has a qualified mentor with a free place"
+test "work above its holder's rating has a qualified mentor with a free place" {
+  rule = "work above its holder's rating has a qualified mentor with a free place"
   expect broken_by_offer(board_with(task(1000)), none) == ""
   expect broken_by_offer(board_with(task(1100)), "maha") == ""
   expect broken_by_offer(board_with(task(1001)), none) == rule
@@ -170,7 +172,7 @@ test "one change can't give a mentor's last place to two juniors" {
     state.offers.put("p", offer("u", "bilal", "maha"))
   })
 
-  expect rule == "a stretch has a qualified mentor with a free place"
+  expect rule == "work above its holder's rating has a qualified mentor with a free place"
 }
 
 test "only a mentor's own active offers take their places" {
@@ -258,8 +260,8 @@ fn board_with_offer(status: OfferStatus = :active) -> State {
   board
 }
 
-test "an offer's terms never change" {
-  rule = "an offer's terms never change"
+test "an offer only changes by ending, or by getting another mentor" {
+  rule = "an offer only changes by ending, or by getting another mentor"
   expect broken_rule(board_with_offer(), "lubna", state => state.offers.put("o", offer("t", "ali")))
     == rule
   expect broken_rule(board_with_offer(), "lubna", state => state.offers.remove("o")) == rule
@@ -278,7 +280,7 @@ fn broken_by_changing(board: State, changed: Offer, caller: Str = "admin") -> Te
 }
 
 test "only an active stretch gets another mentor, and only its reason changes too" {
-  rule = "an offer's terms never change"
+  rule = "an offer only changes by ending, or by getting another mentor"
   (board, moved) =
     (board_with_second_mentor(), Offer { ..offer("t", "ali", "lubna"), reason: "new" })
   expect broken_by_changing(board, moved) == ""
@@ -409,8 +411,8 @@ test "only mentors and leads are rated to mentor" {
   expect broken_by_role(board_with(task(1000)), "maha", each(:junior, :former)) == rule
 }
 
-test "nobody leaves in the middle of an offer" {
-  rule = "nobody leaves in the middle of an offer"
+test "a new role has to suit that person's active offers" {
+  rule = "a new role has to suit that person's active offers"
   expect broken_by_role(board_with_offer(), "maha", :lead) == ""
   expect broken_by_role(board_with_offer(:withdrawn), "ali", :former) == ""
   expect broken_by_role(board_with_offer(), "ali", each(:mentor, :lead, :former)) == rule
@@ -420,8 +422,8 @@ test "nobody leaves in the middle of an offer" {
   }) == rule
 }
 
-test "only a lead ends an offer, unless its junior declines it" {
-  rule = "only a lead ends an offer, unless its junior declines it"
+test "only a lead changes an offer, unless its holder declines it" {
+  rule = "only a lead changes an offer, unless its holder declines it"
   board = board_with_offer()
   expect broken_rule(board, "ali", state => set_offer(edit state, :declined)) == ""
   expect broken_rule(board, "ali", state => set_offer(edit state, :withdrawn)) == rule
@@ -468,7 +470,7 @@ test "a handover frees one place, which may not be enough" {
   var board = board_with_offer()
   board.offers.put("other", offer("u", "zara", "maha"))
   expect broken_by_replacing(board, :withdrawn, handed("bilal"))
-    == "a stretch has a qualified mentor with a free place"
+    == "work above its holder's rating has a qualified mentor with a free place"
 }
 
 test "a handed offer is never declined" {
@@ -495,8 +497,8 @@ fn judge(edit state: State, status: OfferStatus, outcome_count: Int, formula: ra
   }
 }
 
-test "each judged offer has exactly one outcome" {
-  rule = "each judged offer has exactly one outcome"
+test "each judged offer but a cover has exactly one outcome" {
+  rule = "each judged offer but a cover has exactly one outcome"
   expect broken_rule(board_with_offer(), "lubna", state => judge(edit state, :succeeded, 1)) == ""
   expect broken_rule(
     board_with_offer(),
@@ -520,7 +522,7 @@ test "a new outcome can't use the old formula" {
     board_with_offer(),
     "lubna",
     state => judge(edit state, :succeeded, 1, formula: 1),
-  ) == "each judged offer has exactly one outcome"
+  ) == "each judged offer but a cover has exactly one outcome"
 }
 
 // This is true of Maha, and a task that's rated 1100.
@@ -545,13 +547,12 @@ fn board_with_cover() -> State {
 }
 
 test "a cover is handed to a mentor or a lead who is rated for it" {
-  unrated = "a stretch has a qualified mentor with a free place"
+  rule = "work above its holder's rating has a qualified mentor with a free place"
   var board = board_with(task(1100, each(30, 3, -1)))
   expect broken_by_handing(board, cover()) == ""
-  expect broken_by_handing(board, cover("t", each("lubna", "ali"))) == unrated
-  expect broken_by_handing(board_with(task(1101)), cover()) == unrated
-  expect broken_by_handing(board_with(Task { ..task(400), topics: ["sql", "go"] }), cover())
-    == unrated
+  expect broken_by_handing(board, cover("t", each("lubna", "ali"))) == rule
+  expect broken_by_handing(board_with(task(1101)), cover()) == rule
+  expect broken_by_handing(board_with(Task { ..task(400), topics: ["sql", "go"] }), cover()) == rule
   expect broken_by_handing(board, Offer { ..cover(), level: 1000 })
     == "a new offer's terms are true"
   expect broken_by(board, Offer { ..cover(), handed_by: none })
@@ -570,7 +571,7 @@ test "someone may hold several covers, but can't leave with one" {
   expect broken_rule(board, "admin", state => {
     state.people.put("maha", Person { name: "maha", role: each(:junior, :former) })
     state.mentors.remove("maha")
-  }) == "nobody leaves in the middle of an offer"
+  }) == "a new role has to suit that person's active offers"
 }
 
 fn finish_cover(edit state: State, changes: List<RatingChange> = []) {

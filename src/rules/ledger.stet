@@ -24,7 +24,7 @@ fn check_ledger(before: State, after: State, is_lead: Bool, edit tx: Tx) {
     id => is_recorded(before, after, id),
   )
   kept_one_each =
-    tx.keeps_rule("each judged offer has exactly one outcome", none_lost and none_extra)
+    tx.keeps_rule("each judged offer but a cover has exactly one outcome", none_lost and none_extra)
   proved require kept_one_each
 
   set_by_leads = after.ledger.settings.all_changes(before.ledger.settings, (_, was, setting) => {

@@ -5,17 +5,20 @@ part of state
 // ## New offers
 
 fn check_new_offers(before: State, after: State, is_lead: Bool, edit tx: Tx) {
+  // A cover has no mentor, so this is also what refuses one whose holder isn't rated for it.
   mentored = all_new_offers(
     before,
     after,
     offer => before.has_mentor_if_needed(offer) and not after.overbooks_mentor(offer),
   )
 
-  kept_mentored = tx.keeps_rule("a stretch has a qualified mentor with a free place", mentored)
+  kept_mentored = tx.keeps_rule(
+    "work above its holder's rating has a qualified mentor with a free place",
+    mentored,
+  )
   proved require kept_mentored
 
   in_time = all_new_offers(before, after, offer => before.respects_deadline(offer, tx.now))
-
   kept_in_time = tx.keeps_rule("a task close to its deadline goes to someone rated for it", in_time)
   proved require kept_in_time
 
@@ -151,7 +154,7 @@ fn State.overbooks_mentor(self, offer: Offer) -> Bool {
 
 fn check_changed_offers(before: State, after: State, is_lead: Bool, edit tx: Tx) {
   // Otherwise an offer could dodge the rules on new ones.
-  terms_fixed = after.offers.all_changes(before.offers, (_, old_offer, new_offer) => {
+  in_allowed_ways = after.offers.all_changes(before.offers, (_, old_offer, new_offer) => {
     if old_offer is some(was) {
       only_ends(was, new_offer) or only_changes_mentor(was, new_offer)
     } else {
@@ -159,8 +162,9 @@ fn check_changed_offers(before: State, after: State, is_lead: Bool, edit tx: Tx)
     }
   })
 
-  kept_terms_fixed = tx.keeps_rule("an offer's terms never change", terms_fixed)
-  proved require kept_terms_fixed
+  kept_in_allowed_ways =
+    tx.keeps_rule("an offer only changes by ending, or by getting another mentor", in_allowed_ways)
+  proved require kept_in_allowed_ways
 
   still_mentored = after.offers.all_changes(before.offers, (_, old_offer, new_offer) => {
     if old_offer is some(was) and new_offer is some(offer) and offer.mentor != was.mentor {
@@ -181,7 +185,7 @@ fn check_changed_offers(before: State, after: State, is_lead: Bool, edit tx: Tx)
   })
 
   kept_ended_by_right =
-    tx.keeps_rule("only a lead ends an offer, unless its junior declines it", ended_by_right)
+    tx.keeps_rule("only a lead changes an offer, unless its holder declines it", ended_by_right)
   proved require kept_ended_by_right
 
   binding = after.offers.all_changes(before.offers, (_, _, new_offer) => {

@@ -7,7 +7,10 @@ fn check_tasks(before: State, after: State, is_lead: Bool, edit tx: Tx) {
     is_lead or is_taken_or_given_back(old_task, new_task)
   })
 
-  kept_tasks_by_leads = tx.keeps_rule("only a lead posts or changes a task", tasks_by_leads)
+  kept_tasks_by_leads = tx.keeps_rule(
+    "only a lead posts or changes a task, beyond taking it or giving it back",
+    tasks_by_leads,
+  )
   proved require kept_tasks_by_leads
 
   frozen = after.tasks.all_changes(before.tasks, (_, old_task, new_task) => {

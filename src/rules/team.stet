@@ -3,7 +3,7 @@ part of state
 
 fn check_people(before: State, after: State, is_lead: Bool, edit tx: Tx) {
   by_admin = after.people.all_changes(before.people, (_, _, _) => tx.role >= admin_role)
-  tx.guard_rule("only the admin gives out roles", by_admin)
+  tx.guard_rule("only an admin gives out roles", by_admin)
 
   // An account stays an admin's for good, so it's their role on the board that ends their say. A
   // new admin's own row is added as the server starts.
@@ -11,7 +11,8 @@ fn check_people(before: State, after: State, is_lead: Bool, edit tx: Tx) {
     before.people,
     (id, was, _) => is_lead or (id == tx.user_id and was is none),
   )
-  kept_roles_by_leads = tx.keeps_rule("only a lead changes a role", roles_by_leads)
+  kept_roles_by_leads =
+    tx.keeps_rule("only a lead changes a role, though a newcomer may add their own", roles_by_leads)
   proved require kept_roles_by_leads
 
   // So there's always an admin who can give out roles.
@@ -22,7 +23,7 @@ fn check_people(before: State, after: State, is_lead: Bool, edit tx: Tx) {
 
   carries_on =
     after.people.all_changes(before.people, (id, was, _) => was is none or after.can_carry_on(id))
-  kept_carries_on = tx.keeps_rule("nobody leaves in the middle of an offer", carries_on)
+  kept_carries_on = tx.keeps_rule("a new role has to suit that person's active offers", carries_on)
   proved require kept_carries_on
 }
 
