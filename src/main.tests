@@ -1,38 +1,20 @@
-// These tests run the real server on a simulated network, disk and clock. Each begins on Monday
-// 2027-03-01, just after 14:00 in Lahore.
 import json
 import random
 import tasks
-import time
 import server/access_test { Customer }
 import server/request_search
 import server/scenarios { Reply, TestClient, anonymous, as_user, kill, start, wait }
 import server/two_worlds
 import ./model
+import ./scenes/helpers {
+  Team, User, due_in, log_in_admin, many_ratings, next_month, refusal_of, signed_in, task_body,
+  team, thursday, topics_in,
+}
 
 with scenarios
 
 fn with_server(scene: fn()) {
   scenarios.run(main, settings: ["ADMIN_NAME=admin", "ADMIN_PASSWORD=admin password"], scene)
-}
-
-data User { id: Text, client: TestClient }
-
-fn signed_in(path: Str, name: Str) -> User {
-  reply = anonymous().post(path, "name={name}&password={name}+password", :form)
-  User { id: reply.text_at("id"), client: as_user(name).with_login(reply) }
-}
-
-fn log_in_admin() -> User { signed_in("/login", "admin") }
-
-fn User.set_role(self, id: Str, role: Str) -> Reply {
-  @client.put("/people/{id}", json.object().put("role", role).finish())
-}
-
-fn User.enroll(self, name: Str, role: Str) -> User {
-  user = signed_in("/join", name)
-  expect @set_role(user.id, role).status() == 200
-  user
 }
 
 // ## People
@@ -131,14 +113,6 @@ test "when two admins put each other out at once, one of them stays" {
 
 // ## Mentors
 
-fn User.appoint(self, mentor: User, places: Int, ratings: Str = `{"sql":1800}`) -> Reply {
-  @client.put("/mentors/{mentor.id}", "\{\"places\":{places},\"ratings\":{ratings}}")
-}
-
-fn User.set_places(self, mentor: User, places: Int) -> Reply {
-  @client.put("/mentors/{mentor.id}/places", json.object().put("places", places).finish())
-}
-
 test "a lead rates a mentor, who then sets their own places" {
   with_server(() => {
     lead = log_in_admin()
@@ -182,18 +156,6 @@ test "juniors and people who have left aren't mentors" {
 
 // ## Tasks
 
-const next_month = "2027-04-01"
-const thursday = "2027-03-04"  // the last day that counts as close on the first Monday
-
-fn task_body(guess: Int, due: Str, topics: List<Text> = ["sql"]) -> Text {
-  json.object()
-    .put("title", "Fix it")
-    .put("topics", topics)
-    .put("guess", guess)
-    .put("due", due)
-    .finish()
-}
-
 fn worded_task_body(title: Str, details: Str) -> Text {
   json.object()
     .put("title", title)
@@ -202,10 +164,6 @@ fn worded_task_body(title: Str, details: Str) -> Text {
     .put("guess", 1000)
     .put("due", due_in(9))
     .finish()
-}
-
-fn User.post_task(self, guess: Int, due: Str = next_month, topics: List<Text> = ["sql"]) -> Text {
-  @client.post("/tasks", task_body(guess, due, topics)).text_at("id")
 }
 
 test "the board lists open tasks by deadline, a page at a time" {
@@ -291,18 +249,6 @@ test "a task keeps its lead, whoever revises it" {
 
 // ## Offers
 
-data Team { lead: User, maha: User, ali: User, bilal: User }
-
-// Maha can mentor one junior in sql.
-fn team() -> Team {
-  lead = log_in_admin()
-  maha = lead.enroll("maha", "mentor")
-  expect lead.appoint(maha, 1).status() == 200
-  Team { lead, maha, ali: lead.enroll("ali", "junior"), bilal: lead.enroll("bilal", "junior") }
-}
-
-fn User.ask(self) -> Reply { @client.post("/offers", "") }
-
 test "one junior gets the mentor's place, and the next is told why they didn't" {
   with_server(() => {
     Team { lead, maha, ali, bilal } = team()
@@ -383,8 +329,6 @@ test "juniors who ask at once don't share a task or a mentor's last place" {
   })
 }
 
-fn User.end_offer(self, id: Str, verb: Str) -> Reply { @client.post("/offers/{id}/{verb}", "") }
-
 test "declining frees the task and the mentor, and it isn't offered to that junior again" {
   with_server(() => {
     Team { lead, ali, bilal, .. } = team()
@@ -444,14 +388,6 @@ test "nobody is given a role that can't carry on their stretch" {
 }
 
 // ## Outcomes
-
-fn User.judge(self, offer: Str, verdict: Str) -> Reply {
-  @client.post("/offers/{offer}/outcome", json.object().put("verdict", verdict).finish())
-}
-
-fn User.attempt(self, lead: User, verdict: Str) -> Reply {
-  lead.judge(@ask().text_at("id"), verdict)
-}
 
 test "a success raises the junior, which brings a harder task in reach" {
   with_server(() => {
@@ -548,17 +484,6 @@ test "when two leads judge an offer as its junior declines it, only one counts" 
 }
 
 // ## Tasks with several topics
-
-fn User.bias(self) -> Int {
-  replay = json.parse(@client.get("/replay").body)
-  replay.at("biases").at(@id).opt_int() else 0
-}
-
-// Their saved rating in each topic, as in "go 1000, sql 1400".
-fn User.ratings(self) -> Text {
-  topics = json.parse(@client.get("/people/{@id}/progress").body).at("topics").items()
-  topics.map(each => "{each.at("topic").text()} {each.at("rating").int()}").join(", ")
-}
 
 // Ali tries a task of this difficulty, which includes the lead's bias.
 fn Team.try_task(self, topics: List<Text>, difficulty: Int, verdict: Str) -> Reply {
@@ -678,38 +603,6 @@ test "an offer is only shown to its junior, its mentor and the leads" {
 }
 
 // ## Handovers
-
-fn due_in(days: Int) -> Text {
-  "{time.Date { year: 2027, month: 3, day: 1 }.plus_days(days) else panic("that's a date")}"
-}
-
-fn User.hand(self, task: Str, person: Str) -> Reply {
-  @client.post("/tasks/{task}/handover", json.object().put("person", person).finish())
-}
-
-// The code of a 409.
-fn refusal_of(reply: Reply) -> Text {
-  expect reply.status() == 409
-  reply.text_at("error")
-}
-
-fn User.latest_offer(self) -> Reply { @client.get("/people/{@id}/offers?limit=1") }
-fn User.places_taken(self) -> Int { @client.get("/mentors").int_at("items.0.places_taken") }
-
-// Every item of a list, fetched `limit` at a time by following `next`.
-fn User.list_all(self, path: Str, limit: Int, describe: fn(json.Node) -> Text) -> List<Text> {
-  var items = List<Text>(), from = ""
-  loop {
-    page = json.parse(@client.get("{path}?limit={limit}&from={from}").body)
-    for item in page.at("items").items() { items.push(describe(item)) }
-    from = page.at("next").opt_text() else return items
-  }
-}
-
-// As in ["maha cover"].
-fn User.takers(self, task: Str, limit: Int = 50) -> List<Text> {
-  @list_all("/tasks/{task}/takers", limit, it => "{it.at("name").text()} {it.at("kind").text()}")
-}
 
 test "takers come in the order of the people, a page at a time, without those who have left" {
   with_server(() => {
@@ -948,13 +841,6 @@ test "whatever fails, a handover is all or nothing" {
 
 // ## Risks
 
-// Each item's task, risk and offer.
-fn User.risks(self, limit: Int = 50) -> List<Text> {
-  @list_all("/risks", limit, it => {
-    "{it.at("task").at("id").text()} {it.at("risk").text()} {it.at("offer").opt_text() else "null"}"
-  })
-}
-
 test "only leads see the risks, which come by deadline and then by age" {
   with_server(() => {
     Team { lead, maha, ali, .. } = team()
@@ -1110,11 +996,6 @@ test "making someone former withdraws all that they hold, unless they mentor a s
   })
 }
 
-// Those of the offers that someone has had or mentored, newest first.
-fn User.statuses_of(self, person: User) -> List<Text> {
-  @list_all("/people/{person.id}/offers", 50, it => it.at("status").text())
-}
-
 test "a junior who comes back has their ratings, and can get their last task again" {
   with_server(() => {
     Team { lead, ali, .. } = team()
@@ -1164,17 +1045,6 @@ test "whatever fails, a removal is all or nothing" {
 }
 
 // ## Replacing a stretch's mentor
-
-fn User.set_mentor(self, offer: Str, person: Str) -> Reply {
-  @client.put("/offers/{offer}/mentor", json.object().put("person", person).finish())
-}
-
-// Omar can mentor one junior in sql, up to 1100.
-fn User.enroll_omar(self) -> User {
-  omar = @enroll("omar", "mentor")
-  expect @appoint(omar, 1, `{"sql":1100}`).status() == 200
-  omar
-}
 
 test "a junior carries on with a new mentor, though their stretch is close or overdue" {
   (days, risk) = each((6, "stretch_close"), (10, "overdue"))
@@ -1264,20 +1134,6 @@ test "when a mentor's last place is given, asked for and taken away at once, one
 }
 
 // ## Setting a junior's rating
-
-fn User.rate(self, id: Str, ratings: Str) -> Reply {
-  @client.put("/people/{id}/ratings", "\{\"ratings\":{ratings}}")
-}
-
-fn User.progress(self) -> Reply { @client.get("/people/{@id}/progress") }
-
-// Each topic's name, rating, gain and setter, as in ["sql 1020 20 null"].
-fn topics_in(progress: Reply) -> List<Text> {
-  json.parse(progress.body).at("topics").items().map(it => {
-    setter = it.at("set_by").opt_text() else "null"
-    "{it.at("topic").text()} {it.at("rating").int()} {it.at("gained").int()} {setter}"
-  })
-}
 
 test "a set rating outlasts a restart, and counts in offers and outcomes as an earned one does" {
   with_server(() => {
@@ -1380,10 +1236,6 @@ test "leads can list every setting, with its place among the outcomes" {
     expect lead.client.get("/settings?limit=1").int_at("items.size") == 1
     for user in [ali, maha] { expect user.client.get("/settings").status() == 403 }
   })
-}
-
-fn many_ratings(count: Int) -> Text {
-  json.encode(Map.of_pairs(List.filled_by(count, i => ("topic{i}", 1400))))
 }
 
 test "only a lead sets a rating, only a junior's, and a refusal changes nothing" {
