@@ -1,5 +1,5 @@
-// A plain model of the board, for main.tests to compare the server with. It's written from the
-// rules in README.md, and calls none of the server's code. Days count from the start of the test.
+// A plain model of the board, which against_model.tests compares the server with. It's written from
+// the rules in README.md, and calls none of the server's code. Days count from the scene's start.
 import json { Json }
 
 pub data Task {
