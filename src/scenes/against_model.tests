@@ -29,7 +29,7 @@ fn revise_in_both(edit board: model.Board, edit rng: random.Rng, leads: [User]) 
 fn ask_in_both(edit board: model.Board, junior: Int, user: User) {
   reply = user.ask()
   (kind, at) = board.next(junior) else {
-    expect reply.text_at("error") == "nothing_suits"
+    expect refusal_of(reply) == "nothing_suits"
     return
   }
 

@@ -2,7 +2,7 @@
 import json
 import server/scenarios
 import ../main { with_server }
-import ./helpers { due_in, log_in_admin, task_body, thursday }
+import ./helpers { due_in, log_in_admin, refusal_of, task_body }
 
 with scenarios
 
@@ -20,7 +20,7 @@ test "the board lists open tasks by deadline, a page at a time" {
   with_server(() => {
     lead = log_in_admin()
     ali = lead.enroll("ali", "junior")
-    (later, sooner) = (lead.post_task(1100), lead.post_task(900, thursday))
+    (later, sooner) = (lead.post_task(1100), lead.post_task(900, due_in(3)))
     first = ali.client.get("/tasks?limit=1")
     expect first.text_at("items.0.id") == sooner
       and first.json_at("items.0.is_close_to_deadline") == "true"
@@ -28,7 +28,7 @@ test "the board lists open tasks by deadline, a page at a time" {
     expect second.text_at("items.0.id") == later and second.int_at("items.0.difficulty") == 1100
 
     expect lead.client.post("/tasks/{sooner}/cancel", "").status() == 200
-    expect lead.client.put("/tasks/{sooner}", task_body(900, thursday)).status() == 409
+    expect refusal_of(lead.client.put("/tasks/{sooner}", task_body(900, due_in(3)))) == "not_open"
     expect ali.client.get("/tasks").int_at("items.size") == 1
     expect ali.client.get("/tasks?status=canceled").text_at("items.0.id") == sooner
   })
@@ -51,12 +51,12 @@ test "a task needs topics, a guess on the scale and a real date" {
   with_server(() => {
     lead = log_in_admin()
     for body in [
-      task_body(399, thursday),
-      task_body(2601, thursday),
+      task_body(399, due_in(3)),
+      task_body(2601, due_in(3)),
       task_body(1000, "2027-02-30"),
-      task_body(1000, thursday, []),
-      task_body(1000, thursday, ["SQL"]),
-      task_body(1000, thursday, ["go", "go"]),
+      task_body(1000, due_in(3), []),
+      task_body(1000, due_in(3), ["SQL"]),
+      task_body(1000, due_in(3), ["go", "go"]),
     ] {
       expect lead.client.post("/tasks", body).status() == 400
     }
@@ -91,7 +91,7 @@ test "a task keeps its lead, whoever revises it" {
     admin = log_in_admin()
     (lubna, task) = (admin.enroll("lubna", "lead"), admin.post_task(1000))
     for guess in [1000, 1200, 800] {
-      revised = lubna.client.put("/tasks/{task}", task_body(guess, thursday))
+      revised = lubna.client.put("/tasks/{task}", task_body(guess, due_in(3)))
       expect revised.text_at("lead") == admin.id and revised.int_at("guess") == guess
     }
   })

@@ -2,7 +2,7 @@
 import tasks
 import server/scenarios { kill, start, wait }
 import ../main { with_server }
-import ./helpers { Team, due_in, refusal_of, signed_in, team, thursday }
+import ./helpers { Team, due_in, refusal_of, signed_in, team, topics_in }
 
 with scenarios
 
@@ -11,7 +11,7 @@ test "takers come in the order of the people, a page at a time, without those wh
     Team { lead, ali, .. } = team()
     _ = lead.enroll("omar", "former")
     _ = lead.enroll("zara", "junior")
-    task = lead.post_task(900, thursday)
+    task = lead.post_task(900, due_in(3))
     for limit in [1, 50] {
       expect lead.takers(task, limit) == ["maha cover", "ali urgent", "bilal urgent", "zara urgent"]
     }
@@ -40,7 +40,8 @@ test "a stretch is handed to another junior with its mentor's place, and they ca
     expect handed.text_at("reason")
       == "lubna handed you this task. It's rated 1100 and you're rated 1000 in sql, so your predicted chance is 36%. It's a stretch, and maha will mentor you."
     expect ali.latest_offer().text_at("items.0.status") == "withdrawn"
-    expect ali.ratings() == "" and lead.places_taken() == 1  // Ali is still at the starting 1000.
+    expect topics_in(ali.progress()).is_empty()  // Ali is still at the starting 1000.
+    expect lead.places_taken() == 1
 
     shown = bilal.ask()
     expect shown.status() == 200 and shown.body == handed.body
@@ -74,7 +75,7 @@ test "a junior can be handed a task that they declined, and its outcome counts" 
     handed = lead.hand(task, ali.id)
     expect handed.text_at("kind") == "routine" and handed.json_at("mentor") == "null"
     _ = lead.judge(handed.text_at("id"), "succeeded")
-    expect ali.ratings() == "sql 1014" and lead.bias() == -6
+    expect topics_in(ali.progress()) == ["sql 1014 14 null"] and lead.bias() == -6
     outcomes = lead.client.get("/outcomes")
     expect outcomes.text_at("items.0.offer") == handed.text_at("id")
       and outcomes.int_at("items.0.formula") == 2
@@ -85,7 +86,7 @@ test "a junior can be handed a task that they declined, and its outcome counts" 
 test "a lead's choice overrides the order of tasks and a failure, but not the junior's reach" {
   with_server(() => {
     Team { lead, ali, bilal, .. } = team()
-    urgent = lead.post_task(800, thursday)
+    urgent = lead.post_task(800, due_in(3))
     expect refusal_of(lead.hand(lead.post_task(1151), bilal.id)) == "too_hard"
     expect lead.hand(lead.post_task(1150), bilal.id).text_at("kind") == "stretch"
     expect ali.attempt(lead, "failed").text_at("task.id") == urgent
@@ -124,7 +125,7 @@ test "a mentor covers a task that a failure put above every junior, and no ratin
     expect lead.risks().is_empty()
     expect lead.judge(offer, "failed").int_at("task.difficulty") == 1008
     expect lead.risks() == ["{task} unclaimed null"]
-    expect ali.ratings() == "sql 980" and lead.takers(task) == ["maha cover"]
+    expect topics_in(ali.progress()) == ["sql 980 -20 null"] and lead.takers(task) == ["maha cover"]
     for user in [ali, bilal, lead] { expect refusal_of(lead.hand(task, user.id)) == "too_hard" }
 
     cover = lead.hand(task, maha.id)
@@ -188,8 +189,7 @@ test "a mentor who is made a junior has their covers in their history, but not t
 
     expect lead.set_role(maha.id, "junior").status() == 200
     expect maha.client.get("/people/{maha.id}/offers").int_at("items.size") == 2
-    expect maha.client.get("/people/{maha.id}/progress").body
-      == `{"topics":[],"succeeded":0,"failed":0,"stretches_succeeded":0}`
+    expect maha.progress().body == `{"topics":[],"succeeded":0,"failed":0,"stretches_succeeded":0}`
     expect refusal_of(maha.ask()) == "nothing_suits"  // They failed the task that's open.
   })
 }

@@ -6,10 +6,7 @@ import server/scenarios { Reply, TestClient, anonymous, as_user }
 
 // ## Dates
 
-pub const next_month = "2027-04-01"
-
-pub const thursday = "2027-03-04"  // the last day that counts as close on the first Monday
-
+// Days count from the scene's start, however long it has waited. Up to 3 is close to the deadline.
 pub fn due_in(days: Int) -> Text {
   "{time.Date { year: 2027, month: 3, day: 1 }.plus_days(days) else panic("that's a date")}"
 }
@@ -79,7 +76,7 @@ pub fn task_body(guess: Int, due: Str, topics: List<Text> = ["sql"]) -> Text {
 pub fn User.post_task(
   self,
   guess: Int,
-  due: Str = next_month,
+  due: Str = due_in(31),
   topics: List<Text> = ["sql"],
 ) -> Text {
   @client.post("/tasks", task_body(guess, due, topics)).text_at("id")
@@ -132,12 +129,6 @@ pub fn topics_in(progress: Reply) -> List<Text> {
     setter = it.at("set_by").opt_text() else "null"
     "{it.at("topic").text()} {it.at("rating").int()} {it.at("gained").int()} {setter}"
   })
-}
-
-// Their saved rating in each topic, as in "go 1000, sql 1400".
-pub fn User.ratings(self) -> Text {
-  topics = json.parse(@client.get("/people/{@id}/progress").body).at("topics").items()
-  topics.map(each => "{each.at("topic").text()} {each.at("rating").int()}").join(", ")
 }
 
 pub fn User.bias(self) -> Int {

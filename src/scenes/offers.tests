@@ -2,7 +2,7 @@
 import tasks
 import server/scenarios { kill, start, wait }
 import ../main { with_server }
-import ./helpers { Team, due_in, log_in_admin, refusal_of, signed_in, task_body, team, thursday }
+import ./helpers { Team, due_in, log_in_admin, refusal_of, signed_in, task_body, team, topics_in }
 
 with scenarios
 
@@ -52,12 +52,12 @@ test "a junior is told whether the harder tasks are missing or too far above the
 test "asking again shows the same offer, and its task can't be changed meanwhile" {
   with_server(() => {
     Team { lead, ali, .. } = team()
-    (task, _) = (lead.post_task(1000, thursday), lead.post_task(1000))
+    (task, _) = (lead.post_task(1000, due_in(3)), lead.post_task(1000))
     (first, second) = (ali.ask(), ali.ask())
     expect first.text_at("reason").starts_with("This is due on 2027-03-04 and is within your level")
     expect second.status() == 200 and second.text_at("id") == first.text_at("id")
-    expect lead.client.put("/tasks/{task}", task_body(2000, thursday)).status() == 409
-    expect lead.client.post("/tasks/{task}/cancel", "").status() == 409
+    expect refusal_of(lead.client.put("/tasks/{task}", task_body(2000, due_in(3)))) == "not_open"
+    expect refusal_of(lead.client.post("/tasks/{task}/cancel", "")) == "not_open"
   })
 }
 
@@ -65,12 +65,12 @@ test "a task stops being a stretch when the day turns in Lahore" {
   with_server(() => {
     Team { lead, maha, ali, bilal } = team()
     expect lead.set_places(maha, 2).status() == 200
-    for _ in 0..2 { _ = lead.post_task(1100, "2027-03-05") }
+    for _ in 0..2 { _ = lead.post_task(1100, due_in(4)) }
     wait(9h + 50m)
     expect ali.ask().text_at("kind") == "stretch"
     wait(10m)
     refusal = bilal.ask()
-    expect refusal.status() == 409 and refusal.text_at("error") == "nothing_suits"
+    expect refusal_of(refusal) == "nothing_suits"
     expect refusal.text_at("message")
       == "No open task suits you right now. The tasks just above your level are too close to their deadlines."
   })
@@ -83,7 +83,7 @@ test "juniors who ask at once don't share a task or a mentor's last place" {
     for guess in [1100, 1100, 900] { _ = lead.post_task(guess) }
     replies = simulate(only: [], () => tasks.map_index(3, i => juniors[i].ask()))
     answers =
-      replies.map(reply => reply.text_at(if reply.status() == 201 { "kind" } else { "error" }))
+      replies.map(it => if it.status() == 201 { it.text_at("kind") } else { refusal_of(it) })
     expect answers.sorted() == ["nothing_suits", "routine", "stretch"]
   })
 }
@@ -96,11 +96,11 @@ test "declining frees the task and the mentor, and it isn't offered to that juni
     expect bilal.end_offer(offer, "decline").status() == 404
     wait(59m)
     expect ali.end_offer(offer, "decline").text_at("task.status") == "open"
-    expect ali.ask().status() == 409 and bilal.ask().text_at("task.id") == task
+    expect refusal_of(ali.ask()) == "nothing_suits" and bilal.ask().text_at("task.id") == task
 
     // The old offer can't be used to take the task from Bilal.
-    expect ali.end_offer(offer, "decline").text_at("error") == "ended"
-    expect lead.end_offer(offer, "withdraw").text_at("error") == "ended"
+    expect refusal_of(ali.end_offer(offer, "decline")) == "ended"
+    expect refusal_of(lead.end_offer(offer, "withdraw")) == "ended"
   })
 }
 
@@ -125,7 +125,7 @@ test "after an hour, only a lead can take a task back" {
     task = lead.post_task(1100)
     offer = ali.ask().text_at("id")
     wait(61m)
-    expect ali.end_offer(offer, "decline").text_at("error") == "too_late"
+    expect refusal_of(ali.end_offer(offer, "decline")) == "too_late"
     expect lead.end_offer(offer, "withdraw").text_at("status") == "withdrawn"
     expect ali.ask().text_at("task.id") == task
   })
@@ -137,7 +137,7 @@ test "nobody is given a role that can't carry on their stretch" {
     _ = lead.post_task(1100)
     offer = ali.ask().text_at("id")
     for (user, role) in [(maha, "former"), (maha, "junior"), (ali, "mentor"), (ali, "lead")] {
-      expect lead.set_role(user.id, role).text_at("error") == "busy"
+      expect refusal_of(lead.set_role(user.id, role)) == "busy"
     }
 
     expect lead.set_role(maha.id, "lead").status() == 200  // A lead can go on mentoring.
@@ -168,7 +168,7 @@ test "a junior carries on with a new mentor, though their stretch is close or ov
     expect omar.latest_offer().text_at("items.0.id") == offer and lead.statuses_of(maha).is_empty()
     expect lead.set_role(maha.id, "former").status() == 200
     _ = lead.judge(offer, "succeeded")
-    expect ali.ratings() == "sql 1026"
+    expect topics_in(ali.progress()) == ["sql 1026 26 null"]
   })
 }
 

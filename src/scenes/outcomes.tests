@@ -2,7 +2,7 @@
 import tasks
 import server/scenarios { Reply, kill, start }
 import ../main { with_server }
-import ./helpers { Team, due_in, refusal_of, task_body, team, thursday, topics_in }
+import ./helpers { Team, due_in, refusal_of, task_body, team, topics_in }
 
 with scenarios
 
@@ -32,11 +32,11 @@ test "a failure puts the task back for someone else, and moves the bias of the l
     (task, others) = (lubna.post_task(1100), lead.post_task(2000))
     offer = ali.ask().text_at("id")
     expect lead.judge(offer, "failed").int_at("rating_changes.0.after") == 986
-    expect ali.ask().status() == 409
+    expect refusal_of(ali.ask()) == "nothing_suits"
     retry = bilal.ask()
     expect retry.text_at("task.id") == task and retry.int_at("difficulty") == 1106
     expect lead.client.get("/tasks/{others}").int_at("difficulty") == 2000
-    expect lead.judge(offer, "failed").text_at("error") == "ended"
+    expect refusal_of(lead.judge(offer, "failed")) == "ended"
   })
 }
 
@@ -57,9 +57,9 @@ test "at a chance of 99%, a success earns nothing and a failure costs 40" {
 test "near a deadline, it's the corrected guess that a junior has to match" {
   with_server(() => {
     Team { lead, ali, bilal, .. } = team()
-    _ = lead.post_task(1000, thursday)
+    _ = lead.post_task(1000, due_in(3))
     expect lead.judge(ali.ask().text_at("id"), "failed").int_at("task.difficulty") == 1008
-    expect bilal.ask().text_at("error") == "nothing_suits"
+    expect refusal_of(bilal.ask()) == "nothing_suits"
   })
 }
 
@@ -98,7 +98,8 @@ test "when two leads judge an offer as its junior declines it, only one counts" 
       else => ali.end_offer(offer, "decline")
     }))
 
-    expect replies.map(reply => reply.status()).sorted() == [200, 409, 409]
+    refused = replies.filter(reply => reply.status() != 200)
+    expect refused.map(reply => refusal_of(reply)) == ["ended", "ended"]
   })
 }
 
@@ -124,7 +125,8 @@ test "a failure costs a strong topic little, and every new outcome has formula 2
     bias = staff.lead.bias()
     expect staff.try_task(["sql", "go"], 1000, "failed").json_at("rating_changes")
       == `[{"topic":"sql","before":1400,"after":1396},{"topic":"go","before":1000,"after":980}]`
-    expect staff.ali.ratings() == "go 980, sql 1396" and staff.lead.bias() == bias + 8
+    expect topics_in(staff.ali.progress()) == ["go 980 -20 null", "sql 1396 396 null"]
+      and staff.lead.bias() == bias + 8
 
     outcomes = staff.lead.client.get("/outcomes")
     for i in 0..21 { expect outcomes.int_at("items.{i}.formula") == 2 }
@@ -139,7 +141,9 @@ test "a failed stretch costs each topic by its own chance" {
     staff.train("css", 1100)
     bias = staff.lead.bias()
     expect staff.try_task(["sql", "css", "go"], 1100, "failed").text_at("kind") == "stretch"
-    expect staff.ali.ratings() == "css 1089, go 986, sql 1397" and staff.lead.bias() == bias + 6
+    expect topics_in(staff.ali.progress())
+        == ["css 1089 89 null", "go 986 -14 null", "sql 1397 397 null"]
+      and staff.lead.bias() == bias + 6
   })
 }
 
@@ -147,7 +151,7 @@ test "topics that tie for the weakest each lose in full" {
   with_server(() => {
     staff = team()
     _ = staff.try_task(["sql", "go"], 900, "failed")
-    expect staff.ali.ratings() == "go 974, sql 974"
+    expect topics_in(staff.ali.progress()) == ["go 974 -26 null", "sql 974 -26 null"]
   })
 }
 
@@ -156,7 +160,7 @@ test "a loss of six and a half points is rounded up" {
     staff = team()
     staff.train("sql", 1280)
     _ = staff.try_task(["sql", "go"], 980, "failed")
-    expect staff.ali.ratings() == "go 979, sql 1273"
+    expect topics_in(staff.ali.progress()) == ["go 979 -21 null", "sql 1273 273 null"]
   })
 }
 
@@ -170,7 +174,8 @@ test "doing as predicted on mixed tasks leaves a strong topic where it was" {
       _ = staff.try_task(["sql", "go"], 980, "succeeded")
     }
 
-    expect staff.ali.ratings() == "go 1000, sql 1400" and staff.lead.bias() == bias
+    expect topics_in(staff.ali.progress()) == ["go 1000 0 null", "sql 1400 400 null"]
+      and staff.lead.bias() == bias
   })
 }
 
@@ -185,7 +190,7 @@ test "a junior sees their ratings, and each offer with its reason" {
     _ = lead.judge(first.text_at("id"), "succeeded")
     _ = lead.judge(ali.ask().text_at("id"), "failed")
 
-    progress = ali.client.get("/people/{ali.id}/progress")
+    progress = ali.progress()
     expect progress.json_at("topics")
       == `[{"topic":"go","rating":980,"gained":-20,"set_by":null},{"topic":"sql","rating":1026,"gained":26,"set_by":null}]`
     expect progress.int_at("succeeded") == 1
@@ -217,7 +222,7 @@ test "an offer is only shown to its junior, its mentor and the leads" {
     expect lead.client.get("/offers").int_at("items.size") == 0
     expect lead.set_role(maha.id, "junior").status() == 200
     expect maha.client.get("/people/{maha.id}/offers").int_at("items.size") == 0
-    expect maha.client.get("/people/{maha.id}/progress").int_at("succeeded") == 0
+    expect maha.progress().int_at("succeeded") == 0
   })
 }
 
@@ -234,15 +239,19 @@ test "whatever fails, an outcome counts once and the replay agrees" {
     saved = lead.client.get("/outcomes")
     for i, offer in offers {
       if replies[i].end is :status(200) { expect saved.contains(offer) }
-      expect lead.judge(offer, "succeeded").status()
-        == if saved.contains(offer) { 409 } else { 200 }
+      again = lead.judge(offer, "succeeded")
+      if saved.contains(offer) {
+        expect refusal_of(again) == "ended"
+      } else {
+        expect again.status() == 200
+      }
     }
 
     replay = lead.client.get("/replay")
     expect replay.json_at("matches") == "true" and replay.int_at("outcomes") == 2
     for junior in [ali, bilal] {
-      progress = junior.client.get("/people/{junior.id}/progress")
-      expect progress.int_at("topics.0.rating") == replay.int_at("ratings.{junior.id}.sql")
+      rating = replay.int_at("ratings.{junior.id}.sql")
+      expect topics_in(junior.progress()) == ["sql {rating} {rating - 1000} null"]
     }
   })
 }

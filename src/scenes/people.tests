@@ -84,7 +84,7 @@ test "an admin can't step down, which could leave nobody to give out roles" {
   with_server(() => {
     admin = log_in_admin()
     for role in ["former", "junior", "mentor"] {
-      expect admin.set_role(admin.id, role).text_at("error") == "own_role"
+      expect refusal_of(admin.set_role(admin.id, role)) == "own_role"
     }
 
     expect admin.set_role(admin.id, "lead").status() == 200
@@ -140,7 +140,7 @@ test "juniors and people who have left aren't mentors" {
       expect admin.appoint(maha, 1).status() == 200
       expect admin.set_role(maha.id, role).status() == 200
       expect admin.client.get("/mentors").int_at("items.size") == 0
-      expect admin.appoint(maha, 1).text_at("error") == "cannot_mentor"
+      expect refusal_of(admin.appoint(maha, 1)) == "cannot_mentor"
     }
   })
 }

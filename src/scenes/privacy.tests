@@ -5,7 +5,7 @@
 import server/scenarios { Reply }
 import server/two_worlds
 import ../main { with_server }
-import ./helpers { Team, User, team }
+import ./helpers { Team, User, refusal_of, team }
 
 with scenarios
 
@@ -86,7 +86,7 @@ test "a junior can't tell whether another's task is a stretch for them" {
 
     _ = lead.post_task(1020)  // It's rated 1010, and Ali is rated 1026 or 1000.
     bilal.pry_at(ali.ask())
-    expect bilal.ask().status() == 409
+    expect refusal_of(bilal.ask()) == "nothing_suits"
     worlds.also_get(["/tasks?status=assigned"])
   })
 }
