@@ -13,7 +13,16 @@ pub data Task {
 }
 
 pub data Mentor { id: Text, ratings: Map<Text, Int>, places: Int }
-pub data Offer { id: Text, task: Int, difficulty: Int, mentor: Text?, is_handed: Bool = false }
+
+pub data Offer {
+  id: Text,
+  task: Int,
+  difficulty: Int,
+  mentor: Text?,
+  made_on: Int,
+  is_handed: Bool,
+}
+
 pub data Cover { id: Text, difficulty: Int, senior: Text }
 
 // Juniors and leads are known by number.
@@ -84,6 +93,11 @@ fn chance(margin: Int) -> Int {
   if margin >= 750 { return 99 }
   (low, high) = (elo_percent(margin - margin % 50), elo_percent(margin - margin % 50 + 50))
   low + (high - low) * (margin % 50) / 50
+}
+
+// In a run, less than an hour passes between one day's first turn and its last.
+pub fn Board.refusal_to_decline(self, offer: Offer) -> Text? {
+  if offer.is_handed { "handed_over" } else if offer.made_on < @today { "too_late" } else { none }
 }
 
 // `ending` is an offer's status.
