@@ -167,7 +167,7 @@ pub fn replace_mentor(edit state: State, id: Str, person: Str) -> Offer {
   claim state.offers.differs_only_at(old state.offers, id)
   claim identical(state, State { ..old state, offers: state.offers })
 
-  if state.role_of(person) is none | some(:former) { fail error.not_found() }
+  _ = error.found(state.role_on_team(person))
   var offer = active_offer(state, id)
   if offer.kind is not :stretch {
     fail error.conflict("only a stretch has a mentor", code: "not_a_stretch")

@@ -38,11 +38,6 @@ fn mentors_for(state: State, task_id: Str) -> Roster {
   Roster(assigning.helpers_in(state, freed: state.mentor_on(task_id)))
 }
 
-fn levels_of(state: State, person: Str, role: Role) -> Levels {
-  if role is :junior { return state.ledger.levels_of(person) }
-  state.mentors.get(person)?.levels else Map()
-}
-
 // What handing the task to this person would do now. Both routes go by this, so they can't differ.
 fn decide(
   state: State,
@@ -64,19 +59,25 @@ fn decide(
   holds_it = state.offer_on(task_id) is some((_, held)) and held.holder == person
   if holds_it or (role is :junior and state.tasks_held(person) > 0) { return :refused(:busy) }
 
-  (candidate, levels) =
-    (assigning.candidate_of(state, task_id, task), levels_of(state, person, role))
+  candidate = assigning.candidate_of(state, task_id, task)
   if role is not :junior {
-    is_rated = task.topics.all(topic => (levels.get(topic) else -1) >= candidate.difficulty)
-    if not is_rated { return :refused(:too_hard) }
+    if not state.is_qualified(person, task.topics, candidate.difficulty) {
+      return :refused(:too_hard)
+    }
+
     return :allowed(Choice { task: candidate, kind: :cover, mentor: none })
   }
 
   // It's as if the junior had asked, and this were the only task.
-  (only, today) = ([candidate], deadlines.today(now))
+  (only, levels, today) = ([candidate], state.ledger.levels_of(person), deadlines.today(now))
   if matching.choose(only, levels, mentors, today) is some(choice) { return :allowed(choice) }
   obstacle = matching.nearest_obstacle(only, levels, mentors, today)
   :refused(if obstacle == :no_mentor { :no_mentor } else { :too_hard })
+}
+
+fn levels_of(state: State, person: Str, role: Role) -> Levels {
+  if role is :junior { return state.ledger.levels_of(person) }
+  state.mentors.get(person)?.levels else Map()
 }
 
 fn hand_over(
@@ -94,8 +95,7 @@ fn hand_over(
   }
 
   task = error.found(state.tasks.get(task_id))
-  role = error.found(state.role_of(person))
-  if role is :former { fail error.not_found() }
+  role = error.found(state.role_on_team(person))
   choice = match decide(state, task_id, task, person, role, mentors_for(state, task_id), now) {
     :allowed(allowed) => allowed
     :refused(refusal) => fail conflict(refusal)

@@ -96,9 +96,9 @@ fn set_ratings(edit state: State, lead: Str, junior: Str, given: Levels) {
   claim identical(state, State { ..old state, ledger: state.ledger })
 
   access.permit(state, lead, :rate_juniors)
-  match error.found(state.role_of(junior)) {
-    :junior => state.ledger.set(junior, given, lead)
-    :mentor | :lead => fail error.conflict("their role has to be junior", code: "not_a_junior")
-    :former => fail error.not_found()
+  if error.found(state.role_on_team(junior)) is not :junior {
+    fail error.conflict("their role has to be junior", code: "not_a_junior")
   }
+
+  state.ledger.set(junior, given, lead)
 }

@@ -121,6 +121,12 @@ pub const database = saved_state.Database<State>.new()
 
 pub fn State.role_of(self, id: Str) -> Role? { @people.get(id)?.role }
 
+// This is none for someone who has left, as it is for a stranger.
+pub fn State.role_on_team(self, id: Str) -> Role? {
+  role = try @role_of(id)
+  if role is :former { none } else { role }
+}
+
 pub fn State.name_of(self, id: Str) -> Text {
   @people.get(id)?.name else panic("people are never removed")
 }
