@@ -8,7 +8,7 @@ import ./ledger { Outcome }
 import ./matching { Candidate, Choice }
 import ./ratings { Levels, Topic, Verdict }
 import ./reasons
-import ./roster { Helper, Roster }
+import ./roster { Mentor, Roster }
 import ./state { Offer, OfferStatus, RatingChange, State, Task }
 
 pub fn gave_up(state: State, junior: Str, task_id: Str) -> Bool {
@@ -44,28 +44,32 @@ fn candidates_for(state: State, junior: Str) -> List<Candidate> {
   })
 }
 
-pub spec fn are_the_mentors(helpers: [Helper], state: State, freed: Text?) -> Bool {
-  are_true = every helper in helpers {
-    state.mentors.row(helper.id) is some(mentor)
-      and identical(helper.levels, mentor.levels)
-      and helper.free_places
-        == mentor.places - state.places_taken(helper.id) + Int(freed == helper.id)
+// Which of the mentors' places count as taken. `freed` is a mentor who is about to get one back.
+pub type Load = now(freed: Text?) | idle
+
+pub spec fn are_the_mentors(mentors: [Mentor], state: State, load: Load) -> Bool {
+  are_true = every mentor in mentors {
+    state.mentors.row(mentor.id) is some(saved)
+      and identical(mentor.levels, saved.levels)
+      and mentor.free_places == match load {
+        :now(freed) => saved.places - state.places_taken(mentor.id) + Int(freed == mentor.id)
+        :idle => saved.places
+      }
   }
 
   are_true and every id: Text {
     if state.mentors.row(id) is not none {
-      any helper in helpers { helper.id == id }
+      any mentor in mentors { mentor.id == id }
     }
   }
 }
 
-// `freed` is a mentor who is about to get a place back.
-pub fn helpers_in(state: State, freed: Text? = none) -> List<Helper> {
-  claim are_the_mentors(result, state, freed)
+pub fn mentors_in(state: State, load: Load) -> List<Mentor> {
+  claim are_the_mentors(result, state, load)
 
-  state.mentors.all().to_list().map(((id, mentor)) => {
-    free_places = mentor.places - state.places_taken(id) + Int(freed == id)
-    Helper { id, levels: mentor.levels, free_places }
+  state.mentors.all().to_list().map(((id, saved)) => {
+    taken = if load is :now(freed) { state.places_taken(id) - Int(freed == id) } else { 0 }
+    Mentor { id, levels: saved.levels, free_places: saved.places - taken }
   })
 }
 
@@ -88,9 +92,9 @@ pub fn offer_next(edit state: State, junior: Str, offer_id: Str, now: Moment) ->
   claim if succeeds { state.offers.row(offer_id) == result }
 
   (levels, today) = (state.ledger.levels_of(junior), deadlines.today(now))
-  (tasks, mentors) = (candidates_for(state, junior), Roster(helpers_in(state)))
-  choice = matching.choose(tasks, levels, mentors, today) else {
-    obstacle = matching.nearest_obstacle(tasks, levels, mentors, today)
+  (tasks, roster) = (candidates_for(state, junior), Roster(mentors_in(state, :now(freed: none))))
+  choice = matching.choose(tasks, levels, roster, today) else {
+    obstacle = matching.nearest_obstacle(tasks, levels, roster, today)
     fail error.conflict(
       "No open task suits you right now. {reasons.no_stretch(obstacle)}",
       code: "nothing_suits",
@@ -109,7 +113,7 @@ pub fn offer_next(edit state: State, junior: Str, offer_id: Str, now: Moment) ->
       reasons.for_stretch(choice, levels, state.name_of(mentor), today)
     }
     :routine =>
-      reasons.for_routine(choice, levels, matching.nearest_obstacle(tasks, levels, mentors, today))
+      reasons.for_routine(choice, levels, matching.nearest_obstacle(tasks, levels, roster, today))
     :cover => panic("a junior never gets a cover")
   }
 

@@ -32,10 +32,10 @@ table conflict(refusal: Refusal) -> error.Error {
 type Decision = allowed(Choice) | refused(Refusal)
 
 // A handover withdraws the task's offer, so the place that it takes counts as free.
-fn mentors_for(state: State, task_id: Str) -> Roster {
-  claim are_the_mentors(result.helpers, state, state.mentor_on(task_id))
+fn roster_for(state: State, task_id: Str) -> Roster {
+  claim are_the_mentors(result.mentors, state, :now(freed: state.mentor_on(task_id)))
 
-  Roster(assigning.helpers_in(state, freed: state.mentor_on(task_id)))
+  Roster(assigning.mentors_in(state, :now(freed: state.mentor_on(task_id))))
 }
 
 // What handing the task to this person would do now. Both routes go by this, so they can't differ.
@@ -45,12 +45,12 @@ fn decide(
   task: Task,
   person: Str,
   role: Role,
-  mentors: Roster,
+  roster: Roster,
   now: Moment,
 ) -> Decision {
   spec is_current = state.tasks.row(task_id) == task
     and state.people.row(person)?.role == role
-    and are_the_mentors(mentors.helpers, state, state.mentor_on(task_id))
+    and are_the_mentors(roster.mentors, state, :now(freed: state.mentor_on(task_id)))
   claim if is_current and role is not :former {
     (result is :allowed(_)) == can_take(state, person, task_id, now)
   }
@@ -70,8 +70,8 @@ fn decide(
 
   // It's as if the junior had asked, and this were the only task.
   (only, levels, today) = ([candidate], state.ledger.levels_of(person), deadlines.today(now))
-  if matching.choose(only, levels, mentors, today) is some(choice) { return :allowed(choice) }
-  obstacle = matching.nearest_obstacle(only, levels, mentors, today)
+  if matching.choose(only, levels, roster, today) is some(choice) { return :allowed(choice) }
+  obstacle = matching.nearest_obstacle(only, levels, roster, today)
   :refused(if obstacle == :no_mentor { :no_mentor } else { :too_hard })
 }
 
@@ -96,7 +96,7 @@ fn hand_over(
 
   task = error.found(state.tasks.get(task_id))
   role = error.found(state.role_on_team(person))
-  choice = match decide(state, task_id, task, person, role, mentors_for(state, task_id), now) {
+  choice = match decide(state, task_id, task, person, role, roster_for(state, task_id), now) {
     :allowed(allowed) => allowed
     :refused(refusal) => fail conflict(refusal)
   }
@@ -140,10 +140,10 @@ pub fn takers_page(
 ) -> Page<Taker> {
   access.permit(state, viewer, :oversee)
   task = error.found(state.tasks.get(task_id))
-  mentors = mentors_for(state, task_id)
+  roster = roster_for(state, task_id)
   paging.reply(state.people.all().page(wanted.from, wanted.limit, (id, person) => {
     if person.role is :former { return none }
-    :allowed(choice) = decide(state, task_id, task, id, person.role, mentors, now) else return none
+    :allowed(choice) = decide(state, task_id, task, id, person.role, roster, now) else return none
     some(Taker { id, name: person.name, kind: choice.kind })
   }))
 }

@@ -26,10 +26,10 @@ type Fit = suits(Kind) | blocked(Obstacle)
 
 pub data Choice { task: Candidate, kind: Kind, mentor: Text? }
 
-fn fit_of(task: Candidate, levels: Levels, mentors: Roster, today: Date) -> Fit {
+fn fit_of(task: Candidate, levels: Levels, roster: Roster, today: Date) -> Fit {
   claim (result is :suits(:urgent)) == (is_within(task, levels, 0) and not has_time(task, today))
   claim (result is :suits(:routine)) == (is_within(task, levels, 0) and has_time(task, today))
-  claim (result is :suits(:stretch)) == could_stretch(task, levels, mentors, today)
+  claim (result is :suits(:stretch)) == could_stretch(task, levels, roster, today)
 
   gap = task.difficulty - ratings.level_for(levels, task.topics)
   is_close = deadlines.is_close(task.due, today)
@@ -39,22 +39,22 @@ fn fit_of(task: Candidate, levels: Levels, mentors: Roster, today: Date) -> Fit 
 
   if gap > max_stretch { return :blocked(:too_hard) }
   if is_close { return :blocked(:no_time) }
-  if mentors.find_mentor(task.topics, task.difficulty) is none { return :blocked(:no_mentor) }
+  if roster.find_mentor(task.topics, task.difficulty) is none { return :blocked(:no_mentor) }
   :suits(:stretch)
 }
 
 // Within a kind, the earliest deadline wins, then the hardest task, and then the first in `tasks`.
 // A stretch goes to the qualified mentor with the most free places.
-pub fn choose(tasks: [Candidate], levels: Levels, mentors: Roster, today: Date) -> Choice? {
+pub fn choose(tasks: [Candidate], levels: Levels, roster: Roster, today: Date) -> Choice? {
   claim if result is some(choice) { tasks.has(choice.task) }
 
   // Nobody is sent out of their depth alone, or with little time.
   claim if result is some(choice) and not is_within(choice.task, levels, 0) {
     is_within(choice.task, levels, 150)
       and has_time(choice.task, today)
-      and any helper in mentors.helpers {
-        choice.mentor == helper.id
-          and could_mentor(helper, choice.task.topics, choice.task.difficulty)
+      and any mentor in roster.mentors {
+        choice.mentor == mentor.id
+          and could_mentor(mentor, choice.task.topics, choice.task.difficulty)
       }
   }
 
@@ -66,33 +66,33 @@ pub fn choose(tasks: [Candidate], levels: Levels, mentors: Roster, today: Date) 
 
   // Nobody is left idle, or held back, while there's something that they could have.
   claim (result is not none) == any task in tasks {
-    is_within(task, levels, 0) or could_stretch(task, levels, mentors, today)
+    is_within(task, levels, 0) or could_stretch(task, levels, roster, today)
   }
 
   claim (result?.kind == :urgent)
     == any task in tasks { is_within(task, levels, 0) and not has_time(task, today) }
-  claim if any task in tasks { could_stretch(task, levels, mentors, today) } {
+  claim if any task in tasks { could_stretch(task, levels, roster, today) } {
     result?.kind == :stretch or result?.kind == :urgent
   }
 
   suitable = tasks.filter_map(task => {
-    if fit_of(task, levels, mentors, today) is :suits(kind) { some((kind, task)) } else { none }
+    if fit_of(task, levels, roster, today) is :suits(kind) { some((kind, task)) } else { none }
   })
 
   (kind, task) = try suitable.min_by(((kind, task)) => (kind.priority, task.due, -task.difficulty))
   if kind is not :stretch { return Choice { task, kind, mentor: none } }
-  at = mentors.find_mentor(task.topics, task.difficulty) else panic("a stretch has a mentor")
-  Choice { task, kind, mentor: mentors.helpers[at].id }
+  at = roster.find_mentor(task.topics, task.difficulty) else panic("a stretch has a mentor")
+  Choice { task, kind, mentor: roster.mentors[at].id }
 }
 
 // Returns what stands between the junior and their nearest stretch, or none if no task is blocked.
 pub fn nearest_obstacle(
   tasks: [Candidate],
   levels: Levels,
-  mentors: Roster,
+  roster: Roster,
   today: Date,
 ) -> Obstacle? {
-  fits = tasks.map(task => fit_of(task, levels, mentors, today))
+  fits = tasks.map(task => fit_of(task, levels, roster, today))
   Obstacle.all.first_where(obstacle => fits.has(:blocked(obstacle)))
 }
 
@@ -107,9 +107,9 @@ spec fn has_time(task: Candidate, today: Date) -> Bool {
   task.due.day_number() > today.day_number() + 3
 }
 
-spec fn could_stretch(task: Candidate, levels: Levels, mentors: Roster, today: Date) -> Bool {
+spec fn could_stretch(task: Candidate, levels: Levels, roster: Roster, today: Date) -> Bool {
   not is_within(task, levels, 0)
     and is_within(task, levels, 150)
     and has_time(task, today)
-    and any helper in mentors.helpers { could_mentor(helper, task.topics, task.difficulty) }
+    and any mentor in roster.mentors { could_mentor(mentor, task.topics, task.difficulty) }
 }

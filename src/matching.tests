@@ -1,4 +1,4 @@
-import ./roster { Helper }
+import ./roster { Mentor }
 
 const today = Date { year: 2027, month: 3, day: 1 }
 
@@ -6,14 +6,14 @@ fn task(id: Str, difficulty: Rating, days_left: Int = 30, topics: Topics = ["sql
   Candidate { id, topics, difficulty, due: today.plus_days(days_left) else panic("that's a date") }
 }
 
-fn helper(id: Str, sql: Rating, free_places: Int = 1) -> Helper {
-  Helper { id, levels: Map.of_pairs([("sql", sql)]), free_places }
+fn mentor(id: Str, sql: Rating, free_places: Int = 1) -> Mentor {
+  Mentor { id, levels: Map.of_pairs([("sql", sql)]), free_places }
 }
 
 // What a new junior gets, who is rated 1000 in everything.
-fn chosen(tasks: [Candidate], helpers: [Helper] = []) -> Text {
-  choice = choose(tasks, Map(), Roster(helpers), today) else {
-    obstacle = nearest_obstacle(tasks, Map(), Roster(helpers), today) else return "nothing"
+fn chosen(tasks: [Candidate], mentors: [Mentor] = []) -> Text {
+  choice = choose(tasks, Map(), Roster(mentors), today) else {
+    obstacle = nearest_obstacle(tasks, Map(), Roster(mentors), today) else return "nothing"
     return "nothing: {obstacle.name}"
   }
 
@@ -21,7 +21,7 @@ fn chosen(tasks: [Candidate], helpers: [Helper] = []) -> Text {
 }
 
 test "a stretch is 1 to 150 points above the junior" {
-  maha = [helper("maha", 2000)]
+  maha = [mentor("maha", 2000)]
   expect chosen([task("a", 1000)], maha) == "routine a"
   expect chosen([task("a", each(1001, 1150))], maha) == "stretch a with maha"
   expect chosen([task("a", 1151)], maha) == "nothing: too_hard"
@@ -29,20 +29,20 @@ test "a stretch is 1 to 150 points above the junior" {
 }
 
 test "a mentor needs a free place, and the task's rating in all of its topics" {
-  expect chosen([task("a", 1100)], [helper("maha", 1100)]) == "stretch a with maha"
-  expect chosen([task("a", 1100)], [helper("maha", 1099)]) == "nothing: no_mentor"
-  expect chosen([task("a", 1100)], [helper("maha", 2000, each(0, -1))]) == "nothing: no_mentor"
-  expect chosen([task("a", 1100, 30, ["sql", "go"])], [helper("maha", 2000)])
+  expect chosen([task("a", 1100)], [mentor("maha", 1100)]) == "stretch a with maha"
+  expect chosen([task("a", 1100)], [mentor("maha", 1099)]) == "nothing: no_mentor"
+  expect chosen([task("a", 1100)], [mentor("maha", 2000, each(0, -1))]) == "nothing: no_mentor"
+  expect chosen([task("a", 1100, 30, ["sql", "go"])], [mentor("maha", 2000)])
     == "nothing: no_mentor"
 }
 
 test "the qualified mentor with the most room is chosen" {
-  helpers = [helper("maha", 2000, 1), helper("omar", 1100, 2), helper("sara", 900, 9)]
-  expect chosen([task("a", 1100)], helpers) == "stretch a with omar"
+  mentors = [mentor("maha", 2000, 1), mentor("omar", 1100, 2), mentor("sara", 900, 9)]
+  expect chosen([task("a", 1100)], mentors) == "stretch a with omar"
 }
 
 test "a task that's close to its deadline, or past it, is never a stretch" {
-  maha = [helper("maha", 2000)]
+  maha = [mentor("maha", 2000)]
   expect chosen([task("a", 1001, each(3, 0, -400))], maha) == "nothing: no_time"
   expect chosen([task("a", 1000, each(3, 0, -400))], maha) == "urgent a"
   expect chosen([task("a", 1001, 4)], maha) == "stretch a with maha"
@@ -50,7 +50,7 @@ test "a task that's close to its deadline, or past it, is never a stretch" {
 
 test "urgent work comes first, then a stretch, then routine work" {
   (routine, stretch, urgent) = (task("r", 1000, 5), task("s", 1100, 60), task("u", 500, 2))
-  maha = [helper("maha", 2000)]
+  maha = [mentor("maha", 2000)]
   expect chosen([routine, stretch, urgent], maha) == "urgent u"
   expect chosen([routine, stretch], maha) == "stretch s with maha"
   expect chosen([stretch, routine]) == "routine r"

@@ -4,7 +4,7 @@ import time { Date }
 import server/http { Request, SignedIn }
 import server/verbs { Verbs }
 import ./access
-import ./assigning
+import ./assigning { are_the_mentors }
 import ./board { TaskView }
 import ./cohort { Cohort, Junior }
 import ./deadlines
@@ -12,7 +12,7 @@ import ./eligibility { is_rated_as_junior, is_rated_as_mentor, suits_a_junior }
 import ./matching
 import ./paging { Page, Wanted }
 import ./ratings { Topics }
-import ./roster { Helper, Roster }
+import ./roster { Roster }
 import ./state { database, Offer, State, Task }
 
 pub fn add_routes(edit router: http.Router<Text>) { router.read("GET /risks", list) }
@@ -30,23 +30,15 @@ fn juniors_in(state: State) -> List<Junior> {
   })
 }
 
-// The mentors, as if none of their places were taken.
-fn idle_helpers(state: State) -> List<Helper> {
-  claim are_the_idle_mentors(result, state)
-
-  state.mentors.all().to_list().map(((id, mentor)) => {
-    Helper { id, levels: mentor.levels, free_places: mentor.places }
-  })
-}
-
 // For an open task that isn't close to its deadline.
-fn is_in_reach(state: State, id: Str, task: Task, cohort: Cohort, mentors: Roster) -> Bool {
-  claim if are_the_juniors(cohort.juniors, state) and are_the_idle_mentors(mentors.helpers, state) {
+fn is_in_reach(state: State, id: Str, task: Task, cohort: Cohort, roster: Roster) -> Bool {
+  claim if are_the_juniors(cohort.juniors, state)
+      and are_the_mentors(roster.mentors, state, :idle) {
     result == suits_a_junior(state, id, task)
   }
 
   difficulty = state.difficulty_of(task)
-  has_mentor = mentors.find_mentor(task.topics, difficulty) is not none
+  has_mentor = roster.find_mentor(task.topics, difficulty) is not none
   needed = if has_mentor { difficulty - matching.max_stretch } else { difficulty }
   rated = cohort.rated_at(task.topics, needed)
   rated.any(at => not assigning.gave_up(state, cohort.juniors[at].id, id))
@@ -66,10 +58,11 @@ fn risk_of(
   id: Str,
   task: Task,
   cohort: Cohort,
-  mentors: Roster,
+  roster: Roster,
   today: Date,
 ) -> Risk? {
-  claim if are_the_juniors(cohort.juniors, state) and are_the_idle_mentors(mentors.helpers, state) {
+  claim if are_the_juniors(cohort.juniors, state)
+      and are_the_mentors(roster.mentors, state, :idle) {
     result == agreed_risk(state, id, task, today)
   }
 
@@ -88,7 +81,7 @@ fn risk_of(
   }
 
   if is_close { return :unclaimed }
-  if is_in_reach(state, id, task, cohort, mentors) { none } else { :out_of_reach }
+  if is_in_reach(state, id, task, cohort, roster) { none } else { :out_of_reach }
 }
 
 fn list(caller: SignedIn<Text>, request: Request, wanted: Wanted) -> Page<RiskView> {
@@ -99,11 +92,11 @@ fn list(caller: SignedIn<Text>, request: Request, wanted: Wanted) -> Page<RiskVi
 // The earliest deadline comes first, and then the oldest task.
 pub fn page(state: State, viewer: Str, wanted: Wanted, now: Moment) -> Page<RiskView> {
   access.permit(state, viewer, :oversee)
-  (cohort, mentors) = (Cohort(juniors_in(state)), Roster(idle_helpers(state)))
+  (cohort, roster) = (Cohort(juniors_in(state)), Roster(assigning.mentors_in(state, :idle)))
   today = deadlines.today(now)
   rows = state.tasks.all_by(it => it.unfinished_by_due)
   paging.reply(rows.page(wanted.from, wanted.limit, (id, task) => {
-    risk = try risk_of(state, id, task, cohort, mentors, today)
+    risk = try risk_of(state, id, task, cohort, roster, today)
     offer = state.offer_on(id).map(((offer_id, _)) => offer_id)
     some(RiskView { task: board.view_of(state, id, task, now), offer, risk })
   }))
@@ -156,20 +149,6 @@ spec fn are_the_juniors(juniors: [Junior], state: State) -> Bool {
   are_true and every id: Text {
     if state.people.row(id)?.role == :junior {
       any junior in juniors { junior.id == id }
-    }
-  }
-}
-
-spec fn are_the_idle_mentors(helpers: [Helper], state: State) -> Bool {
-  are_true = every helper in helpers {
-    state.mentors.row(helper.id) is some(mentor)
-      and identical(helper.levels, mentor.levels)
-      and helper.free_places == mentor.places
-  }
-
-  are_true and every id: Text {
-    if state.mentors.row(id) is not none {
-      any helper in helpers { helper.id == id }
     }
   }
 }
