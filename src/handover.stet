@@ -4,7 +4,8 @@ import json { Json }
 import server/http { Request, Response, SignedIn }
 import server/verbs { Verbs }
 import ./access
-import ./assigning { are_the_mentors }
+import ./assigning
+import ./candidates { are_the_mentors }
 import ./deadlines
 import ./eligibility { can_take }
 import ./matching { Choice, Kind }
@@ -35,7 +36,7 @@ type Decision = allowed(Choice) | refused(Refusal)
 fn roster_for(state: State, task_id: Str) -> Roster {
   claim are_the_mentors(result.mentors, state, :now(freed: state.mentor_on(task_id)))
 
-  Roster(assigning.mentors_in(state, :now(freed: state.mentor_on(task_id))))
+  Roster(candidates.mentors_in(state, :now(freed: state.mentor_on(task_id))))
 }
 
 // What handing the task to this person would do now. Both routes go by this, so they can't differ.
@@ -59,7 +60,7 @@ fn decide(
   holds_it = state.offer_on(task_id) is some((_, held)) and held.holder == person
   if holds_it or (role is :junior and state.tasks_held(person) > 0) { return :refused(:busy) }
 
-  candidate = assigning.candidate_of(state, task_id, task)
+  candidate = candidates.candidate_of(state, task_id, task)
   if role is not :junior {
     if not state.is_qualified(person, task.topics, candidate.difficulty) {
       return :refused(:too_hard)

@@ -4,8 +4,8 @@ import time { Date }
 import server/http { Request, SignedIn }
 import server/verbs { Verbs }
 import ./access
-import ./assigning { are_the_mentors }
 import ./board { TaskView }
+import ./candidates { are_the_juniors, are_the_mentors }
 import ./cohort { Cohort, Junior }
 import ./deadlines
 import ./eligibility { is_rated_as_junior, is_rated_as_mentor, suits_a_junior }
@@ -22,14 +22,6 @@ pub type Risk = overdue | stretch_close | unclaimed | out_of_reach | unsupported
 pub data RiskView { task: TaskView, offer: Text?, risk: Risk }
 RiskView is Json { writes_null = true }
 
-fn juniors_in(state: State) -> List<Junior> {
-  claim are_the_juniors(result, state)
-
-  state.people.all().to_list().filter_map(((id, person)) => {
-    if person.role is :junior { Junior { id, levels: state.ledger.levels_of(id) } } else { none }
-  })
-}
-
 // For an open task that isn't close to its deadline.
 fn is_in_reach(state: State, id: Str, task: Task, cohort: Cohort, roster: Roster) -> Bool {
   claim if are_the_juniors(cohort.juniors, state)
@@ -41,7 +33,7 @@ fn is_in_reach(state: State, id: Str, task: Task, cohort: Cohort, roster: Roster
   has_mentor = roster.find_mentor(task.topics, difficulty) is not none
   needed = if has_mentor { difficulty - matching.max_stretch } else { difficulty }
   rated = cohort.rated_at(task.topics, needed)
-  rated.any(at => not assigning.gave_up(state, cohort.juniors[at].id, id))
+  rated.any(at => not candidates.gave_up(state, cohort.juniors[at].id, id))
 }
 
 // This goes by the offer's own difficulty, so that a moving bias raises no alarm.
@@ -92,7 +84,8 @@ fn list(caller: SignedIn<Text>, request: Request, wanted: Wanted) -> Page<RiskVi
 // The earliest deadline comes first, and then the oldest task.
 pub fn page(state: State, viewer: Str, wanted: Wanted, now: Moment) -> Page<RiskView> {
   access.permit(state, viewer, :oversee)
-  (cohort, roster) = (Cohort(juniors_in(state)), Roster(assigning.mentors_in(state, :idle)))
+  (cohort, roster) =
+    (Cohort(candidates.juniors_in(state)), Roster(candidates.mentors_in(state, :idle)))
   today = deadlines.today(now)
   rows = state.tasks.all_by(it => it.unfinished_by_due)
   paging.reply(rows.page(wanted.from, wanted.limit, (id, task) => {
@@ -138,17 +131,4 @@ spec fn has_someone_rated(state: State, offer: Offer, task: Task) -> Bool {
   is_rated_as_junior(state, offer.holder, task, offer.difficulty)
     or is_rated_as_mentor(state, offer.holder, task, offer.difficulty)
     or (offer.mentor is some(id) and is_rated_as_mentor(state, id, task, offer.difficulty))
-}
-
-spec fn are_the_juniors(juniors: [Junior], state: State) -> Bool {
-  are_true = every junior in juniors {
-    state.people.row(junior.id)?.role == :junior
-      and identical(junior.levels, state.ledger.levels_of(junior.id))
-  }
-
-  are_true and every id: Text {
-    if state.people.row(id)?.role == :junior {
-      any junior in juniors { junior.id == id }
-    }
-  }
 }
