@@ -1,8 +1,8 @@
 // Proves that recording an outcome is fair to each of its task's topics. Nothing calls this code.
 // The two public claims go by the saved ratings before and after, and know no formula.
-import ./assigning
 import ./ratings { Rating, Topic, Verdict, current_formula, max_rating }
 import ./state { State }
+import ./verdicts
 
 // The junior's saved rating in a topic, if a lead were to judge the offer now.
 fn rating_if(state: State, id: Str, verdict: Verdict, topic: Topic) -> Rating {
@@ -22,7 +22,7 @@ fn rating_if(state: State, id: Str, verdict: Verdict, topic: Topic) -> Rating {
   var after = copy state
 
   // allow(lost-edit): This is a dry run.
-  offer = assigning.record_outcome(edit after, id, verdict)
+  offer = verdicts.record_outcome(edit after, id, verdict)
   ratings.rating_in(after.ledger.levels_of(offer.holder), topic)
 }
 

@@ -10,17 +10,20 @@ import server/http
 import server/members
 import server/saved_state
 import ./accounts
+import ./asking
 import ./audit
 import ./board
 import ./fairness
 import ./handover
 import ./mentors
+import ./new_mentor
 import ./offers
 import ./people
 import ./privacy
 import ./progress
 import ./risks
 import ./state { admin_role, database }
+import ./verdicts
 
 fn add_routes(edit router: http.Router<Text>) {
   accounts.add_routes(edit router)
@@ -28,6 +31,9 @@ fn add_routes(edit router: http.Router<Text>) {
   mentors.add_routes(edit router)
   board.add_routes(edit router)
   offers.add_routes(edit router)
+  asking.add_routes(edit router)
+  verdicts.add_routes(edit router)
+  new_mentor.add_routes(edit router)
   handover.add_routes(edit router)
   risks.add_routes(edit router)
   progress.add_routes(edit router)

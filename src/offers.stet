@@ -1,26 +1,21 @@
-// The routes for asking for work, and for what becomes of an offer.
+// How an offer is shown, and the routes for listing offers and giving a task back.
 import error
 import json { Json }
 import server/http { Request, Response, SignedIn }
-import server/saved_state { Tx }
 import server/verbs { Verbs }
 import ./access
 import ./assigning
 import ./board { TaskView }
-import ./eligibility { has_a_stretch, has_urgent_work, has_work_in_reach, is_waiting }
 import ./matching { Kind }
 import ./paging { Page, Wanted }
-import ./ratings { Verdict }
+import ./ratings
 import ./state { database, Offer, OfferStatus, RatingChange, State }
 
 pub fn add_routes(edit router: http.Router<Text>) {
   router.read("GET /offers", list_active)
   router.read("GET /people/:id/offers", list_history)
-  router.write("POST /offers", ask)
   router.write("POST /offers/:id/decline", decline)
   router.write("POST /offers/:id/withdraw", withdraw)
-  router.write("POST /offers/:id/outcome", record_outcome)
-  router.write("PUT /offers/:id/mentor", set_mentor)
 }
 
 pub data OfferView {
@@ -99,42 +94,6 @@ pub fn history_page(
   }))
 }
 
-fn ask(caller: SignedIn<Text>, request: Request) -> Response {
-  database.write(request, caller, (state, tx) => give_work(edit state, edit tx))
-}
-
-// A junior who has a task already is shown that one, so it's safe to ask twice.
-fn give_work(edit state: State, edit tx: Tx) -> Response {
-  spec waits = is_waiting(old state, old tx.user_id)
-  spec could_stretch = has_a_stretch(old state, old tx.user_id, old tx.now)
-  spec is_needed = has_urgent_work(old state, old tx.user_id, old tx.now)
-
-  // A junior who is waiting is only refused if nothing on the board suits them.
-  claim if waits {
-    succeeds == (could_stretch or has_work_in_reach(old state, old tx.user_id))
-  }
-
-  // They get a stretch whenever time and mentoring allow one, unless urgent work needs them.
-  claim if waits and succeeds {
-    result.status == 201 and any id: Text {
-      state.offers.row(id) is some(offer)
-        and offer.holder == old tx.user_id
-        and offer.status is :active
-        and (offer.kind is :urgent) == is_needed
-        and (offer.kind is :stretch) == (could_stretch and not is_needed)
-    }
-  }
-
-  access.permit(state, tx.user_id, :ask_for_work)
-  if state.offers.find(it => it.active_junior, tx.user_id) is some((held_id, held)) {
-    return http.json_of(200, view_of(state, held_id, held, tx.now))
-  }
-
-  id = tx.new_id()
-  offer = assigning.offer_next(edit state, tx.user_id, id, tx.now)
-  http.json_of(201, view_of(state, id, offer, tx.now))
-}
-
 // With no limit, a junior could sit on a task, and hand it back just before it counted as a
 // failure.
 const time_to_decline = 1h
@@ -163,31 +122,5 @@ fn withdraw(caller: SignedIn<Text>, request: Request, id: Str) -> Response {
     access.permit(state, tx.user_id, :manage_tasks)
     withdrawn = assigning.end_offer(edit state, id, :withdrawn)
     http.json_of(200, view_of(state, id, withdrawn, tx.now))
-  })
-}
-
-data NewMentor is Json { person: Text }
-
-fn set_mentor(caller: SignedIn<Text>, request: Request, id: Str, new: NewMentor) -> Response {
-  database.write(request, caller, (state, tx) => {
-    access.permit(state, tx.user_id, :manage_tasks)
-    changed = assigning.replace_mentor(edit state, id, new.person)
-    http.json_of(200, view_of(state, id, changed, tx.now))
-  })
-}
-
-data Judgment is Json { verdict: Verdict }
-
-// This names the offer and not the task, so a repeat can't land on whoever took the task next.
-fn record_outcome(
-  caller: SignedIn<Text>,
-  request: Request,
-  id: Str,
-  judgment: Judgment,
-) -> Response {
-  database.write(request, caller, (state, tx) => {
-    access.permit(state, tx.user_id, :manage_tasks)
-    ended = assigning.record_outcome(edit state, id, judgment.verdict)
-    http.json_of(200, view_of(state, id, ended, tx.now))
   })
 }

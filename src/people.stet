@@ -50,6 +50,35 @@ fn is_too_busy_for(state: State, id: Str, role: Role) -> Bool {
     or (not role.can_mentor() and (state.places_taken(id) > 0 or state.covers_held(id) > 0))
 }
 
+// Withdraws every active offer that this person holds.
+fn withdraw_all(edit state: State, holder: Str) {
+  tasks = state.offers.all_with_key(it => it.active_junior, holder).keys()
+  covers = state.offers.all_with_key(it => it.active_senior, holder).keys()
+  held = tasks + covers
+
+  // Each of their active offers comes just once, so none has ended when the loop reaches it.
+  prove every id: Text {
+    held.has(id) == (state.offers.row(id) is some(offer) and offer.is_held_by(holder))
+  }
+
+  prove every i in 0..held.size {
+    every j in 0..i { held[i] != held[j] }
+  }
+
+  for done, id in held {
+    invariant every other: Text {
+      spec was = (old state).offers.row(other)
+      if held[..done].has(other) and was is some(offer) {
+        state.offers.row(other) == Offer { ..offer, status: :withdrawn }
+      } else {
+        state.offers.row(other) == was
+      }
+    }
+
+    _ = assigning.end_offer(edit state, id, :withdrawn)
+  }
+}
+
 fn change_role(edit state: State, id: Str, name: Str, role: Role) {
   // Only a stretch that they mentor can keep someone from being removed.
   claim if role is :former { succeeds == ((old state).places_taken(id) == 0) }
@@ -73,7 +102,7 @@ fn change_role(edit state: State, id: Str, name: Str, role: Role) {
     fail error.conflict("end the offers that they work on or mentor first", code: "busy")
   }
 
-  if role is :former { assigning.withdraw_all(edit state, id) }
+  if role is :former { withdraw_all(edit state, id) }
   state.people.put(id, Person { name, role })
   if not role.can_mentor() { state.mentors.remove(id) }
 }

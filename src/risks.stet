@@ -6,7 +6,7 @@ import server/verbs { Verbs }
 import ./access
 import ./board { TaskView }
 import ./candidates { are_the_juniors, are_the_mentors }
-import ./cohort { Cohort, Junior }
+import ./cohort { Cohort }
 import ./deadlines
 import ./eligibility { is_rated_as_junior, is_rated_as_mentor, suits_a_junior }
 import ./matching
