@@ -4,7 +4,7 @@ import server/http { Request, Response, SignedIn }
 import server/saved_state { Tx }
 import server/verbs { Verbs }
 import ./access
-import ./assigning
+import ./assigning { Terms }
 import ./candidates { candidates_for, mentors_in }
 import ./deadlines
 import ./eligibility { has_a_stretch, has_urgent_work, has_work_in_reach, is_open_to, is_waiting }
@@ -93,8 +93,7 @@ fn offer_next(edit state: State, junior: Str, offer_id: Str, now: Moment) -> Off
     }
     :routine =>
       reasons.for_routine(choice, levels, matching.nearest_obstacle(tasks, levels, roster, today))
-    :cover => panic("a junior never gets a cover")
   }
 
-  assigning.assign(edit state, offer_id, choice, junior, levels, reason, now)
+  assigning.assign(edit state, offer_id, Terms.for_junior(choice), junior, levels, reason, now)
 }

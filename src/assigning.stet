@@ -1,15 +1,30 @@
 // Making and ending an offer, which keeps its task's status in step. An active offer holds its
 // task, and its mentor's place.
 import error
-import ./matching { Choice }
+import ./matching { Candidate, Choice, Work }
 import ./ratings { Levels }
-import ./state { Offer, OfferStatus, State }
+import ./state { Kind, Offer, OfferStatus, State }
+
+// What someone is about to be offered.
+pub data Terms { task: Candidate, kind: Kind, mentor: Text? }
+
+table kind_of(work: Work) -> Kind {
+  :urgent  => :urgent
+  :stretch => :stretch
+  :routine => :routine
+}
+
+pub fn Terms.for_junior(choice: Choice) -> Terms {
+  Terms { task: choice.task, kind: kind_of(choice.kind), mentor: choice.mentor }
+}
+
+pub fn Terms.for_cover(task: Candidate) -> Terms { Terms { task, kind: :cover, mentor: none } }
 
 // Saves a new offer. `levels` are its holder's.
 pub inline fn assign(
   edit state: State,
   offer_id: Str,
-  choice: Choice,
+  terms: Terms,
   holder: Str,
   levels: Levels,
   reason: Str,
@@ -17,12 +32,12 @@ pub inline fn assign(
   handed_by: Text? = none,
 ) -> Offer {
   offer = Offer {
-    task: choice.task.id,
+    task: terms.task.id,
     holder,
-    mentor: choice.mentor,
-    kind: choice.kind,
-    level: ratings.level_for(levels, choice.task.topics),
-    difficulty: choice.task.difficulty,
+    mentor: terms.mentor,
+    kind: terms.kind,
+    level: ratings.level_for(levels, terms.task.topics),
+    difficulty: terms.task.difficulty,
     reason,
     made_at: now,
     status: :active,

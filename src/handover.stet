@@ -4,17 +4,17 @@ import json { Json }
 import server/http { Request, Response, SignedIn }
 import server/verbs { Verbs }
 import ./access
-import ./assigning
+import ./assigning { Terms }
 import ./candidates { are_the_mentors }
 import ./deadlines
 import ./eligibility { can_take }
-import ./matching { Choice, Kind }
+import ./matching
 import ./offers
 import ./paging { Page, Wanted }
 import ./ratings { Levels }
 import ./reasons
 import ./roster { Roster }
-import ./state { database, Offer, Role, State, Task }
+import ./state { database, Kind, Offer, Role, State, Task }
 
 pub fn add_routes(edit router: http.Router<Text>) {
   router.write("POST /tasks/:id/handover", post)
@@ -30,7 +30,7 @@ table conflict(refusal: Refusal) -> error.Error {
   :no_mentor => error.conflict("no qualified mentor has a free place", code: "no_mentor")
 }
 
-type Decision = allowed(Choice) | refused(Refusal)
+type Decision = allowed(Terms) | refused(Refusal)
 
 // A handover withdraws the task's offer, so the place that it takes counts as free.
 fn roster_for(state: State, task_id: Str) -> Roster {
@@ -66,12 +66,15 @@ fn decide(
       return :refused(:too_hard)
     }
 
-    return :allowed(Choice { task: candidate, kind: :cover, mentor: none })
+    return :allowed(Terms.for_cover(candidate))
   }
 
   // It's as if the junior had asked, and this were the only task.
   (only, levels, today) = ([candidate], state.ledger.levels_of(person), deadlines.today(now))
-  if matching.choose(only, levels, roster, today) is some(choice) { return :allowed(choice) }
+  if matching.choose(only, levels, roster, today) is some(choice) {
+    return :allowed(Terms.for_junior(choice))
+  }
+
   obstacle = matching.nearest_obstacle(only, levels, roster, today)
   :refused(if obstacle == :no_mentor { :no_mentor } else { :too_hard })
 }
@@ -97,7 +100,7 @@ fn hand_over(
 
   task = error.found(state.tasks.get(task_id))
   role = error.found(state.role_on_team(person))
-  choice = match decide(state, task_id, task, person, role, roster_for(state, task_id), now) {
+  terms = match decide(state, task_id, task, person, role, roster_for(state, task_id), now) {
     :allowed(allowed) => allowed
     :refused(refusal) => fail conflict(refusal)
   }
@@ -109,9 +112,9 @@ fn hand_over(
   }
 
   levels = levels_of(state, person, role)
-  mentor_name = choice.mentor.map(id => state.name_of(id))
-  reason = reasons.for_handover(choice, levels, state.name_of(lead), mentor_name)
-  assigning.assign(edit state, offer_id, choice, person, levels, reason, now, handed_by: lead)
+  mentor_name = terms.mentor.map(id => state.name_of(id))
+  reason = reasons.for_handover(terms.task, levels, state.name_of(lead), mentor_name)
+  assigning.assign(edit state, offer_id, terms, person, levels, reason, now, handed_by: lead)
 }
 
 data Recipient is Json { person: Text }
@@ -144,7 +147,7 @@ pub fn takers_page(
   roster = roster_for(state, task_id)
   paging.reply(state.people.all().page(wanted.from, wanted.limit, (id, person) => {
     if person.role is :former { return none }
-    :allowed(choice) = decide(state, task_id, task, id, person.role, roster, now) else return none
-    some(Taker { id, name: person.name, kind: choice.kind })
+    :allowed(terms) = decide(state, task_id, task, id, person.role, roster, now) else return none
+    some(Taker { id, name: person.name, kind: terms.kind })
   }))
 }

@@ -10,21 +10,19 @@ pub const max_stretch = 150
 // An open task that the junior may be considered for.
 pub data Candidate { id: Text, topics: Topics, difficulty: Rating, due: Date }
 
-// Urgent work comes first, so that nobody's growth puts a client's deadline at risk. A cover is
-// a mentor's or a lead's, so it's never chosen here.
-pub table Kind | priority: Int {
+// Urgent work comes first, so that nobody's growth puts a client's deadline at risk.
+pub table Work | priority: Int {
   urgent       | 1
   stretch      | 2
   routine      | 3
-  cover        | 4
 }
 
 // Why a task that's above a junior's level isn't a stretch for them now.
 pub type Obstacle = no_mentor | no_time | too_hard
 
-type Fit = suits(Kind) | blocked(Obstacle)
+type Fit = suits(Work) | blocked(Obstacle)
 
-pub data Choice { task: Candidate, kind: Kind, mentor: Text? }
+pub data Choice { task: Candidate, kind: Work, mentor: Text? }
 
 fn fit_of(task: Candidate, levels: Levels, roster: Roster, today: Date) -> Fit {
   claim (result is :suits(:urgent)) == (is_within(task, levels, 0) and not has_time(task, today))

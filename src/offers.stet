@@ -6,10 +6,9 @@ import server/verbs { Verbs }
 import ./access
 import ./assigning
 import ./board { TaskView }
-import ./matching { Kind }
 import ./paging { Page, Wanted }
 import ./ratings
-import ./state { database, Offer, OfferStatus, RatingChange, State }
+import ./state { database, Kind, Offer, OfferStatus, RatingChange, State }
 
 pub fn add_routes(edit router: http.Router<Text>) {
   router.read("GET /offers", list_active)

@@ -1,6 +1,6 @@
 // The words that tell someone why they got an offer, or why there was none.
 import time { Date }
-import ./matching { Choice, Obstacle }
+import ./matching { Candidate, Choice, Obstacle }
 import ./ratings { Levels }
 
 // A stretch's reason ends with its mentor's name and one of these. Saved offers have them too, so
@@ -16,8 +16,7 @@ pub table no_stretch(obstacle: Obstacle?) -> Literal {
 }
 
 // Compares the task with the holder's weakest of its topics.
-fn comparison(choice: Choice, levels: Levels) -> Text {
-  task = choice.task
+fn comparison(task: Candidate, levels: Levels) -> Text {
   topic =
     task.topics.min_by(each => ratings.rating_in(levels, each)) else panic("a task has a topic")
   level = ratings.rating_in(levels, topic)
@@ -27,21 +26,21 @@ fn comparison(choice: Choice, levels: Levels) -> Text {
 }
 
 pub fn for_urgent(choice: Choice, levels: Levels) -> Text {
-  "This is due on {choice.task.due} and is within your level, so it comes before any stretch. {comparison(choice, levels)}"
+  "This is due on {choice.task.due} and is within your level, so it comes before any stretch. {comparison(choice.task, levels)}"
 }
 
 pub fn for_stretch(choice: Choice, levels: Levels, mentor_name: Str, today: Date) -> Text {
   days_left = time.days_between(today, choice.task.due)
-  "This is a stretch. {comparison(choice, levels)} There are {days_left} days left, and {mentor_name} {has_a_place}"
+  "This is a stretch. {comparison(choice.task, levels)} There are {days_left} days left, and {mentor_name} {has_a_place}"
 }
 
 pub fn for_routine(choice: Choice, levels: Levels, obstacle: Obstacle?) -> Text {
-  "This is within your level. {comparison(choice, levels)} {no_stretch(obstacle)}"
+  "This is within your level. {comparison(choice.task, levels)} {no_stretch(obstacle)}"
 }
 
-pub fn for_handover(choice: Choice, levels: Levels, lead_name: Str, mentor_name: Text?) -> Text {
+pub fn for_handover(task: Candidate, levels: Levels, lead_name: Str, mentor_name: Text?) -> Text {
   help = if mentor_name is some(name) { " It's a stretch, and {name} {will_mentor}" } else { "" }
-  "{lead_name} handed you this task. {comparison(choice, levels)}{help}"
+  "{lead_name} handed you this task. {comparison(task, levels)}{help}"
 }
 
 // A stretch's reason, with another mentor. Only its end changes, since the old mentor's name may

@@ -6,7 +6,6 @@ import time { Date }
 import server/saved_state { Tx }
 import server/store
 import ./ledger { Ledger, Outcome }
-import ./matching { Kind }
 import ./ratings { Guess, Levels, Rating, Topics, Verdict }
 
 // The accounts library's role for an admin, who gives out the board's roles while they're a lead.
@@ -55,6 +54,7 @@ pub TaskIndexes is store.Indexes<Text, Task> {
   }
 }
 
+pub type Kind = urgent | stretch | routine | cover
 pub type OfferStatus = active | declined | withdrawn | succeeded | failed
 
 pub data RatingChange is Json { topic: Text, before: Rating, after: Rating }
