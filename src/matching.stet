@@ -62,6 +62,9 @@ pub fn choose(tasks: [Candidate], levels: Levels, roster: Roster, today: Date) -
       and (choice.kind is :stretch) == (choice.mentor is not none)
   }
 
+  // Work is only called urgent if it's close to its deadline, and routine if it isn't.
+  claim if result is some(choice) { (choice.kind is :urgent) == not has_time(choice.task, today) }
+
   // Nobody is left idle, or held back, while there's something that they could have.
   claim (result is not none) == any task in tasks {
     is_within(task, levels, 0) or could_stretch(task, levels, roster, today)

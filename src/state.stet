@@ -1,5 +1,5 @@
 // The stored data. The rules that every change to it has to follow are in rules/, by subject.
-part rules/ledger, rules/team, rules/tasks, rules/offers
+part rules/team, rules/tasks, rules/offers, rules/ledger
 
 import json { Json }
 import time { Date }
@@ -211,15 +211,17 @@ pub State is saved_state.Stored {
   // that a slip there can't excuse itself.
   fn rules(before: State, after: State, edit tx: Tx) {
     // A new table won't compile until it's listed here. Give it rules too.
-    State { ledger: _, people: _, mentors: _, tasks: _, offers: _ } = after
+    State { people: _, mentors: _, tasks: _, offers: _, ledger: _ } = after
     is_lead = before.role_of(tx.user_id) == :lead
-    check_ledger(before, after, is_lead, edit tx)
+
+    // The proof for a removal is sensitive to this order, and fails if the ledger comes first.
     check_people(before, after, is_lead, edit tx)
     check_mentors(before, after, is_lead, edit tx)
     check_tasks(before, after, is_lead, edit tx)
     check_new_offers(before, after, is_lead, edit tx)
     check_changed_offers(before, after, is_lead, edit tx)
     check_task_statuses(before, after, edit tx)
+    check_ledger(before, after, is_lead, edit tx)
 
     // This one has to stay here. A function only leaves its helpers' `proved require` lines for the
     // routes to prove if it has such a line itself.

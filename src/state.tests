@@ -606,7 +606,7 @@ test "a cover never moves a rating or a bias" {
 
 test "only a lead adds an outcome, and none is ever changed" {
   rule = "only a lead adds an outcome, and none is ever changed"
-  expect broken_rule(board_with_offer(), "ali", state => judge(edit state, :succeeded, 1)) == rule
+  expect broken_rule(board_with_offer(), "ali", state => judge(edit state, :active, 1)) == rule
 
   var judged = board_with_offer()
   judge(edit judged, :succeeded, 1)
