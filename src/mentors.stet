@@ -31,6 +31,9 @@ fn list(caller: SignedIn<Text>, request: Request, wanted: Wanted) -> Page<Mentor
 pub fn page(state: State, viewer: Str, wanted: Wanted) -> Page<MentorView> {
   access.permit(state, viewer, :see_board)
   rows = state.mentors.all()
+
+  // These two calls are kept apart so that a junior's closure doesn't hold the state. If it did,
+  // privacy.stet couldn't prove that their page doesn't depend on others' offers.
   if not access.may_see_places_taken(state, viewer) {
     return paging.reply(
       rows.page(wanted.from, wanted.limit, (id, mentor) => view_for_all(id, mentor))

@@ -42,6 +42,8 @@ pub fn report(state: State, viewer: Str, id: Str) -> Progress {
   progress_of(id, state.ledger.levels_of(id), state.ledger.adjustments_of(id), state.offers)
 }
 
+// This isn't given the whole state, which has everyone's ratings. If it were, privacy.stet couldn't
+// prove that a junior's progress doesn't depend on the others'.
 fn progress_of(
   id: Str,
   levels: Levels,

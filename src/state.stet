@@ -75,6 +75,7 @@ pub data Offer {
   handed_by: Text? = none,           // the lead who chose its holder, if they didn't ask for it
 }
 
+// The field was `junior` until there were covers, and existing boards have it under that name.
 pub Offer is store.Row { holder as "junior" }
 
 pub spec fn Offer.is_held_by(self, person: Str) -> Bool { @status is :active and @holder == person }
