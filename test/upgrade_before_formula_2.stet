@@ -1,7 +1,6 @@
-// Runs the built server on a board that an earlier release saved. A scene can't, since nobody can
-// log in there with a real password's hash.
+// Runs the built server on a board from before there was a formula 2.
 //
-// The program at commit 6fe20d3 wrote old_board/, so don't write it again with a later one. Ali
+// The program at commit 6fe20d3 wrote the board, so don't write it again with a later one. Ali
 // reached 1400 in sql by 20 successes, and then failed a task of difficulty 1000 in sql and go.
 // They hold an offer for another in both, of difficulty 980.
 import exec
@@ -9,7 +8,7 @@ import io
 import json { Json }
 import ./harness { User, sign_in, start }
 
-const old_board = embed "old_board/"
+const old_board = embed "boards/before_formula_2/"
 
 data Page<T> { items: List<T> }
 Page<T: Json> is Json

@@ -1,6 +1,6 @@
 // Runs the built server on a board from before settings were listed and mentors could be replaced.
 //
-// The program at commit a37bb0a wrote old_settings/, so don't write it again with a later one. The
+// The program at commit a37bb0a wrote the board, so don't write it again with a later one. The
 // admin set Ali's ratings before their one success, and Lubna set them after it. Lubna then became
 // the lead of the admin's next task by revising its guess, and handed it to Ali as a stretch.
 import exec
@@ -8,7 +8,7 @@ import io
 import json { Json }
 import ./harness { sign_in, start }
 
-const old_board = embed "old_settings/"
+const old_board = embed "boards/before_new_mentors/"
 
 data Task is Json { id: Text, lead: Text, difficulty: Int }
 data Offer is Json { id: Text, mentor: Text, reason: Text, task: Task }

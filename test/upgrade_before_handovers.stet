@@ -1,13 +1,13 @@
 // Runs the built server on a board from before there were handovers.
 //
-// The program at commit c5eb34e wrote old_stretch/, so don't write it again with a later one. Ali
+// The program at commit c5eb34e wrote the board, so don't write it again with a later one. Ali
 // succeeded at one task, and holds a stretch that they asked for, with Maha as its mentor.
 import exec
 import io
 import json { Json }
 import ./harness { sign_in, start }
 
-const old_board = embed "old_stretch/"
+const old_board = embed "boards/before_handovers/"
 
 data Task is Json { id: Text, status: Text }
 
