@@ -1,13 +1,9 @@
-// What the scripts share: starting the built server, and calling it as one of the team.
+// Starts and stops the built server, for the scripts.
 import exec
-import json { Json }
+import io
 import settings
-import web
 
-const password = "a long password"
-
-data Session is Json { id: Text, token: Text }
-pub data User { id: Text, api: web.Client }
+pub const password = "a long password"
 
 // Starts the server, and waits until it says that it's ready.
 pub fn start() -> exec.Child {
@@ -27,21 +23,19 @@ pub fn start() -> exec.Child {
   server
 }
 
-pub fn sign_in(path: Url, name: Str) -> User {
-  url = settings.url("URL") else panic("URL isn't set")
-  var api = web.Client { site: web.site(url) }
-  session =
-    api.post_json<Session>(path, json.object().put("name", name).put("password", password).finish())
-  api.auth = web.bearer_from_secret(copy session.token, url)
-  User { id: session.id, api }
+// Starts it on a copy of a board that an earlier release saved. A scene can't do that, since nobody
+// can log in there with a real password's hash.
+pub fn start_on(board: [(Str, [u8])]) -> exec.Child {
+  io.make_folders("data")
+  for (name, contents) in board { io.save("data/{name}", contents) }
+  start()
 }
 
-pub fn User.put(self, path: Url, body: Str) {
-  _ = @api.request(path, web.Request { method: "PUT", body: :bytes("application/json", body) })
+pub fn kill_and_restart(take server: exec.Child) -> exec.Child {
+  _ = exec.stop(server, :kill, 0s)
+  start()
 }
 
-pub fn User.enroll(self, name: Str, role: Str) -> User {
-  user = sign_in("/join", name)
-  @put("/people/{user.id}", json.object().put("role", role).finish())
-  user
+pub fn stop(take server: exec.Child) {
+  if exec.stop(server, :term, 10s) is not :exited(0) { panic("the server didn't stop cleanly") }
 }

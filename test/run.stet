@@ -1,9 +1,9 @@
 // Runs the built server on the fullest board that it allows, for what a simulation can't show: real
 // sockets and files, and speed.
-import exec
 import json { Json }
 import tasks
-import ./harness { User, sign_in, start }
+import ./api { Offer, Page, Task, User, sign_in }
+import ./harness
 
 const max_open_tasks = 10_000
 const max_mentors = 200
@@ -13,26 +13,12 @@ const weak_juniors = 99
 const covers = 1_000  // They have no limit, but README.md says how many a removal can withdraw.
 const topics = List.filled_by(10, i => "{"t".repeat(39)}{i}")
 
-data Offer is Json { id: Text, kind: Text }
-data Replay is Json { matches: Bool, outcomes: Int }
 data Named is Json { id: Text }
 data Risk is Json { risk: Text }
-data Page<T> { items: List<T>, next: Text? }
-Page<T: Json> is Json
 
-fn hand(lead: User, task: Named, person: Str) -> Offer {
-  body = json.object().put("person", person).finish()
-  lead.api.post_json<Offer>("/tasks/{task.id}/handover", body)
-}
-
-fn judge(lead: User, offer: Offer, verdict: Str) {
-  body = json.object().put("verdict", verdict).finish()
-  _ = lead.api.post_json<Offer>("/offers/{offer.id}/outcome", body)
-}
-
-fn post_easy_task(lead: User, task_topics: List<Text>) -> Named {
+fn post_easy_task(lead: User, task_topics: List<Text>) -> Task {
   task = json.object().put("title", "Warm up").put("topics", task_topics).put("guess", 400)
-  lead.api.post_json<Named>("/tasks", task.put("due", "9999-12-31").finish())
+  lead.api.post_json<Task>("/tasks", task.put("due", "9999-12-31").finish())
 }
 
 // These topics are the junior's alone, so the board has as many different ones as it can.
@@ -48,10 +34,10 @@ fn add_weak_juniors(admin: User) {
   _ = tasks.map_index(weak_juniors, 4, i => {
     junior = admin.enroll("junior{i}", "junior")
     set_ratings(lead, junior, "junior{i}")
-    judge(lead, hand(lead, post_easy_task(lead, topics[..9]), junior.id), "succeeded")
+    lead.judge(lead.hand(post_easy_task(lead, topics[..9]), junior.id), "succeeded")
     task = post_easy_task(lead, topics[9..])
-    for _ in 0..3 { judge(lead, hand(lead, task, junior.id), "failed") }
-    _ = lead.api.post_json<Named>("/tasks/{task.id}/cancel", json.object().finish())
+    for _ in 0..3 { lead.judge(lead.hand(task, junior.id), "failed") }
+    _ = lead.api.post_json<Task>("/tasks/{task.id}/cancel", json.object().finish())
   })
 }
 
@@ -62,9 +48,7 @@ fn timed<T: Owned, E>(what: Str, call: fn() -> T fails E) -> T fails E {
   answer
 }
 
-fn count_risks(lead: User) -> Int {
-  lead.api.get_json<Page<json.RawJson>>("/risks?limit=200").items.size
-}
+fn count_risks(lead: User) -> Int { lead.list<json.RawJson>("/risks?limit=200").size }
 
 // A page of large items ends before its limit.
 fn count_settings(lead: User) -> Int {
@@ -85,17 +69,15 @@ fn rate_mentor(lead: User, mentor: Named, rating: Int) {
 // trying each task against every mentor and junior.
 fn oversee(lead: User, last_junior: User) {
   if timed("a page of risks", () => count_risks(lead)) == 0 { panic("the tasks are out of reach") }
-  mentor = lead.api.get_json<Page<Named>>("/mentors?limit=1").items[0]
+  mentor = lead.list<Named>("/mentors?limit=1")[0]
   rate_mentor(lead, mentor, 2000)
   if timed("finding no risks", () => count_risks(lead)) != 0 { panic("every task is in reach") }
 
-  task = lead.api.get_json<Page<Named>>("/tasks?limit=1").items[0]
-  takers = timed("the takers", () => lead.api.get_json<Page<Named>>("/tasks/{task.id}/takers"))
-  if takers.items.map(taker => taker.id) != [last_junior.id, mentor.id] {
-    panic("the takers are wrong")
-  }
+  task = lead.list<Task>("/tasks?limit=1")[0]
+  takers = timed("the takers", () => lead.list<Named>("/tasks/{task.id}/takers"))
+  if takers.map(taker => taker.id) != [last_junior.id, mentor.id] { panic("the takers are wrong") }
 
-  stretch = timed("a handover", () => hand(lead, task, last_junior.id))
+  stretch = timed("a handover", () => lead.hand(task, last_junior.id))
   if stretch.kind != "stretch" { panic("the task is a stretch") }
   see_off(lead, mentor, stretch)
 }
@@ -103,21 +85,21 @@ fn oversee(lead: User, last_junior: User) {
 // The mentor leaves in the middle of a stretch, and with many of the longest tasks to cover.
 fn see_off(lead: User, mentor: Named, stretch: Offer) {
   for _ in 0..covers / 50 {
-    open = lead.api.get_json<Page<Named>>("/tasks?limit=50").items
+    open = lead.list<Task>("/tasks?limit=50")
     if open.size != 50 { panic("a page has room for 50 of these") }
-    _ = tasks.map_index(open.size, 32, i => hand(lead, open[i], mentor.id))
+    _ = tasks.map_index(open.size, 32, i => lead.hand(open[i], mentor.id))
   }
 
-  successor = lead.api.get_json<Page<Named>>("/mentors?limit=2").items[1]
+  successor = lead.list<Named>("/mentors?limit=2")[1]
   rate_mentor(lead, successor, 2000)
   rate_mentor(lead, mentor, 1000)
-  risks = timed("unsupported tasks", () => lead.api.get_json<Page<Risk>>("/risks?limit=50")).items
+  risks = timed("unsupported tasks", () => lead.list<Risk>("/risks?limit=50"))
   if risks != List.filled(50, Risk { risk: "unsupported" }) { panic("the covers are unsupported") }
 
-  body = json.object().put("person", successor.id).finish()
-  timed("replacing a mentor", () => lead.put("/offers/{stretch.id}/mentor", body))
+  timed("replacing a mentor", () => lead.set_mentor(stretch, successor.id))
   timed("a removal", () => lead.put("/people/{mentor.id}", `{"role":"former"}`))
-  if lead.api.get_json<Page<Offer>>("/offers").items != [stretch] or count_risks(lead) != 0 {
+  active = lead.list<Offer>("/offers").map(offer => (offer.id, offer.kind))
+  if active != [(stretch.id, stretch.kind)] or count_risks(lead) != 0 {
     panic("only the stretch is left, and it's supported")
   }
 }
@@ -147,29 +129,26 @@ fn fill_board(lead: User) {
 }
 
 fn main() {
-  var server = start()
+  var server = harness.start()
   lead = sign_in("/login", "admin")
   add_weak_juniors(lead)
   junior = lead.enroll("ali", "junior")
   fill_board(lead)
 
   timed("setting ratings", () => set_ratings(lead, junior, "ali"))
-  offer = timed("an offer", () => junior.api.post_json<Offer>("/offers", json.object().finish()))
+  offer = timed("an offer", () => junior.ask())
   if offer.kind != "routine" { panic("no mentor is qualified for a stretch") }
   _ = lead.api.get("/tasks?limit=200")
-  judge(lead, offer, "succeeded")
+  lead.judge(offer, "succeeded")
   oversee(lead, junior)
 
-  _ = exec.stop(server, :kill, 0s)
-  server = start()
-  if timed("a replay", () => lead.api.get_json<Replay>("/replay"))
-      != Replay { matches: true, outcomes: 4 * weak_juniors + 1 } {
-    panic("the outcome is lost")
-  }
+  server = harness.kill_and_restart(server)
+  replay = timed("a replay", () => lead.replay())
+  if not replay.matches or replay.outcomes != 4 * weak_juniors + 1 { panic("the outcome is lost") }
 
   if timed("the settings", () => count_settings(lead)) != weak_juniors + 1 {
     panic("a setting is lost")
   }
 
-  if exec.stop(server, :term, 10s) is not :exited(0) { panic("the server didn't stop cleanly") }
+  harness.stop(server)
 }

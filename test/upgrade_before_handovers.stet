@@ -2,37 +2,13 @@
 //
 // The program at commit c5eb34e wrote the board, so don't write it again with a later one. Ali
 // succeeded at one task, and holds a stretch that they asked for, with Maha as its mentor.
-import exec
-import io
-import json { Json }
-import ./harness { sign_in, start }
+import ./api { Offer, Task, sign_in }
+import ./harness
 
 const old_board = embed "boards/before_handovers/"
 
-data Task is Json { id: Text, status: Text }
-
-data Offer is Json {
-  id: Text,
-  status: Text,
-  kind: Text,
-  reason: Text,
-  junior: Text?,
-  senior: Text?,
-  mentor: Text?,
-  handed_by: Text?,
-  level: Int,
-  difficulty: Int,
-  made_at: Text,
-  task: Task,
-}
-
-data History is Json { items: List<Offer> }
-data Replay is Json { matches: Bool, outcomes: Int }
-
 fn main() {
-  io.make_folders("data")
-  for (name, contents) in old_board { io.save("data/{name}", contents) }
-  server = start()
+  server = harness.start_on(old_board)
   lead = sign_in("/login", "admin")
   (ali, maha) = (sign_in("/login", "ali"), sign_in("/login", "maha"))
 
@@ -49,30 +25,28 @@ fn main() {
     level: 1026,
     difficulty: 1090,
     made_at: "2027-01-07T08:35:46.167Z",
-    task: Task { id: "066476b9c229601e0d1877f70b7dc61b", status: "assigned" },
+    rating_changes: [],
+    task: Task {
+      id: "066476b9c229601e0d1877f70b7dc61b",
+      status: "assigned",
+      lead: lead.id,
+      difficulty: 1090,
+    },
   }
 
-  if ali.api.post_json<Offer>("/offers", json.object().finish()) != stretch {
-    panic("the offer has changed")
-  }
+  if ali.ask() != stretch { panic("the offer has changed") }
 
   // Its reason can name another mentor, and then Maha again.
   lead.put("/mentors/{lead.id}", `{"places":1,"ratings":{"sql":1800}}`)
-  for id in [lead.id, maha.id] {
-    lead.put("/offers/{stretch.id}/mentor", json.object().put("person", id).finish())
-  }
+  for id in [lead.id, maha.id] { lead.set_mentor(stretch, id) }
 
-  cover = lead.api.post_json<Offer>(
-    "/tasks/{stretch.task.id}/handover",
-    json.object().put("person", maha.id).finish(),
-  )
+  cover = lead.hand(stretch.task, maha.id)
   if cover.senior != maha.id { panic("Maha doesn't cover the task") }
-  latest = ali.api.get_json<History>("/people/{ali.id}/offers").items[0]
+  latest = ali.history()[0]
   if latest != Offer { ..stretch, status: "withdrawn" } { panic("the stretch wasn't withdrawn") }
 
-  if lead.api.get_json<Replay>("/replay") != Replay { matches: true, outcomes: 1 } {
-    panic("the replay is wrong")
-  }
+  replay = lead.replay()
+  if not replay.matches or replay.outcomes != 1 { panic("the replay is wrong") }
 
-  if exec.stop(server, :term, 10s) is not :exited(0) { panic("the server didn't stop cleanly") }
+  harness.stop(server)
 }
