@@ -21,26 +21,17 @@ None.
 15. Every change is all or nothing, and a refusal changes nothing.
 
 ## Other rules
-- A task is close to its deadline when it's due in three calendar days or fewer, by the date in Lahore, or is overdue. So one that's due on Monday is close from Friday on.
-- A task is rated at its guess plus its lead's bias as it is now. A junior is compared with it by their weakest of its topics.
-- A qualified mentor is someone whom a lead has rated at or above the task in each of its topics. Outcomes don't move those ratings.
-- Urgent work comes before a stretch. A junior may decline it at no cost, and then get a stretch by asking again.
-- A task that no junior can get stays open, and shows in `/risks`, where a lead has to look for it. They can hand it over, revise it or cancel it.
+- Any lead may act on any task. Its own lead's bias applies and moves, even after they leave.
+- A task may be posted with a due date in the past.
 - A task is in reach if it suits some junior, even one who would be given other work first. With no juniors, none is.
-- A lead may hand a task to themself, if they're rated for it as a mentor, and may record that cover's verdict.
-- The rules on mentors and deadlines are applied when a task is given out. A junior keeps a stretch when its deadline comes close or passes, or its mentor's places or ratings are lowered, unless a lead withdraws it or hands it over. It holds its mentor's place all that time. Any offer likewise outlasts a cut in its holder's ratings. `/risks` shows those that a cut in ratings has left unsupported, but not a mentor who has more stretches than places.
-- When a mentor is replaced, the new one's name takes the old one's place in the reason, whose other words stay as they were when the offer was made. The old mentor no longer sees the offer, and nothing lists who mentored it before.
-- Juniors see a task's difficulty and status, with the limits that README.md gives, but not a mentor's count of taken places.
-- An offer assigns its task at once. There's no step to accept it, and it never expires, even once it's overdue.
-- The lead decides whether late or heavily helped work succeeded. A wrong verdict can't be corrected afterward.
-- A forgotten password can't be reset. A junior who forgets theirs has to join again, and starts at 1000 until a lead sets their ratings.
-- Any lead may act on any task. Its `lead` is the one who posted it, or the one that it had when an earlier release saved it. Their bias applies and moves, even after they leave.
-- A task may be posted with a due date in the past. To change an assigned task, withdraw its offer first.
-- A withdrawn task may be offered to the same junior again. A declined or failed one never is, even after it's revised, unless a lead hands it to them. That includes a cover that they failed before they were made a junior.
-- Declining a handed offer that has ended is 409 `ended`, as for any other.
+- A withdrawn task may be offered to the same junior again. Revising a task doesn't bring it back for one who declined or failed it, and that includes a cover that they failed before they were made a junior.
+- A stretch holds its mentor's place until it ends, even if their places are lowered. `/risks` doesn't show a mentor who has more stretches than places.
+- When a mentor is replaced, the rest of the reason stays as it was when the offer was made, including the days left. Nothing lists who mentored it before.
+- The lead decides whether late or heavily helped work succeeded.
+- A lead may hand a task to themself, if they're qualified, and may record that cover's verdict.
 - Setting a topic to the rating that it already has still makes that lead its `set_by`. They stay so after they leave.
-- Nobody can be made a junior, a mentor or a lead if that role can't carry on an active offer of theirs, as its junior, its mentor or a cover's holder. Someone who is made a junior still sees their own past covers.
-- An admin can't step down by themself. A replaced admin who is made a lead again can give out roles again.
-- Someone who becomes a junior or `former` loses their ratings as a mentor. Accounts, tasks and offers are never deleted.
-- A topic is 1 to 40 lower-case letters, digits or any of `+#.-_`. A task has 1 to 10 topics, a title of up to 200 characters and details of up to 4,000.
-- A mentor has up to 100 topics and 100 places, and there are at most 200 mentors. Posting is refused while 10,000 tasks are open.
+- Nobody can be made a junior, a mentor or a lead if that role can't carry on an active offer of theirs, as its junior, its mentor or a cover's holder. That's 409 `busy`.
+- Someone who becomes a junior or `former` loses their ratings as a mentor. A junior still sees their own past covers, and one who comes back has their old ratings.
+- Accounts, tasks and offers are never deleted.
+- A topic is 1 to 40 lower-case letters, digits or any of `+#.-_`. A task has 1 to 10 topics, a title of up to 200 characters that isn't blank, and details of up to 4,000.
+- A mentor has up to 100 topics and 100 places.
